@@ -1,0 +1,9 @@
+{
+  "copies_per_hour": {
+    "gloss-170": 3000,
+    "matte-250": 1800,
+    "card-350": 600
+  },
+  "changeover_minutes": 15,
+  "max_artwork_bytes": 50000000
+}

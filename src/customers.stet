@@ -1,0 +1,51 @@
+// The routes that customers use. They have no accounts.
+import error
+import multipart
+import server/attachments
+import server/http { Anyone, Response }
+import server/rate
+import server/rules
+import server/verbs { Verbs }
+import ./order_form
+import ./shop
+import ./state { database, Job }
+
+// A body may be this much larger than its artwork.
+const room_for_fields = 65_536
+
+pub fn add_routes(edit router: http.Router<Text>) {
+  max_body = shop.current().max_artwork_bytes + room_for_fields
+  upload_limits = http.Options { max_body, memory: 4 * max_body + (64 << 20), cpu: 5s }
+  router.with(upload_limits, group => group.write("POST /jobs", upload))
+}
+
+type Uploads {}
+Uploads is http.Limit { rate = rate.Rate { name: "uploads", n: 120, per: 1h } }
+
+// The form is read whole, since its fields may follow the file, and nothing may reach the disk
+// until they've all been checked.
+fn upload(_: Anyone<Uploads>, form: multipart.Form) -> Response {
+  settings = shop.current()
+  order = order_form.read_order(settings, form.fields, Clock.now())
+  artwork =
+    form.file("artwork") else fail error.with_field(error.bad_request("is needed"), "artwork")
+  order_form.check_artwork_size(settings, artwork.content.size)
+  artwork_name: Text = artwork.header.client_file_name.last_bytes(200)
+
+  id = attachments.create_many(
+    rules.no_caller(),
+    "shop",
+    database.upload_folder(),
+    [artwork.content[..]],
+    database,
+    (state, tx, files) => {
+      job_id = tx.new_id()
+      state.last_job_number += 1
+      number = state.last_job_number
+      state.jobs.insert(job_id, Job { number, order, artwork: files[0], artwork_name })
+      job_id
+    },
+  )
+
+  http.text(201, id)
+}

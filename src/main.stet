@@ -1,0 +1,47 @@
+// A print shop's queue. NOTES.md lists the rules that must always hold.
+import settings
+import system
+import server/attachments
+import server/auth
+import server/http
+import server/saved_state
+import ./customers
+import ./shop
+import ./state { database }
+
+// All artwork counts against one owner, the shop.
+const store_options = saved_state.Options {
+  files: attachments.Options {
+    max_bytes_per_owner: system.no_limit,
+    max_files_per_owner: 1_000_000,
+  },
+}
+
+fn add_routes(edit router: http.Router<Text>) {
+  customers.add_routes(edit router)
+  router.health("/healthz", () => true)
+}
+
+fn sign_in(_request: http.SignInRequest) -> auth.SignIn<Text> { :unknown }
+
+fn main() {
+  system.private_file_modes()
+  host = settings.host("HOST") else "127.0.0.1"
+  port = settings.port("PORT") else 8080
+  http_config = http.Config { max_body: 65_536 }
+
+  // The settings are checked first, since opening the data may upgrade it.
+  http_config.validate(host)
+  with settings.Given = settings.give(shop.load()),
+      saved_state.Store = database.open(store_options) {
+    http.serve(
+      host,
+      port,
+      http_config,
+      sign_in,
+      http.coded_errors,
+      add_routes,
+      store: database.upkeep(),
+    )
+  }
+}

@@ -1,0 +1,78 @@
+// Reads and checks the form that a customer uploads.
+import error
+import multipart
+import smtp
+import zone
+import ./printing { CopiesPerHour, Finishing, Quantity, Setup, Stock }
+import ./shop { Shop }
+import ./state { Order }
+
+pub fn read_order(shop: Shop, fields: multipart.Fields, now: Moment) -> Order {
+  (stock, copies_per_hour) = known_stock(shop, required(fields, "stock"))
+  finishing = error.check_field(
+    "finishing",
+    Finishing.from_name(required(fields, "finishing")),
+    "must be lamination, folding or binding",
+  )
+  quantity = error.check_field(
+    "quantity",
+    read_quantity(required(fields, "quantity")),
+    "must be a whole number from 1 to 1,000,000",
+  )
+  due = error.check_field(
+    "due",
+    read_due(required(fields, "due"), shop.zone, now),
+    "must be a date and time that is still to come, written as YYYY-MM-DDTHH:MM",
+  )
+  address = error.check_field(
+    "email",
+    smtp.Address.parse_international(required(fields, "email")),
+    "must be an email address",
+  )
+
+  Order {
+    email: address.as_str(),
+    setup: Setup { stock, finishing },
+    quantity,
+    due,
+    copies_per_hour,
+  }
+}
+
+pub fn check_artwork_size(shop: Shop, size: Size) {
+  claim succeeds == (0 < size <= shop.max_artwork_bytes)
+
+  if size == 0 {
+    fail error.with_field(error.bad_request("is empty"), "artwork")
+  }
+
+  if size > shop.max_artwork_bytes {
+    fail error.with_field(error.new(413, "is over {shop.max_artwork_bytes} bytes"), "artwork")
+  }
+}
+
+fn required(fields: multipart.Fields, name: Str) -> Text {
+  error.check_field(name, fields.get(name), "is needed").trim()
+}
+
+fn known_stock(shop: Shop, name: Str) -> (Stock, CopiesPerHour) {
+  stock = error.check_field("stock", Stock.of(name), "isn't one that the shop has")
+  (
+    stock,
+    error.check_field("stock", shop.copies_per_hour.get(stock), "isn't one that the shop has"),
+  )
+}
+
+fn read_quantity(text: Str) -> Quantity? { Quantity.of(try text.to_int()) }
+
+// A time with no offset is on the shop's clock. Where a change of the clocks gives it two readings,
+// the earlier one is the one that can't disappoint the customer.
+fn read_due(text: Str, local: zone.Zone, now: Moment) -> Moment? {
+  if not text.contains(":") { return none }  // A date alone would be read as its first midnight.
+
+  due = match (try zone.parse_iso8601(text)).moment_in(local) {
+    :unique(moment) | :ambiguous(moment, _) | :skipped(moment, _) => moment.round_down(1m)
+  }
+
+  if due > now { due } else { none }
+}

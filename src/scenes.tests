@@ -1,0 +1,43 @@
+// Helpers for the tests that run the real server on a simulated network, disk and clock. Each scene
+// begins on 2027-03-01, just after 09:00 UTC.
+import multipart
+import server/scenarios { Reply, anonymous }
+import ./main
+
+// A job of gloss takes a minute for each copy, and one of matte takes two.
+pub const shop_file =
+  `{"copies_per_hour":{"gloss":60,"matte":30},"changeover_minutes":10,"max_artwork_bytes":1000}`
+
+pub fn with_server(scene: fn()) {
+  scenarios.run(main.main, files: [("shop.json", shop_file)], scene)
+}
+
+// A form that's accepted, unless a test changes it.
+pub data Upload {
+  email: Text = "ann@example.com",
+  stock: Text = "gloss",
+  finishing: Text = "folding",
+  quantity: Text = "30",
+  due: Text = "2027-03-01T17:00",
+  file_name: Text = "flyer.pdf",
+  artwork: Text = "the flyer's artwork",
+}
+
+// The file goes first, so that the server has all of it before it can tell that a field is bad.
+pub fn Upload.send(self) -> Reply {
+  post_form([
+    :file("artwork", @file_name, "application/pdf", @artwork),
+    :field("email", @email),
+    :field("stock", @stock),
+    :field("finishing", @finishing),
+    :field("quantity", @quantity),
+    :field("due", @due),
+  ])
+}
+
+pub fn post_form(parts: [multipart.Part]) -> Reply {
+  form = multipart.encode(parts)
+  anonymous()
+    .with_header("content-type", form.content_type)
+    .call_with_bytes("POST", "/jobs", form.body)
+}

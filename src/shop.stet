@@ -1,0 +1,36 @@
+// The shop's settings, which are read once, as the server starts.
+import json { Json }
+import settings
+import system
+import zone
+import ./printing { ChangeoverMinutes, CopiesPerHour, Stock }
+
+// An upload is held in memory until it has been checked, so the limit itself has a ceiling.
+pub type ArtworkLimit = Int where 1 <= it <= 500_000_000
+
+data ShopFile is Json {
+  copies_per_hour: Map<Stock, CopiesPerHour>,
+  changeover_minutes: ChangeoverMinutes,
+  max_artwork_bytes: ArtworkLimit,
+}
+
+pub data Shop {
+  copies_per_hour: Map<Stock, CopiesPerHour>,  // A stock is known if it has a rate here.
+  changeover_minutes: ChangeoverMinutes,
+  max_artwork_bytes: ArtworkLimit,
+  zone: zone.Zone,
+}
+
+pub fn load() -> Shop {
+  file = settings.json_file<ShopFile>(settings.path("SHOP") else "shop.json")
+  if file.copies_per_hour.is_empty() { fail settings.invalid("SHOP", "it lists no stock") }
+
+  Shop {
+    copies_per_hour: file.copies_per_hour,
+    changeover_minutes: file.changeover_minutes,
+    max_artwork_bytes: file.max_artwork_bytes,
+    zone: zone.local(system.time_zone()),
+  }
+}
+
+pub fn current() -> Frozen<Shop> { settings.Given<Shop>.get() }
