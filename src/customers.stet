@@ -1,4 +1,5 @@
 // The routes that customers use. They have no accounts.
+import codec
 import error
 import multipart
 import server/attachments
@@ -6,17 +7,33 @@ import server/http { Anyone, Response }
 import server/rate
 import server/rules
 import server/verbs { Verbs }
+import ./customer_pages
+import ./layout
 import ./order_form
+import ./queue
 import ./shop
-import ./state { database, Job }
+import ./state { database }
 
 // A body may be this much larger than its artwork.
 const room_for_fields = 65_536
 
 pub fn add_routes(edit router: http.Router<Text>) {
+  router.read("GET /", show_form)
+  router.read("GET /jobs/:id", show_receipt)
+
   max_body = shop.current().max_artwork_bytes + room_for_fields
   upload_limits = http.Options { max_body, memory: 4 * max_body + (64 << 20), cpu: 5s }
   router.with(upload_limits, group => group.write("POST /jobs", upload))
+}
+
+fn show_form(_: Anyone) -> Response {
+  form = customer_pages.order_form(shop.current(), codec.hex(Random.bytes(16)), Clock.now())
+  layout.respond("Send a print job", form)
+}
+
+fn show_receipt(_: Anyone, id: Str) -> Response {
+  job = error.found(database.state().jobs.get(id))
+  layout.respond("Job {job.number}", customer_pages.receipt(shop.current(), job))
 }
 
 type Uploads {}
@@ -31,6 +48,7 @@ fn upload(_: Anyone<Uploads>, form: multipart.Form) -> Response {
     form.file("artwork") else fail error.with_field(error.bad_request("is needed"), "artwork")
   order_form.check_artwork_size(settings, artwork.content.size)
   artwork_name: Text = artwork.header.client_file_name.last_bytes(200)
+  form_id = order_form.read_form_id(form.fields)
 
   id = attachments.create_many(
     rules.no_caller(),
@@ -38,14 +56,15 @@ fn upload(_: Anyone<Uploads>, form: multipart.Form) -> Response {
     database.upload_folder(),
     [artwork.content[..]],
     database,
-    (state, tx, files) => {
-      job_id = tx.new_id()
-      state.last_job_number += 1
-      number = state.last_job_number
-      state.jobs.insert(job_id, Job { number, order, artwork: files[0], artwork_name })
-      job_id
-    },
+    (state, tx, files) => queue.add_job(
+      edit state,
+      edit tx,
+      order,
+      files[0],
+      artwork_name,
+      form_id,
+    ),
   )
 
-  http.text(201, id)
+  http.redirect("/jobs/{id}")
 }

@@ -1,11 +1,13 @@
+import tasks
 import server/scenarios {
-  count_files_containing, count_writes_containing, power_loss, start, stored_rows,
+  anonymous, becomes_true, count_files_containing, count_writes_containing, power_loss, start,
+  stored_rows,
 }
 import ./scenes { Upload, post_form, with_server }
 
 test "a job and its artwork outlast a power failure" with scenarios {
   with_server(() => {
-    expect Upload {}.send().status() == 201
+    expect Upload {}.send().status() == 303
     power_loss()
     start([])
     expect stored_rows("jobs").size == 1
@@ -25,7 +27,7 @@ test "artwork over the limit is refused, and nothing is stored" with scenarios {
     expect Upload { artwork: at_limit.repeat(70) }.send().status() == 413
     expect_nothing_stored()
 
-    expect Upload { artwork: at_limit }.send().status() == 201
+    expect Upload { artwork: at_limit }.send().status() == 303
     expect count_writes_containing("artwork!") > 0 and count_writes_containing("ann@example") > 0
   })
 }
@@ -52,5 +54,52 @@ test "an unknown stock or another bad field is refused, and nothing is stored" w
 
     expect post_form([:field("stock", "gloss")]).status() == 400
     expect_nothing_stored()
+  })
+}
+
+test "the form offers the shop's stocks, and an upload leads to its receipt" with scenarios {
+  with_server(() => {
+    form = anonymous().get("/")
+    expect form.body.contains(">gloss</option>") and form.body.contains(">matte</option>")
+
+    receipt = anonymous().get(Upload {}.send().header("location"))
+    expect receipt.contains("Job 1") and receipt.contains("2027-03-01 17:00")
+    expect not receipt.contains("ann@example.com")
+    expect anonymous().get("/jobs/1").status() == 404
+  })
+}
+
+test "a form that's sent twice at once makes one job" with scenarios {
+  with_server(() => {
+    replies = simulate(only: [], () => tasks.map_index(2, _ => Upload { form_id: "f" }.send()))
+    expect replies[0].header("location") == replies[1].header("location")
+    expect stored_rows("jobs").size == 1
+  })
+}
+
+test "a form that's edited and sent again makes another job" with scenarios {
+  with_server(() => {
+    first = Upload { form_id: "f" }
+    forms = [first, Upload { ..first, quantity: "31" }, Upload { ..first, artwork: "another" }]
+    for form in forms { expect form.send().status() == 303 }
+    expect stored_rows("jobs").size == 3
+  })
+}
+
+test "whatever fails, an accepted job is kept, and a retry doesn't add it twice" with scenarios {
+  with_server(() => {
+    form = Upload { form_id: "f" }
+    reply = simulate(() => form.send())
+    if reply.end is :status(303) {
+      expect anonymous().get(reply.header("location")).status() == 200
+    }
+
+    expect form.send().status() == 303
+
+    // Until a restart, the count would include the file's temporary name.
+    power_loss()
+    start([])
+    expect stored_rows("jobs").size == 1
+    expect count_files_containing(form.artwork) == 1
   })
 }

@@ -6,6 +6,7 @@ import server/auth
 import server/http
 import server/saved_state
 import ./customers
+import ./layout
 import ./shop
 import ./state { database }
 
@@ -39,7 +40,7 @@ fn main() {
       port,
       http_config,
       sign_in,
-      http.coded_errors,
+      layout.error_page,
       add_routes,
       store: database.upkeep(),
     )

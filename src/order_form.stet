@@ -5,7 +5,7 @@ import smtp
 import zone
 import ./printing { CopiesPerHour, Finishing, Quantity, Setup, Stock }
 import ./shop { Shop }
-import ./state { Order }
+import ./state { FormId, Order }
 
 pub fn read_order(shop: Shop, fields: multipart.Fields, now: Moment) -> Order {
   (stock, copies_per_hour) = known_stock(shop, required(fields, "stock"))
@@ -37,6 +37,13 @@ pub fn read_order(shop: Shop, fields: multipart.Fields, now: Moment) -> Order {
     due,
     copies_per_hour,
   }
+}
+
+// Each copy of the form that's served has its own id. A script needn't send one.
+pub fn read_form_id(fields: multipart.Fields) -> FormId? {
+  text = try fields.get("form_id")
+  if text.is_empty() { return none }
+  error.check_field("form_id", FormId.of(text), "must have at most 100 bytes")
 }
 
 pub fn check_artwork_size(shop: Shop, size: Size) {

@@ -21,6 +21,7 @@ pub data Upload {
   due: Text = "2027-03-01T17:00",
   file_name: Text = "flyer.pdf",
   artwork: Text = "the flyer's artwork",
+  form_id: Text = "",
 }
 
 // The file goes first, so that the server has all of it before it can tell that a field is bad.
@@ -32,6 +33,7 @@ pub fn Upload.send(self) -> Reply {
     :field("finishing", @finishing),
     :field("quantity", @quantity),
     :field("due", @due),
+    :field("form_id", @form_id),
   ])
 }
 

@@ -34,3 +34,5 @@ pub fn load() -> Shop {
 }
 
 pub fn current() -> Frozen<Shop> { settings.Given<Shop>.get() }
+
+pub fn Shop.clock_time(self, moment: Moment) -> Text { @zone.format("%F %R", moment) }

@@ -14,9 +14,29 @@ pub data Order {
 }
 
 // A job's key can't be guessed. Its number is for people, and gives the order of arrival.
-pub data Job { number: Int, order: Order, artwork: attachments.File, artwork_name: Text }
+pub data Job {
+  number: Int,
+  order: Order,
+  artwork: attachments.File,
+  artwork_name: Text,
+  form_id: FormId?,
+}
 
-pub type State { pub jobs: store.Table<Text, Job> = store.Table(), pub last_job_number: Int = 0 }
+pub type FormId = Text where 1 <= it.size <= 100
+
+pub data JobIndexes { form_id: store.Index<Text> }
+
+pub JobIndexes is store.Indexes<Text, Job> {
+  fn add_keys(edit self, _id: Text, job: Job) {
+    if job.form_id is some(form_id) { @form_id.add(form_id) }
+  }
+}
+
+pub type State {
+  pub jobs: store.Table<Text, Job, store.InMemory, JobIndexes> = store.Table(),
+  pub last_job_number: Int = 0,
+}
+
 pub State is store.Tables
 
 pub const database = saved_state.Database<State>.new()

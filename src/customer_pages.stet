@@ -1,0 +1,45 @@
+// The pages that customers see.
+import markup
+import ./printing { Finishing }
+import ./shop { Shop }
+import ./state { Job }
+
+pub fn order_form(shop: Shop, form_id: Str, now: Moment) -> Html {
+  stocks = shop.copies_per_hour.map((stock, _) => choice(stock))
+  finishings = Finishing.all.map(finishing => choice(finishing.name))
+
+  """
+    <form class="fields" method="post" action="/jobs" enctype="multipart/form-data">
+    <input type="hidden" name="form_id" value="{form_id}">
+    <label>Artwork (up to {shop.max_artwork_bytes.with_commas()} bytes)
+      <input type="file" name="artwork" required></label>
+    <label>Paper stock <select name="stock">{stocks}</select></label>
+    <label>Finishing <select name="finishing">{finishings}</select></label>
+    <label>Quantity <input type="number" name="quantity" min="1" max="1000000" required></label>
+    <label>Due, by the shop's clock (it's {shop.zone.format("%H:%M %Z", now)} now)
+      <input type="datetime-local" name="due" required></label>
+    <label>Your email address <input type="email" name="email" required></label>
+    <button>Send the job</button>
+    </form>
+    """
+}
+
+fn choice(name: Str) -> Html { "<option value='{name}'>{name}</option>" }
+
+// Anyone who has the link sees this, so it leaves out the customer's address and their artwork.
+pub fn receipt(shop: Shop, job: Job) -> Html {
+  order = job.order
+
+  """
+    <section>
+    <p>The shop has your job, and will mail you when it's done.</p>
+    <dl>
+    <dt>Paper stock</dt><dd>{order.setup.stock}</dd>
+    <dt>Finishing</dt><dd>{order.setup.finishing.name}</dd>
+    <dt>Quantity</dt><dd>{order.quantity.with_commas()}</dd>
+    <dt>Due</dt><dd>{shop.clock_time(order.due)}</dd>
+    </dl>
+    </section>
+    <p><a href="/">Send another job</a></p>
+    """
+}

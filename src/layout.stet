@@ -1,0 +1,29 @@
+// What every page has in common.
+import error
+import markup
+import server/http { Request, Response }
+import server/page
+
+const style: Html = embed "style.html"
+
+pub fn respond(title: Str, content: Html, status: u16 = 200) -> Response {
+  page.html(status, """
+    <!doctype html>
+    <html lang="en">
+    <head>
+    <meta charset="utf-8">
+    <meta name="viewport" content="width=device-width, initial-scale=1">
+    <title>{title}</title>
+    {style}
+    </head>
+    <body><main><h1>{title}</h1>{content}</main></body>
+    </html>
+    """)
+}
+
+pub fn error_page(_request: Request, failure: error.Error) -> Response {
+  content: Html = """
+    <section><p>{failure.public_message()}</p><p>Go back to try again.</p></section>
+    """
+  respond("That didn't work", content, failure.status)
+}
