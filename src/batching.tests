@@ -1,0 +1,112 @@
+import ./printing { Finishing }
+
+const idle = Press { free_at: 0, loaded: none, changeover_minutes: 10 }
+
+// The first letter of a job's id is its stock.
+fn job(id: Str, minutes: RunMinutes, due: Int, finishing: Finishing = :folding) -> Job {
+  Job { id, setup: Setup { stock: id[..1], finishing }, minutes, due }
+}
+
+// Shows each batch's jobs and its end, with a * for a changeover.
+fn planned(queue: [Job], press: Press = idle) -> Text {
+  plan(press, queue)
+    .map(batch => {
+      mark = if batch.changes_over { "*" } else { "" }
+      "{mark}{batch.entries.map(entry => entry.job.id).join("+")}@{batch.ends}"
+    })
+    .join(" ")
+}
+
+expect planned([]) == ""
+
+test "jobs with time to spare share a batch" {
+  queue = [job("a1", 5, 100), job("b1", 5, 101), job("a2", 5, 102), job("b2", 5, 103)]
+  expect planned(queue) == "*a1+a2@20 *b1+b2@40"
+  expect planned(queue.reversed()) == "*a1+a2@20 *b1+b2@40"
+}
+
+test "another finishing on the same stock is another batch" {
+  expect planned([job("a1", 5, 100), job("a2", 5, 100, :binding)]) == "*a1@15 *a2@30"
+}
+
+test "a job is held up to its due time, and not a minute more" {
+  expect planned([job("a1", 5, 30), job("b1", 5, 35), job("a2", 5, 99)]) == "*a1+a2@20 *b1@35"
+  expect planned([job("a1", 5, 30), job("b1", 5, 34), job("a2", 5, 99)]) == "*a1@15 *b1@30 *a2@45"
+}
+
+test "a batch is cut in two, with no changeover, if its first job can't wait for its last" {
+  expect planned([job("a1", 5, 19), job("b1", 5, 50), job("a2", 5, 99)]) == "*a1@15 a2@20 *b1@35"
+}
+
+test "a job that's late anyway is made no later, and those behind it are still batched" {
+  queue = [job("a1", 5, -9), job("b1", 5, -5), job("a2", 5, 90), job("b2", 5, 91), job("a3", 5, 92)]
+  expect planned(queue) == "*a1@15 *b1@30 b2@35 *a2+a3@55"
+}
+
+test "the setup that's on the press goes first, if the others can wait" {
+  press = Press { ..idle, free_at: 100, loaded: Setup { stock: "b", finishing: :folding } }
+  expect planned([job("a1", 5, 120), job("b1", 5, 200)], press) == "b1@105 *a1@120"
+  expect planned([job("a1", 5, 119), job("b1", 5, 200)], press) == "*a1@115 *b1@130"
+}
+
+test "of two jobs that are due together, the one that came first goes first" {
+  expect planned([job("b1", 5, 20), job("a1", 5, 20)]) == "*b1@15 *a1@30"
+}
+
+// Few setups and close times, so that jobs compete.
+type Paper = a | b | c
+type Short = Int where 1 <= it <= 20
+type Soon = Int where -20 <= it <= 200
+type Pause = Int where 0 <= it <= 20
+data Drawn { paper: Paper, is_bound: Bool, minutes: Short, due: Soon }
+
+fn Drawn.to_job(self, number: Int) -> Job {
+  job("{@paper.name}{number}", @minutes, @due, if @is_bound { :binding } else { :folding })
+}
+
+// Runs groups of jobs on the press as the spec describes, with none of the planner's code. Returns
+// when each job finishes, and the number of changeovers.
+fn run_press(press: Press, groups: [List<Job>]) -> (Map<Text, Int>, Int) {
+  var finishes = Map<Text, Int>(), changeovers = 0, clock = press.free_at, loaded = press.loaded
+  for jobs in groups {
+    for next in jobs {
+      expect next.setup == jobs[0].setup
+      if loaded != next.setup {
+        changeovers += 1
+        clock += press.changeover_minutes
+      }
+
+      loaded = next.setup
+      clock += next.minutes
+    }
+
+    for next in jobs {
+      expect not finishes.has(next.id)
+      finishes[next.id] = clock
+    }
+  }
+
+  (finishes, changeovers)
+}
+
+test "the three rules hold when a plan is run" (drawn: List<Drawn>, last: Drawn?, pause: Pause) {
+  press = Press {
+    free_at: 0,
+    loaded: last.map(it => it.to_job(0).setup),
+    changeover_minutes: pause,
+  }
+
+  queue = List.filled_by(drawn.size, at => drawn[at].to_job(at))
+  one_by_one: List<List<Job>> = queue.sorted_by(it => it.due).map(it => List.filled(1, it))
+  (plain_finishes, plain_changeovers) = run_press(press, one_by_one)
+  batches = plan(press, queue)
+  (finishes, changeovers) = run_press(press, batches.map(it => it.entries.map(entry => entry.job)))
+
+  expect changeovers <= plain_changeovers
+  expect finishes.size == queue.size
+  for queued in queue {
+    expect finishes[queued.id] <= max(queued.due, plain_finishes[queued.id])
+  }
+
+  for batch in batches { expect batch.ends == finishes[batch.entries[0].job.id] }
+}
