@@ -13,6 +13,8 @@ pub type RunMinutes = Int where 1 <= it <= 60_000_000
 
 // A part of a minute counts as a whole one.
 pub fn run_minutes(quantity: Quantity, rate: CopiesPerHour) -> RunMinutes {
+  claim result * rate >= quantity * 60 and (result - 1) * rate < quantity * 60
+
   (quantity * 60).ceil_div(rate)
 }
 
