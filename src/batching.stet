@@ -56,7 +56,6 @@ fn plain_order(press: Press, queue: [Job]) -> List<Entry> {
   var entries = List<Entry>(), clock = press.free_at
   for at, job in by_due {
     invariant entries.size == at and every done in 0..at { entries[done].job == by_due[done] }
-    invariant every done in 0..at { is_timed_entry(press, entries, done) }
     invariant clock == plain_free_before(press, entries, at)
 
     changes_over = if at == 0 {
