@@ -21,7 +21,13 @@ pub fn respond(title: Str, content: Html, status: u16 = 200) -> Response {
     """)
 }
 
+pub const login_form: Html = embed "login_form.html"
+
 pub fn error_page(_request: Request, failure: error.Error) -> Response {
+  if failure.status == 401 {
+    return respond("Staff sign-in", "<p>{failure.public_message()}</p>{login_form}", 401)
+  }
+
   content: Html = """
     <section><p>{failure.public_message()}</p><p>Go back to try again.</p></section>
     """

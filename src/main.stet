@@ -4,14 +4,17 @@ import system
 import server/attachments
 import server/auth
 import server/http
+import server/members
 import server/saved_state
+import ./accounts
 import ./customers
 import ./layout
 import ./shop
 import ./state { database }
 
-// All artwork counts against one owner, the shop.
 const store_options = saved_state.Options {
+  members: members.Options { token_transport: :cookie },
+  // All artwork counts against one owner, the shop.
   files: attachments.Options {
     max_bytes_per_owner: system.no_limit,
     max_files_per_owner: 1_000_000,
@@ -19,22 +22,26 @@ const store_options = saved_state.Options {
 }
 
 fn add_routes(edit router: http.Router<Text>) {
+  accounts.add_routes(edit router)
   customers.add_routes(edit router)
   router.health("/healthz", () => true)
 }
 
-fn sign_in(_request: http.SignInRequest) -> auth.SignIn<Text> { :unknown }
+fn sign_in(request: http.SignInRequest) -> auth.SignIn<Text> {
+  members.identify_caller(request, database.members())
+}
 
 fn main() {
   system.private_file_modes()
   host = settings.host("HOST") else "127.0.0.1"
   port = settings.port("PORT") else 8080
-  http_config = http.Config { max_body: 65_536 }
+  http_config = http.Config { max_body: 65_536, staff_role: accounts.staff_role }
 
   // The settings are checked first, since opening the data may upgrade it.
   http_config.validate(host)
   with settings.Given = settings.give(shop.load()),
       saved_state.Store = database.open(store_options) {
+    members.add_admin_from_env("STAFF_NAME", "STAFF_PASSWORD", database, accounts.staff_role)
     http.serve(
       host,
       port,

@@ -1,7 +1,7 @@
 // Helpers for the tests that run the real server on a simulated network, disk and clock. Each scene
 // begins on 2027-03-01, just after 09:00 UTC.
 import multipart
-import server/scenarios { Reply, anonymous }
+import server/scenarios { Reply, TestClient, anonymous, as_user }
 import ./main
 
 // A job of gloss takes a minute for each copy, and one of matte takes two.
@@ -9,8 +9,19 @@ pub const shop_file =
   `{"copies_per_hour":{"gloss":60,"matte":30},"changeover_minutes":10,"max_artwork_bytes":1000}`
 
 pub fn with_server(scene: fn()) {
-  scenarios.run(main.main, files: [("shop.json", shop_file)], scene)
+  scenarios.run(
+    main.main,
+    settings: ["STAFF_NAME=pat", "STAFF_PASSWORD=ink and paper"],
+    files: [("shop.json", shop_file)],
+    scene,
+  )
 }
+
+pub fn try_password(password: Str) -> Reply {
+  anonymous().post("/login", "name=pat&password={password.percent_encode()}", :form)
+}
+
+pub fn operator() -> TestClient { as_user("pat").with_login(try_password("ink and paper")) }
 
 // A form that's accepted, unless a test changes it.
 pub data Upload {

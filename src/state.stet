@@ -43,6 +43,7 @@ pub const database = saved_state.Database<State>.new()
 
 pub State is saved_state.Stored {
   keeps_files = true
+  keeps_members = true
 
   fn rules(before: State, after: State, edit tx: Tx) {
     State { jobs, last_job_number: _ } = after
