@@ -10,6 +10,7 @@ import ./accounts
 import ./customers
 import ./layout
 import ./shop
+import ./staff
 import ./state { database }
 
 const store_options = saved_state.Options {
@@ -24,6 +25,7 @@ const store_options = saved_state.Options {
 fn add_routes(edit router: http.Router<Text>) {
   accounts.add_routes(edit router)
   customers.add_routes(edit router)
+  staff.add_routes(edit router)
   router.health("/healthz", () => true)
 }
 

@@ -8,11 +8,14 @@ import ./main
 pub const shop_file =
   `{"copies_per_hour":{"gloss":60,"matte":30},"changeover_minutes":10,"max_artwork_bytes":1000}`
 
+const later_shop_file =
+  `{"copies_per_hour":{"gloss":120},"changeover_minutes":10,"max_artwork_bytes":1000}`
+
 pub fn with_server(scene: fn()) {
   scenarios.run(
     main.main,
     settings: ["STAFF_NAME=pat", "STAFF_PASSWORD=ink and paper"],
-    files: [("shop.json", shop_file)],
+    files: [("shop.json", shop_file), ("faster-gloss-only.json", later_shop_file)],
     scene,
   )
 }
@@ -53,4 +56,25 @@ pub fn post_form(parts: [multipart.Part]) -> Reply {
   anonymous()
     .with_header("content-type", form.content_type)
     .call_with_bytes("POST", "/jobs", form.body)
+}
+
+// Jobs 1 and 3 are 30 minutes of gloss, and job 2, which is due between them, is an hour of matte.
+pub fn send_mixed_jobs() {
+  forms = [
+    Upload { email: "ann@example.com", due: "2027-03-01T11:30" },
+    Upload { email: "bo@example.com", due: "2027-03-01T12:00", stock: "matte" },
+    Upload { email: "cy@example.com", due: "2027-03-01T17:00" },
+  ]
+  for form in forms { expect form.send().status() == 303 }
+}
+
+// `jobs` has the jobs' numbers, with spaces between.
+pub data ShownBatch { id: Text, jobs: Text }
+
+pub fn shown_batches(queue_page: Reply) -> List<ShownBatch> {
+  sections = queue_page.body.split_text(`<section id="batch-`).list()
+  sections[1..].map(section => {
+    cells = section.split_text(`<td class="job">`).list()
+    ShownBatch { id: section.cut('"').0, jobs: cells[1..].map(cell => cell.cut('<').0).join(" ") }
+  })
 }

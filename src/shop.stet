@@ -35,4 +35,9 @@ pub fn load() -> Shop {
 
 pub fn current() -> Frozen<Shop> { settings.Given<Shop>.get() }
 
-pub fn Shop.clock_time(self, moment: Moment) -> Text { @zone.format("%F %R", moment) }
+const start_of_year_10000 = Moment.from_seconds(253_402_300_800)
+
+// A queue of huge jobs on a slow stock can reach past the years that a zone knows.
+pub fn Shop.clock_time(self, moment: Moment) -> Text {
+  if moment >= start_of_year_10000 { "after the year 9999" } else { @zone.format("%F %R", moment) }
+}

@@ -24,10 +24,11 @@ pub data Job {
 
 pub type FormId = Text where 1 <= it.size <= 100
 
-pub data JobIndexes { form_id: store.Index<Text> }
+pub data JobIndexes { waiting: store.Index<Int>, form_id: store.Index<Text> }
 
 pub JobIndexes is store.Indexes<Text, Job> {
   fn add_keys(edit self, _id: Text, job: Job) {
+    @waiting.add(job.number)
     if job.form_id is some(form_id) { @form_id.add(form_id) }
   }
 }

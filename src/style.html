@@ -8,4 +8,9 @@
   button { cursor: pointer; }
   dt { color: #566072; }
   dd { margin: 0 0 0.5rem; }
+  h2 { margin: 0; font-size: 1.2rem; }
+  nav { display: flex; flex-wrap: wrap; gap: 1.5rem; align-items: center; }
+  table { width: 100%; border-collapse: collapse; }
+  th, td { text-align: left; padding: 0.3rem 0.6rem 0.3rem 0; border-top: 1px solid #e4e7ec; overflow-wrap: anywhere; }
+  .late { color: #b3261e; }
 </style>

@@ -1,0 +1,48 @@
+// The operator's page.
+import markup
+import ./schedule { Batch, Line }
+import ./shop { Shop }
+
+pub fn render(shop: Shop, waiting: [Batch]) -> Html {
+  job_count = waiting.sum(batch => batch.lines.size)
+  changeovers = waiting.count(batch => batch.changes_over)
+  sections = waiting.map(batch => section(shop, batch))
+
+  """
+    <nav>
+    <a href="/password">Change password</a>
+    <form method="post" action="/logout"><button>Sign out</button></form>
+    </nav>
+    <p>Waiting: {job_count.with_noun("job", "jobs")} in {waiting.size.with_noun("batch", "batches")},
+    with {changeovers.with_noun("changeover", "changeovers")}.</p>
+    {sections}
+    """
+}
+
+fn section(shop: Shop, batch: Batch) -> Html {
+  changeover = if batch.changes_over { "beginning with a changeover" } else { "with no changeover" }
+  rows = batch.lines.map(line => row(shop, batch, line))
+
+  """
+    <section id="batch-{batch.id}">
+    <h2>{batch.setup.stock}, {batch.setup.finishing.name}</h2>
+    <p>{shop.clock_time(batch.starts)} to {shop.clock_time(batch.ends)}, {changeover}</p>
+    <table>
+    <tr><th>Job</th><th>Customer</th><th>Artwork</th><th>Quantity</th><th>Minutes</th><th>Due</th></tr>
+    {rows}
+    </table>
+    </section>
+    """
+}
+
+fn row(shop: Shop, batch: Batch, line: Line) -> Html {
+  job = line.job
+  warning: Html = if batch.is_late_for(job) { " <strong class='late'>late</strong>" } else { "" }
+
+  """
+    <tr><td class="job">{job.number}</td><td>{job.order.email}</td>
+    <td><a href="/jobs/{line.job_id}/artwork">{job.artwork_name}</a></td>
+    <td>{job.order.quantity.with_commas()}</td><td>{line.minutes}</td>
+    <td>{shop.clock_time(job.order.due)}{warning}</td></tr>
+    """
+}

@@ -1,0 +1,33 @@
+// The routes for the shop's staff.
+import error
+import server/attachments
+import server/http { Request, Response, Staff }
+import server/verbs { Verbs }
+import ./layout
+import ./queue_page
+import ./schedule
+import ./shop
+import ./state { database }
+
+pub fn add_routes(edit router: http.Router<Text>) {
+  router.stream("GET /jobs/:id/artwork", download_artwork)
+
+  // These plan the whole queue.
+  router.with(http.Options { cpu: 5s }, group => { group.read("GET /queue", show_queue) })
+}
+
+fn show_queue(_: Staff<Text>, request: Request) -> Response {
+  (settings, now) = (shop.current(), Clock.now())
+  content = database.read(request, state => {
+    queue_page.render(settings, schedule.waiting(state, settings, now))
+  })
+
+  layout.respond("Press queue", content)
+}
+
+fn download_artwork(_: Staff<Text>, edit out: http.Stream, id: Str, request: Request) {
+  job = error.found(database.state().jobs.get(id))
+  name = "job-{job.number}-{job.artwork_name}"
+  folder = database.upload_folder()
+  attachments.send(request, folder, job.artwork, "application/octet-stream", name, edit out)
+}
