@@ -12,7 +12,7 @@ fn planned(queue: [Job], press: Press = idle) -> Text {
   plan(press, queue)
     .map(batch => {
       mark = if batch.changes_over { "*" } else { "" }
-      "{mark}{batch.entries.map(entry => entry.job.id).join("+")}@{batch.ends}"
+      "{mark}{batch.jobs.map(it => it.id).join("+")}@{batch.ends}"
     })
     .join(" ")
 }
@@ -100,7 +100,7 @@ test "the three rules hold when a plan is run" (drawn: List<Drawn>, last: Drawn?
   one_by_one: List<List<Job>> = queue.sorted_by(it => it.due).map(it => List.filled(1, it))
   (plain_finishes, plain_changeovers) = run_press(press, one_by_one)
   batches = plan(press, queue)
-  (finishes, changeovers) = run_press(press, batches.map(it => it.entries.map(entry => entry.job)))
+  (finishes, changeovers) = run_press(press, batches.map(it => it.jobs))
 
   expect changeovers <= plain_changeovers
   expect finishes.size == queue.size
@@ -108,5 +108,44 @@ test "the three rules hold when a plan is run" (drawn: List<Drawn>, last: Drawn?
     expect finishes[queued.id] <= max(queued.due, plain_finishes[queued.id])
   }
 
-  for batch in batches { expect batch.ends == finishes[batch.entries[0].job.id] }
+  for batch in batches { expect batch.ends == finishes[batch.jobs[0].id] }
+}
+
+// The server plans again after each batch starts, so the rules only hold over a day if that changes
+// nothing.
+fn expect_plan_holds(press: Press, queue: [Job]) {
+  batches = plan(press, queue)
+  first = batches.first() else return
+  busy = Press { ..press, free_at: first.ends, loaded: first.setup }
+  rest = planned(queue.filter(it => not first.jobs.has(it)), busy)
+  expect rest == (planned(queue, press).cut(' ').1 else "")
+}
+
+// Once a1 and a2 have started, plain order would have d1 late. That mustn't let b3 in ahead of it.
+test "a job that's on time isn't let slip once the first batch has started" {
+  queue = [
+    job("a1", 5, 40),
+    job("b1", 5, 70),
+    job("c1", 5, 71),
+    job("b2", 5, 72),
+    job("d1", 5, 75),
+    job("a2", 10, 200),
+    job("b3", 5, 201),
+  ]
+  expect planned(queue) == "*a1+a2@25 *b1+b2@45 *c1@60 *d1@75 *b3@90"
+  expect_plan_holds(idle, queue)
+}
+
+test "starting the first batch leaves the rest of the plan as it was" (
+  drawn: List<Drawn>,
+  last: Drawn?,
+  pause: Pause,
+) {
+  press = Press {
+    free_at: 0,
+    loaded: last.map(it => it.to_job(0).setup),
+    changeover_minutes: pause,
+  }
+
+  expect_plan_holds(press, List.filled_by(drawn.size, at => drawn[at].to_job(at)))
 }

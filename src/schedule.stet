@@ -38,7 +38,7 @@ pub fn waiting(state: State, shop: Shop, now: Moment) -> List<Batch> {
     changes_over: planned.changes_over,
     starts: moment_of(planned.starts),
     ends: moment_of(planned.ends),
-    lines: planned.entries.map(entry => line(state, entry.job.id, entry.job.minutes)),
+    lines: planned.jobs.map(job => line(state, job.id, job.minutes)),
   })
 }
 
@@ -58,7 +58,7 @@ fn line(state: State, job_id: Str, minutes: RunMinutes) -> Line {
 // A batch is named by its jobs, so an id from an old page can't stand for other jobs than it
 // showed.
 fn batch_id(batch: batching.Batch) -> Text {
-  job_ids = batch.entries.map(entry => entry.job.id).join(" ")
+  job_ids = batch.jobs.map(job => job.id).join(" ")
   codec.hex(sha256.sha256(job_ids)[..16])
 }
 
