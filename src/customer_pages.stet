@@ -1,6 +1,7 @@
 // The pages that customers see.
 import markup
 import ./printing { Finishing }
+import ./schedule { Status }
 import ./shop { Shop }
 import ./state { Job }
 
@@ -27,12 +28,17 @@ pub fn order_form(shop: Shop, form_id: Str, now: Moment) -> Html {
 fn choice(name: Str) -> Html { "<option value='{name}'>{name}</option>" }
 
 // Anyone who has the link sees this, so it leaves out the customer's address and their artwork.
-pub fn receipt(shop: Shop, job: Job) -> Html {
+pub fn receipt(shop: Shop, job: Job, status: Status) -> Html {
   order = job.order
+  progress = match status {
+    :waiting => "Your job is in the queue. We'll mail you when it's done."
+    :running => "Your job is on the press. We'll mail you when it's done."
+    :finished => "Your job is done."
+  }
 
   """
     <section>
-    <p>The shop has your job, and will mail you when it's done.</p>
+    <p>{progress}</p>
     <dl>
     <dt>Paper stock</dt><dd>{order.setup.stock}</dd>
     <dt>Finishing</dt><dd>{order.setup.finishing.name}</dd>

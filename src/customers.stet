@@ -11,6 +11,7 @@ import ./customer_pages
 import ./layout
 import ./order_form
 import ./queue
+import ./schedule
 import ./shop
 import ./state { database }
 
@@ -32,8 +33,10 @@ fn show_form(_: Anyone) -> Response {
 }
 
 fn show_receipt(_: Anyone, id: Str) -> Response {
-  job = error.found(database.state().jobs.get(id))
-  layout.respond("Job {job.number}", customer_pages.receipt(shop.current(), job))
+  state = database.state()
+  job = error.found(state.jobs.get(id))
+  receipt = customer_pages.receipt(shop.current(), job, schedule.status_of(state, job))
+  layout.respond("Job {job.number}", receipt)
 }
 
 type Uploads {}

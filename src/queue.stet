@@ -1,7 +1,10 @@
 // The changes that take a job from its upload to its end.
+import error
 import server/attachments
 import server/saved_state { Tx }
-import ./state { FormId, Job, Order, State }
+import ./schedule
+import ./shop { Shop }
+import ./state { FormId, Job, JobRun, Order, StartedBatch, State }
 
 // Returns the job's id. A form that's sent twice, as by a double click, makes one job. One that was
 // edited in between makes two.
@@ -31,4 +34,40 @@ pub fn add_job(
   })
 
   id
+}
+
+// Only the next batch of the plan as it now is may start, since any other could make a job late.
+// Starting a batch again changes nothing.
+pub fn start_batch(edit state: State, shop: Shop, id: Str, now: Moment) {
+  if state.batches.has(id) { return }
+  if schedule.running(state, now) is not none {
+    fail error.conflict("Another batch is on the press. Finish that one first.")
+  }
+
+  plan = schedule.waiting(state, shop, now)
+  if plan.first()?.id != id {
+    fail error.conflict("That batch isn't next. Reload the queue.")
+  }
+
+  next = plan[0]
+  for line in next.lines {
+    state.jobs.put(line.job_id, Job { ..line.job, batch_id: next.id })
+  }
+
+  state.loaded = next.setup
+  state.batches.insert(next.id, StartedBatch {
+    setup: next.setup,
+    changes_over: next.changes_over,
+    jobs: next.lines.map(line => JobRun { job_id: line.job_id, minutes: line.minutes }),
+    started_at: now,
+    expected_end: next.ends,
+  })
+}
+
+// Finishing a batch again changes nothing.
+pub fn finish_batch(edit state: State, edit tx: Tx, id: Str) {
+  batch = state.batches.get(id) else fail error.conflict("That batch hasn't been started.")
+  if batch.finished_at is not none { return }
+
+  state.batches.put(id, StartedBatch { ..batch, finished_at: tx.now })
 }

@@ -3,34 +3,51 @@ import markup
 import ./schedule { Batch, Line }
 import ./shop { Shop }
 
-pub fn render(shop: Shop, waiting: [Batch]) -> Html {
+pub fn render(shop: Shop, running: Batch?, waiting: [Batch]) -> Html {
   job_count = waiting.sum(batch => batch.lines.size)
   changeovers = waiting.count(batch => batch.changes_over)
-  sections = waiting.map(batch => section(shop, batch))
+  on_press: Html = if running is some(batch) {
+    section(shop, batch, button("/batches/{batch.id}/finish", "Mark finished"))
+  } else {
+    "<p>The press is free.</p>"
+  }
+
+  var sections = List<Html>()
+  for at, batch in waiting {
+    is_next = at == 0 and running is none
+    action: Html = if is_next { button("/batches/{batch.id}/start", "Mark started") } else { "" }
+    sections.push(section(shop, batch, action))
+  }
 
   """
     <nav>
     <a href="/password">Change password</a>
-    <form method="post" action="/logout"><button>Sign out</button></form>
+    {button("/logout", "Sign out")}
     </nav>
+    {on_press}
     <p>Waiting: {job_count.with_noun("job", "jobs")} in {waiting.size.with_noun("batch", "batches")},
     with {changeovers.with_noun("changeover", "changeovers")}.</p>
     {sections}
     """
 }
 
-fn section(shop: Shop, batch: Batch) -> Html {
+fn button(path: Href, label: Str) -> Html {
+  "<form method='post' action='{path}'><button>{label}</button></form>"
+}
+
+fn section(shop: Shop, batch: Batch, action: Html) -> Html {
   changeover = if batch.changes_over { "beginning with a changeover" } else { "with no changeover" }
   rows = batch.lines.map(line => row(shop, batch, line))
 
   """
-    <section id="batch-{batch.id}">
-    <h2>{batch.setup.stock}, {batch.setup.finishing.name}</h2>
+    <section id="batch-{batch.id}" class="{batch.status.name}">
+    <h2>{batch.setup.stock}, {batch.setup.finishing.name} <small>{batch.status.name}</small></h2>
     <p>{shop.clock_time(batch.starts)} to {shop.clock_time(batch.ends)}, {changeover}</p>
     <table>
     <tr><th>Job</th><th>Customer</th><th>Artwork</th><th>Quantity</th><th>Minutes</th><th>Due</th></tr>
     {rows}
     </table>
+    {action}
     </section>
     """
 }

@@ -78,3 +78,8 @@ pub fn shown_batches(queue_page: Reply) -> List<ShownBatch> {
     ShownBatch { id: section.cut('"').0, jobs: cells[1..].map(cell => cell.cut('<').0).join(" ") }
   })
 }
+
+// `step` is "start" or "finish".
+pub fn ShownBatch.mark(self, client: TestClient, step: Str) -> Reply {
+  client.post("/batches/{@id}/{step}", "", :form)
+}

@@ -4,12 +4,15 @@ import sha256
 import ./batching
 import ./printing { RunMinutes, Setup }
 import ./shop { Shop }
-import ./state { Job, State }
+import ./state { Job, StartedBatch, State }
 
 pub data Line { job_id: Text, job: Job, minutes: RunMinutes }
 
+pub type Status = waiting | running | finished
+
 pub data Batch {
   id: Text,
+  status: Status,
   setup: Setup,
   changes_over: Bool,
   starts: Moment,
@@ -17,13 +20,30 @@ pub data Batch {
   lines: List<Line>,
 }
 
-pub fn Batch.is_late_for(self, job: Job) -> Bool { @ends > job.order.due }
+pub fn Batch.is_late_for(self, job: Job) -> Bool { @ends.round_down(1m) > job.order.due }
+
+pub fn status_of(state: State, job: Job) -> Status {
+  id = job.batch_id else return :waiting
+  started_status(state.batches.get(id) else panic("a started job's batch is stored"))
+}
+
+fn started_status(batch: StartedBatch) -> Status {
+  if batch.finished_at is none { :running } else { :finished }
+}
+
+pub fn running(state: State, now: Moment) -> Batch? {
+  for row in state.batches.all_by(it => it.running) {
+    return started(state, row.key(), row.value(), now)
+  }
+
+  none
+}
 
 // The batches of the waiting jobs, in the order that they're to run.
 pub fn waiting(state: State, shop: Shop, now: Moment) -> List<Batch> {
   press = batching.Press {
-    free_at: minute_of(now),
-    loaded: none,
+    free_at: minute_of(running(state, now)?.ends else now),
+    loaded: state.loaded,
     changeover_minutes: shop.changeover_minutes,
   }
 
@@ -34,12 +54,26 @@ pub fn waiting(state: State, shop: Shop, now: Moment) -> List<Batch> {
 
   batching.plan(press, queue).map(planned => Batch {
     id: batch_id(planned),
+    status: :waiting,
     setup: planned.setup,
     changes_over: planned.changes_over,
     starts: moment_of(planned.starts),
     ends: moment_of(planned.ends),
     lines: planned.jobs.map(job => line(state, job.id, job.minutes)),
   })
+}
+
+// A batch that has overrun is taken to be about to end.
+fn started(state: State, id: Str, batch: StartedBatch, now: Moment) -> Batch {
+  Batch {
+    id,
+    status: started_status(batch),
+    setup: batch.setup,
+    changes_over: batch.changes_over,
+    starts: batch.started_at,
+    ends: batch.finished_at else max(batch.expected_end, now),
+    lines: batch.jobs.map(run => line(state, run.job_id, run.minutes)),
+  }
 }
 
 fn to_plan(shop: Shop, id: Str, job: Job) -> batching.Job {

@@ -1,4 +1,5 @@
-import server/scenarios { anonymous, move_clock, send_sigterm, start }
+import tasks
+import server/scenarios { anonymous, move_clock, send_sigterm, start, stored_rows }
 import ./scenes { Upload, operator, send_mixed_jobs, shown_batches, with_server }
 
 test "the queue groups jobs by stock and finishing" with scenarios {
@@ -55,5 +56,81 @@ test "staff get the artwork, and nobody else does" with scenarios {
     expect not pat.get("/queue").body.contains("<b>")
 
     for path in ["{receipt}/artwork", "/queue"] { expect anonymous().get(path).status() == 401 }
+  })
+}
+
+test "the operator runs the batches in turn" with scenarios {
+  with_server(() => {
+    send_mixed_jobs()
+    pat = operator()
+    [gloss, matte] = shown_batches(pat.get("/queue")) else panic("there are two batches")
+    expect pat.get("/queue").body.count("/start") == 1
+    expect pat.get("/queue").contains("/batches/{gloss.id}/start")
+    expect matte.mark(pat, "start").status() == 409
+    expect gloss.mark(pat, "finish").status() == 409
+    expect gloss.mark(anonymous(), "start").status() == 401
+
+    expect gloss.mark(pat, "start").status() == 303
+    expect pat.get("/queue").contains("/batches/{gloss.id}/finish")
+    expect not pat.get("/queue").contains("/start")
+    expect matte.mark(pat, "start").status() == 409
+    expect gloss.mark(anonymous(), "finish").status() == 401
+
+    expect gloss.mark(pat, "finish").status() == 303
+    expect shown_batches(pat.get("/queue")) == [matte]
+    for step in ["start", "finish"] { expect matte.mark(pat, step).status() == 303 }
+    expect shown_batches(pat.get("/queue")).is_empty()
+  })
+}
+
+test "a receipt follows its job" with scenarios {
+  with_server(() => {
+    (receipt, pat) = (Upload {}.send().header("location"), operator())
+    batch = shown_batches(pat.get("/queue"))[0]
+    expect anonymous().get(receipt).contains("in the queue")
+    _ = batch.mark(pat, "start")
+    expect anonymous().get(receipt).contains("on the press")
+    _ = batch.mark(pat, "finish")
+    expect anonymous().get(receipt).contains("Your job is done")
+  })
+}
+
+test "waiting jobs are planned from the end of the running batch, with its setup" with scenarios {
+  with_server(() => {
+    _ = Upload {}.send()
+    pat = operator()
+    _ = shown_batches(pat.get("/queue"))[0].mark(pat, "start")
+    _ = Upload {}.send()
+    expect shown_batches(pat.get("/queue")).map(batch => batch.jobs) == ["1", "2"]
+    expect pat.get("/queue").contains("09:41 to 2027-03-01 10:11, with no changeover")
+
+    move_clock(1h)  // The running batch has overrun.
+    expect pat.get("/queue").contains("10:01 to 2027-03-01 10:31, with no changeover")
+  })
+}
+
+test "a batch from an old page isn't started once it would make a job late" with scenarios {
+  with_server(() => {
+    send_mixed_jobs()
+    pat = operator()
+    gloss = shown_batches(pat.get("/queue"))[0]
+    move_clock(40m)
+    expect gloss.mark(pat, "start").status() == 409
+    expect stored_rows("batches").is_empty()
+  })
+}
+
+test "starts and an upload at the same time leave each job in one batch" with scenarios {
+  with_server(() => {
+    _ = Upload {}.send()
+    pat = operator()
+    batch = shown_batches(pat.get("/queue"))[0]
+    replies = simulate(only: [], () => tasks.map_index(3, i => {
+      if i == 0 { Upload {}.send() } else { batch.mark(pat, "start") }
+    }))
+
+    was_started = replies[1..].any(reply => reply.status() == 303)
+    shown = shown_batches(pat.get("/queue")).map(it => it.jobs).join(", ")
+    expect shown == if was_started { "1, 2" } else { "1 2" }
   })
 }

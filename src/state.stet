@@ -2,7 +2,7 @@
 import server/attachments
 import server/saved_state { Tx }
 import server/store
-import ./printing { CopiesPerHour, Quantity, Setup }
+import ./printing { CopiesPerHour, Quantity, RunMinutes, Setup }
 
 // What a customer asked for.
 pub data Order {
@@ -20,6 +20,7 @@ pub data Job {
   artwork: attachments.File,
   artwork_name: Text,
   form_id: FormId?,
+  batch_id: Text? = none,  // none while it's waiting
 }
 
 pub type FormId = Text where 1 <= it.size <= 100
@@ -28,14 +29,36 @@ pub data JobIndexes { waiting: store.Index<Int>, form_id: store.Index<Text> }
 
 pub JobIndexes is store.Indexes<Text, Job> {
   fn add_keys(edit self, _id: Text, job: Job) {
-    @waiting.add(job.number)
+    if job.batch_id is none { @waiting.add(job.number) }
     if job.form_id is some(form_id) { @form_id.add(form_id) }
+  }
+}
+
+// A batch is stored once it has been started, and its jobs are fixed from then on.
+pub data StartedBatch {
+  setup: Setup,
+  changes_over: Bool,
+  jobs: List<JobRun>,
+  started_at: Moment,
+  expected_end: Moment,
+  finished_at: Moment? = none,
+}
+
+pub data JobRun { job_id: Text, minutes: RunMinutes }
+
+pub data BatchIndexes { running: store.Index<Moment>, finished: store.Index<Moment> }
+
+pub BatchIndexes is store.Indexes<Text, StartedBatch> {
+  fn add_keys(edit self, _id: Text, batch: StartedBatch) {
+    if batch.finished_at is some(at) { @finished.add(at) } else { @running.add(batch.started_at) }
   }
 }
 
 pub type State {
   pub jobs: store.Table<Text, Job, store.InMemory, JobIndexes> = store.Table(),
+  pub batches: store.Table<Text, StartedBatch, store.InMemory, BatchIndexes> = store.Table(),
   pub last_job_number: Int = 0,
+  pub loaded: Setup? = none,  // the setup of the last batch that was started
 }
 
 pub State is store.Tables
@@ -47,7 +70,7 @@ pub State is saved_state.Stored {
   keeps_members = true
 
   fn rules(before: State, after: State, edit tx: Tx) {
-    State { jobs, last_job_number: _ } = after
+    State { jobs, batches, last_job_number: _, loaded: _ } = after
 
     keeps_order = jobs.all_changes(before.jobs, (_, old_job, new_job) => match (old_job, new_job) {
       (some(was), some(job)) => job.order == was.order and job.artwork == was.artwork
@@ -55,5 +78,21 @@ pub State is saved_state.Stored {
     })
 
     tx.guard_rule("a job keeps its order and its artwork", keeps_order)
+
+    printed_once = jobs.all_changes(before.jobs, (_, old_job, new_job) => match (old_job, new_job) {
+      (some(was), some(job)) => was.batch_id is none or job.batch_id == was.batch_id
+      _ => true
+    })
+
+    tx.guard_rule("a job that has been started stays in its batch", printed_once)
+
+    finished_once = batches.all_changes(before.batches, (_, old_batch, new_batch) => {
+      old_batch?.finished_at is none or new_batch is none or new_batch == old_batch
+    })
+
+    tx.guard_rule("a finished batch doesn't change", finished_once)
+
+    running = batches.all_by(it => it.running).count()
+    tx.guard_rule("the press runs one batch at a time", running <= 1)
   }
 }

@@ -12,5 +12,7 @@
   nav { display: flex; flex-wrap: wrap; gap: 1.5rem; align-items: center; }
   table { width: 100%; border-collapse: collapse; }
   th, td { text-align: left; padding: 0.3rem 0.6rem 0.3rem 0; border-top: 1px solid #e4e7ec; overflow-wrap: anywhere; }
+  small { color: #566072; font-weight: normal; }
+  .running { border: 2px solid #1f7a4d; }
   .late { color: #b3261e; }
 </style>
