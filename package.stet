@@ -6,3 +6,4 @@ limits src/main.stet
   may read $BACKUP_SENT, $SHOP, /etc/localtime, /usr/share/zoneinfo, shop.json
   // `including` lets an operator link a subfolder to another disk, which they name in MORE_DATA.
   may edit ($DATA or data) including $MORE_DATA
+  may connect to $SMTP

@@ -8,6 +8,7 @@ import server/members
 import server/saved_state
 import ./accounts
 import ./customers
+import ./done_mail { Mailer }
 import ./layout
 import ./shop
 import ./staff
@@ -22,10 +23,13 @@ const store_options = saved_state.Options {
   },
 }
 
-fn add_routes(edit router: http.Router<Text>) {
+fn add_routes(edit router: http.Router<Text>, mailer: Mailer) {
+  from mailer
+
   accounts.add_routes(edit router)
   customers.add_routes(edit router)
   staff.add_routes(edit router)
+  router.background(() => mailer.send_queued())
   router.health("/healthz", () => true)
 }
 
@@ -41,6 +45,7 @@ fn main() {
 
   // The settings are checked first, since opening the data may upgrade it.
   http_config.validate(host)
+  mailer = done_mail.load_mailer()
   with settings.Given = settings.give(shop.load()),
       saved_state.Store = database.open(store_options) {
     members.add_admin_from_env("STAFF_NAME", "STAFF_PASSWORD", database, accounts.staff_role)
@@ -50,7 +55,7 @@ fn main() {
       http_config,
       sign_in,
       layout.error_page,
-      add_routes,
+      router => add_routes(edit router, mailer),
       store: database.upkeep(),
     )
   }

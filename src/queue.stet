@@ -2,6 +2,7 @@
 import error
 import server/attachments
 import server/saved_state { Tx }
+import ./done_mail
 import ./schedule
 import ./shop { Shop }
 import ./state { FormId, Job, JobRun, Order, StartedBatch, State }
@@ -64,10 +65,14 @@ pub fn start_batch(edit state: State, shop: Shop, id: Str, now: Moment) {
   })
 }
 
-// Finishing a batch again changes nothing.
+// The mail is queued in the same change, so a crash can't lose it. Finishing a batch again changes
+// nothing.
 pub fn finish_batch(edit state: State, edit tx: Tx, id: Str) {
   batch = state.batches.get(id) else fail error.conflict("That batch hasn't been started.")
   if batch.finished_at is not none { return }
 
   state.batches.put(id, StartedBatch { ..batch, finished_at: tx.now })
+  for run in batch.jobs {
+    done_mail.add(edit tx, state.jobs.get(run.job_id) else panic("a batch's jobs are stored"))
+  }
 }

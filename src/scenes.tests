@@ -1,7 +1,7 @@
 // Helpers for the tests that run the real server on a simulated network, disk and clock. Each scene
 // begins on 2027-03-01, just after 09:00 UTC.
 import multipart
-import server/scenarios { Reply, TestClient, anonymous, as_user }
+import server/scenarios { Reply, TestClient, anonymous, as_user, mail_relay_address }
 import ./main
 
 // A job of gloss takes a minute for each copy, and one of matte takes two.
@@ -14,7 +14,12 @@ const later_shop_file =
 pub fn with_server(scene: fn()) {
   scenarios.run(
     main.main,
-    settings: ["STAFF_NAME=pat", "STAFF_PASSWORD=ink and paper"],
+    settings: [
+      "STAFF_NAME=pat",
+      "STAFF_PASSWORD=ink and paper",
+      "SMTP={mail_relay_address("smtp")}",
+      "MAIL_FROM=shop@example.com",
+    ],
     files: [("shop.json", shop_file), ("faster-gloss-only.json", later_shop_file)],
     scene,
   )

@@ -67,6 +67,7 @@ pub const database = saved_state.Database<State>.new()
 
 pub State is saved_state.Stored {
   keeps_files = true
+  keeps_jobs = true
   keeps_members = true
 
   fn rules(before: State, after: State, edit tx: Tx) {

@@ -1,0 +1,69 @@
+// Tells a customer that their job is done.
+import error
+import json { Json }
+import settings
+import smtp
+import server/jobs
+import server/mail
+import server/saved_state { Tx }
+import ./state { database, Job }
+
+// It holds the whole mail, so every try sends the same one, even if the job has been removed.
+data DoneMail { to: Text, subject: Text, text: Text }
+DoneMail is Json { is_saved = true }
+
+data DoneMails {}
+
+DoneMails is jobs.Queue {
+  name = "done_mails"
+  Value = DoneMail
+}
+
+// Nobody has confirmed the address, so the mail has no words of the uploader's own.
+pub fn add(edit tx: Tx, job: Job) {
+  order = job.order
+  DoneMails {}.add(edit tx, "shop", DoneMail {
+    to: order.email,
+    subject: "Your print job {job.number} is done",
+    text: """
+      Your print job {job.number} is done.
+
+      Paper stock: {order.setup.stock}
+      Finishing: {order.setup.finishing.name}
+      Quantity: {order.quantity.with_commas()}
+      """,
+  })
+}
+
+pub type Mailer { relay: mail.Relay, sender: smtp.Address }
+
+pub fn load_mailer() -> Mailer {
+  sender = settings.parsed("MAIL_FROM", smtp.Address.parse, "an email address")
+    else fail settings.invalid("MAIL_FROM", "it isn't set")
+  relay = if settings.has("SMTP_LOGIN") {
+    mail.relay("SMTP").with_login_from_env("SMTP_LOGIN")
+  } else {
+    mail.relay("SMTP")
+  }
+
+  Mailer { relay, sender }
+}
+
+// Runs until the server stops.
+pub fn Mailer.send_queued(self) {
+  options = jobs.Options { try_timeout: mail.try_timeout }
+  DoneMails {}.run_calls(database, :one_peer, queued => @send(queued), options)
+}
+
+fn Mailer.send(self, queued: jobs.Job<DoneMail>) {
+  address = smtp.Address.parse_international(queued.value.to)
+    else fail jobs.give_up(error.other("the customer's address can't be read"))
+  message = smtp.Mail {
+    sender: smtp.Mailbox { name: "", address: @sender },
+    to: [smtp.Mailbox { name: "", address }],
+    subject: queued.value.subject,
+    text: queued.value.text,
+  }
+
+  jobs.require_sent(mail.try_send_smtp(@relay, queued.idempotency_key, message))
+}
