@@ -21,6 +21,10 @@ pub fn render(shop: Shop, running: Batch?, waiting: [Batch]) -> Html {
 
   """
     <nav>
+    <a href="/schedule.csv">Today's schedule</a>
+    <form action="/schedule.csv">
+      <input type="date" name="day" aria-label="Day" required> <button>That day's schedule</button>
+    </form>
     <a href="/password">Change password</a>
     {button("/logout", "Sign out")}
     </nav>

@@ -63,6 +63,21 @@ pub fn waiting(state: State, shop: Shop, now: Moment) -> List<Batch> {
   })
 }
 
+// The batches that were on the press, or are to be, at any time from `from` until just before
+// `until`.
+pub fn between(state: State, shop: Shop, now: Moment, from: Moment, until: Moment) -> List<Batch> {
+  var batches = List<Batch>()
+  for row in state.batches.all_by(it => it.finished).from(from) {
+    finished = row.value()
+    if finished.started_at < until { batches.push(started(state, row.key(), finished, now)) }
+  }
+
+  if running(state, now) is some(batch) { batches.push(batch) }
+  batches.append(waiting(state, shop, now))
+  batches.retain(batch => batch.starts < until and (batch.starts >= from or batch.ends > from))
+  batches
+}
+
 // A batch that has overrun is taken to be about to end.
 fn started(state: State, id: Str, batch: StartedBatch, now: Moment) -> Batch {
   Batch {

@@ -1,8 +1,11 @@
 // The routes for the shop's staff.
 import error
+import time
 import server/attachments
 import server/http { Request, Response, Staff }
+import server/sheets
 import server/verbs { Verbs }
+import ./day_sheet
 import ./layout
 import ./queue
 import ./queue_page
@@ -16,6 +19,7 @@ pub fn add_routes(edit router: http.Router<Text>) {
   // These may go through the whole queue.
   router.with(http.Options { cpu: 5s }, group => {
     group.read("GET /queue", show_queue)
+    group.read("GET /schedule.csv", download_schedule)
     group.write("POST /batches/:id/start", start_batch)
     group.write("POST /batches/:id/finish", finish_batch)
   })
@@ -32,6 +36,20 @@ fn show_queue(_: Staff<Text>, request: Request) -> Response {
   })
 
   layout.respond("Press queue", content)
+}
+
+data WantedDay is http.Query { day: time.Date? }
+
+fn download_schedule(_: Staff<Text>, request: Request, wanted: WantedDay) -> Response {
+  (settings, now) = (shop.current(), Clock.now())
+  day = wanted.day else settings.zone.to_local(now).date
+  next_day = error.check_field("day", day.plus_days(1), "is too far ahead")
+  (from, until) = (settings.zone.start_of_day(day), settings.zone.start_of_day(next_day))
+
+  database.read(request, state => {
+    batches = schedule.between(state, settings, now, from, until)
+    sheets.download("schedule-{day}.csv", day_sheet.write(settings, batches))
+  })
 }
 
 fn start_batch(caller: Staff<Text>, request: Request, id: Str) -> Response {
