@@ -4,15 +4,17 @@ import system
 import server/attachments
 import server/auth
 import server/http
+import server/jobs
 import server/members
-import server/saved_state
+import server/saved_state { Tx }
 import ./accounts
 import ./customers
 import ./done_mail { Mailer }
 import ./layout
+import ./queue
 import ./shop
 import ./staff
-import ./state { database }
+import ./state { database, State }
 
 const store_options = saved_state.Options {
   members: members.Options { token_transport: :cookie },
@@ -30,7 +32,13 @@ fn add_routes(edit router: http.Router<Text>, mailer: Mailer) {
   customers.add_routes(edit router)
   staff.add_routes(edit router)
   router.background(() => mailer.send_queued())
+  router.background(() => jobs.every(database, "sweep", 1h, sweep))
   router.health("/healthz", () => true)
+}
+
+fn sweep(edit state: State, edit tx: Tx) {
+  kept_for = shop.current().keep_finished_for else return
+  queue.remove_finished_before(edit state, tx.now - kept_for)
 }
 
 fn sign_in(request: http.SignInRequest) -> auth.SignIn<Text> {

@@ -7,6 +7,9 @@ import ./schedule
 import ./shop { Shop }
 import ./state { FormId, Job, JobRun, Order, StartedBatch, State }
 
+// Anyone can upload, and the time that planning takes can grow with the square of this.
+const max_waiting_jobs = 5_000
+
 // Returns the job's id. A form that's sent twice, as by a double click, makes one job. One that was
 // edited in between makes two.
 pub fn add_job(
@@ -24,6 +27,10 @@ pub fn add_job(
     }
   }
 
+  if state.jobs.all_by(it => it.waiting).count() >= max_waiting_jobs {
+    fail error.conflict("The queue is full. Please try again later.")
+  }
+
   id = tx.new_id()
   state.last_job_number += 1
   state.jobs.insert(id, Job {
@@ -35,6 +42,13 @@ pub fn add_job(
   })
 
   id
+}
+
+// The store deletes the artwork along with the row.
+pub fn remove_waiting_job(edit state: State, id: Str) {
+  job = error.found(state.jobs.get(id))
+  if job.batch_id is not none { fail error.conflict("That job has already been started.") }
+  state.jobs.remove(id)
 }
 
 // Only the next batch of the plan as it now is may start, since any other could make a job late.
@@ -74,5 +88,20 @@ pub fn finish_batch(edit state: State, edit tx: Tx, id: Str) {
   state.batches.put(id, StartedBatch { ..batch, finished_at: tx.now })
   for run in batch.jobs {
     done_mail.add(edit tx, state.jobs.get(run.job_id) else panic("a batch's jobs are stored"))
+  }
+}
+
+// Other writers wait for a sweep, so one stops at about this many jobs and leaves the rest.
+const max_jobs_per_sweep = 2_000
+
+pub fn remove_finished_before(edit state: State, cutoff: Moment) {
+  var removed = 0
+  expired =
+    state.batches.all_by(it => it.finished).before(cutoff).limit(max_jobs_per_sweep).to_list()
+  for (id, batch) in expired {
+    for run in batch.jobs { state.jobs.remove(run.job_id) }
+    state.batches.remove(id)
+    removed += batch.jobs.size
+    if removed >= max_jobs_per_sweep { return }
   }
 }

@@ -48,7 +48,7 @@ fn section(shop: Shop, batch: Batch, action: Html) -> Html {
     <h2>{batch.setup.stock}, {batch.setup.finishing.name} <small>{batch.status.name}</small></h2>
     <p>{shop.clock_time(batch.starts)} to {shop.clock_time(batch.ends)}, {changeover}</p>
     <table>
-    <tr><th>Job</th><th>Customer</th><th>Artwork</th><th>Quantity</th><th>Minutes</th><th>Due</th></tr>
+    <tr><th>Job</th><th>Customer</th><th>Artwork</th><th>Quantity</th><th>Minutes</th><th>Due</th><th></th></tr>
     {rows}
     </table>
     {action}
@@ -59,11 +59,17 @@ fn section(shop: Shop, batch: Batch, action: Html) -> Html {
 fn row(shop: Shop, batch: Batch, line: Line) -> Html {
   job = line.job
   warning: Html = if batch.is_late_for(job) { " <strong class='late'>late</strong>" } else { "" }
+  confirm = button("/jobs/{line.job_id}/remove", "Delete job {job.number}")
+  removal: Html = if batch.status is :waiting {
+    "<details><summary>Remove</summary>{confirm}</details>"
+  } else {
+    ""
+  }
 
   """
     <tr><td class="job">{job.number}</td><td>{job.order.email}</td>
     <td><a href="/jobs/{line.job_id}/artwork">{job.artwork_name}</a></td>
     <td>{job.order.quantity.with_commas()}</td><td>{line.minutes}</td>
-    <td>{shop.clock_time(job.order.due)}{warning}</td></tr>
+    <td>{shop.clock_time(job.order.due)}{warning}</td><td>{removal}</td></tr>
     """
 }

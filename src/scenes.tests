@@ -8,8 +8,8 @@ import ./main
 pub const shop_file =
   `{"copies_per_hour":{"gloss":60,"matte":30},"changeover_minutes":10,"max_artwork_bytes":1000}`
 
-const later_shop_file =
-  `{"copies_per_hour":{"gloss":120},"changeover_minutes":10,"max_artwork_bytes":1000}`
+// Gloss is faster, matte has been dropped, and finished jobs are only kept for a while.
+const later_shop_file = `{"copies_per_hour":{"gloss":120},"changeover_minutes":10,"max_artwork_bytes":1000,"keep_finished_days":2}`
 
 pub fn with_server(scene: fn()) {
   scenarios.run(
@@ -20,7 +20,7 @@ pub fn with_server(scene: fn()) {
       "SMTP={mail_relay_address("smtp")}",
       "MAIL_FROM=shop@example.com",
     ],
-    files: [("shop.json", shop_file), ("faster-gloss-only.json", later_shop_file)],
+    files: [("shop.json", shop_file), ("later-shop.json", later_shop_file)],
     scene,
   )
 }

@@ -8,16 +8,20 @@ import ./printing { ChangeoverMinutes, CopiesPerHour, Stock }
 // An upload is held in memory until it has been checked, so the limit itself has a ceiling.
 pub type ArtworkLimit = Int where 1 <= it <= 500_000_000
 
+type Days = Int where 1 <= it <= 36_500
+
 data ShopFile is Json {
   copies_per_hour: Map<Stock, CopiesPerHour>,
   changeover_minutes: ChangeoverMinutes,
   max_artwork_bytes: ArtworkLimit,
+  keep_finished_days: Days?,
 }
 
 pub data Shop {
   copies_per_hour: Map<Stock, CopiesPerHour>,  // A stock is known if it has a rate here.
   changeover_minutes: ChangeoverMinutes,
   max_artwork_bytes: ArtworkLimit,
+  keep_finished_for: Duration? = none,  // none keeps finished jobs forever
   zone: zone.Zone,
 }
 
@@ -29,6 +33,7 @@ pub fn load() -> Shop {
     copies_per_hour: file.copies_per_hour,
     changeover_minutes: file.changeover_minutes,
     max_artwork_bytes: file.max_artwork_bytes,
+    keep_finished_for: file.keep_finished_days.map(days => 24h * days),
     zone: zone.local(system.time_zone()),
   }
 }

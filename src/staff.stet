@@ -15,6 +15,7 @@ import ./state { database }
 
 pub fn add_routes(edit router: http.Router<Text>) {
   router.stream("GET /jobs/:id/artwork", download_artwork)
+  router.write("POST /jobs/:id/remove", remove_job)
 
   // These may go through the whole queue.
   router.with(http.Options { cpu: 5s }, group => {
@@ -62,6 +63,13 @@ fn start_batch(caller: Staff<Text>, request: Request, id: Str) -> Response {
 fn finish_batch(caller: Staff<Text>, request: Request, id: Str) -> Response {
   database.write(request, caller, (state, tx) => {
     queue.finish_batch(edit state, edit tx, id)
+    http.redirect("/queue")
+  })
+}
+
+fn remove_job(caller: Staff<Text>, request: Request, id: Str) -> Response {
+  database.write(request, caller, (state, _) => {
+    queue.remove_waiting_job(edit state, id)
     http.redirect("/queue")
   })
 }

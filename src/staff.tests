@@ -1,5 +1,8 @@
 import tasks
-import server/scenarios { anonymous, move_clock, send_sigterm, start, stored_rows }
+import server/scenarios {
+  anonymous, becomes_true, count_files_containing, move_clock, send_sigterm, start, stored_rows,
+  wait,
+}
 import ./scenes { Upload, operator, send_mixed_jobs, shown_batches, with_server }
 
 test "the queue groups jobs by stock and finishing" with scenarios {
@@ -38,7 +41,7 @@ test "a waiting job follows its stock's rate, and stays if the stock is dropped"
   with_server(() => {
     send_mixed_jobs()
     send_sigterm()
-    start(["SHOP=faster-gloss-only.json"])
+    start(["SHOP=later-shop.json"])
 
     page = operator().get("/queue")
     expect page.contains("09:01 to 2027-03-01 09:41") and page.contains("09:41 to 2027-03-01 10:51")
@@ -132,5 +135,52 @@ test "starts and an upload at the same time leave each job in one batch" with sc
     was_started = replies[1..].any(reply => reply.status() == 303)
     shown = shown_batches(pat.get("/queue")).map(it => it.jobs).join(", ")
     expect shown == if was_started { "1, 2" } else { "1 2" }
+  })
+}
+
+test "staff remove a waiting job with its artwork, but not one that has started" with scenarios {
+  with_server(() => {
+    started = Upload { artwork: "wanted art" }.send().header("location")
+    pat = operator()
+    _ = shown_batches(pat.get("/queue"))[0].mark(pat, "start")
+    junk = Upload { artwork: "junk art" }.send().header("location")
+
+    expect anonymous().post("{junk}/remove", "", :form).status() == 401
+    expect pat.post("{started}/remove", "", :form).status() == 409
+    expect pat.post("{junk}/remove", "", :form).status() == 303
+    expect pat.post("{junk}/remove", "", :form).status() == 404
+    expect shown_batches(pat.get("/queue")).map(batch => batch.jobs) == ["1"]
+    expect becomes_true(1m, () => count_files_containing("junk art") == 0)
+    expect pat.get("{started}/artwork").body == "wanted art"
+  })
+}
+
+test "finished jobs are kept until the shop says otherwise, and others always" with scenarios {
+  with_server(() => {
+    receipts = ["folding", "binding", "lamination"].map(finishing => {
+      Upload { finishing, artwork: "art for {finishing}" }.send().header("location")
+    })
+
+    pat = operator()
+    batches = shown_batches(pat.get("/queue"))
+    for step in ["start", "finish"] { _ = batches[0].mark(pat, step) }
+    _ = batches[1].mark(pat, "start")
+
+    move_clock(50h)
+    wait(5s)
+    expect receipts.map(path => pat.get("{path}/artwork").status()) == [200, 200, 200]
+
+    _ = batches[1].mark(pat, "finish")
+    send_sigterm()
+    start(["SHOP=later-shop.json"])
+    move_clock(47h)
+    wait(5s)
+    expect receipts.map(path => pat.get("{path}/artwork").status()) == [404, 200, 200]
+    expect becomes_true(1m, () => count_files_containing("art for folding") == 0)
+
+    move_clock(2h)
+    wait(5s)
+    expect receipts.map(path => pat.get("{path}/artwork").status()) == [404, 404, 200]
+    expect stored_rows("batches").is_empty()
   })
 }

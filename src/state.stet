@@ -82,6 +82,7 @@ pub State is saved_state.Stored {
 
     printed_once = jobs.all_changes(before.jobs, (_, old_job, new_job) => match (old_job, new_job) {
       (some(was), some(job)) => was.batch_id is none or job.batch_id == was.batch_id
+      (some(was), none) => not (was.batch_id is some(id) and batches.has(id))
       _ => true
     })
 

@@ -51,6 +51,9 @@ test "a job that has been started stays in its batch" {
   expect may_edit_job("waiting", job => job.batch_id = "running")
   expect not may_edit_job("running", job => job.batch_id = none)
   expect not may_edit_job("finished", job => job.batch_id = "running")
+
+  expect is_allowed(state => state.jobs.remove("waiting"))
+  expect not is_allowed(state => state.jobs.remove("running"))
 }
 
 test "a finished batch doesn't change" {
