@@ -45,6 +45,15 @@ Uploads is http.Limit { rate = rate.Rate { name: "uploads", n: 120, per: 1h } }
 // The form is read whole, since its fields may follow the file, and nothing may reach the disk
 // until they've all been checked.
 fn upload(_: Anyone<Uploads>, form: multipart.Form) -> Response {
+  // Nothing is stored until the order and the size of each file have been accepted.
+  claim before attachments.create_many(_, _, _, contents, _, _) {
+    order_form.read_order returned _
+      and contents.size == 1
+      and order_form.check_artwork_size(size: contents[0].size) returned _
+  }
+
+  claim never uses files except [attachments.create_many]
+
   settings = shop.current()
   order = order_form.read_order(settings, form.fields, Clock.now())
   artwork =

@@ -8,6 +8,8 @@ import ./shop { Shop }
 import ./state { FormId, Order }
 
 pub fn read_order(shop: Shop, fields: multipart.Fields, now: Moment) -> Order {
+  claim if succeeds { shop.copies_per_hour.has(result.setup.stock) }
+
   (stock, copies_per_hour) = known_stock(shop, required(fields, "stock"))
   finishing = error.check_field(
     "finishing",

@@ -57,7 +57,7 @@ pub fn Upload.send(self) -> Reply {
 }
 
 pub fn post_form(parts: [multipart.Part]) -> Reply {
-  form = multipart.encode(parts)
+  form = multipart.encode(parts) catch _ { panic("a test made a bad form") }
   anonymous()
     .with_header("content-type", form.content_type)
     .call_with_bytes("POST", "/jobs", form.body)

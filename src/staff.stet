@@ -14,6 +14,8 @@ import ./shop
 import ./state { database }
 
 pub fn add_routes(edit router: http.Router<Text>) {
+  claim before http.Router.adds(_, route, _) { route.entry is :staff }
+
   router.stream("GET /jobs/:id/artwork", download_artwork)
   router.write("POST /jobs/:id/remove", remove_job)
 
