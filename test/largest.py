@@ -1,0 +1,126 @@
+#!/usr/bin/env python3
+"""Runs the built server with the largest artwork and the longest queue that it allows."""
+import csv
+import http.client
+import io
+import json
+import os
+import re
+import subprocess
+import time
+from concurrent.futures import ThreadPoolExecutor
+
+PORT = int(os.environ["PORT"])
+MAX_ARTWORK = 500_000_000
+MAX_WAITING = 5_000
+STOCKS = [f"stock-{n}" for n in range(40)]
+
+
+def start():
+    settings = {
+        "STAFF_NAME": "pat",
+        "STAFF_PASSWORD": "ink and paper",
+        "SMTP": f"127.0.0.1:{PORT + 1}",  # Nothing listens there, so mail stays queued.
+        "MAIL_FROM": "shop@example.com",
+        "TZ": "UTC",
+        # So that each upload can come from its own address, and stay within the rate limit.
+        "STET_BEHIND_PROXY": "http",
+        "HOSTS": "127.0.0.1",
+    }
+    with open("server.log", "a") as log:
+        server = subprocess.Popen(
+            [os.environ["PROGRAM"]], env=os.environ | settings, stdout=subprocess.PIPE, stderr=log
+        )
+    assert server.stdout.readline().startswith(b"ready"), open("server.log").read()
+    return server
+
+
+def call(method, path, status, body=None, headers={}):
+    connection = http.client.HTTPConnection("127.0.0.1", PORT, timeout=120)
+    connection.request(method, path, body, {"x-forwarded-for": "192.0.2.1"} | headers)
+    response = connection.getresponse()
+    content = response.read()
+    connection.close()
+    assert response.status == status, (method, path, response.status, content[-300:])
+    return response.headers, content
+
+
+def upload(number, stock, status=303, artwork=b"art"):
+    fields = {
+        "email": f"customer{number}@example.com",
+        "stock": stock,
+        "finishing": "folding",
+        "quantity": "100",
+        "due": "9000-01-01T00:00",
+    }
+    part = '--edge\r\ncontent-disposition: form-data; name="{}"{}\r\n\r\n'
+    head = "".join(part.format(name, "") + value + "\r\n" for name, value in fields.items())
+    head += part.format("artwork", f'; filename="{"n" * 200}.pdf"')
+    headers = {
+        "content-type": "multipart/form-data; boundary=edge",
+        "x-forwarded-for": f"198.18.{number // 256}.{number % 256}",
+    }
+    body = b"".join([head.encode(), artwork, b"\r\n--edge--\r\n"])
+    return call("POST", "/jobs", status, body, headers)[0]["location"]
+
+
+def log_in():
+    form = {"content-type": "application/x-www-form-urlencoded"}
+    headers, _ = call("POST", "/login", 303, "name=pat&password=ink+and+paper", form)
+    return {"cookie": headers["set-cookie"].split(";")[0]}
+
+
+def as_staff(method, path, status):
+    began = time.monotonic()
+    content = call(method, path, status, headers=staff)[1]
+    print(f"{method} {path}: {time.monotonic() - began:.2f} s")
+    return content
+
+
+def run_next_batch():
+    page = as_staff("GET", "/queue", 200).decode()
+    batch = re.search(r"/batches/\w+", page)[0]
+    as_staff("POST", f"{batch}/start", 303)
+    as_staff("POST", f"{batch}/finish", 303)
+    return page
+
+
+def fill_queue(stock_for):
+    with ThreadPoolExecutor(16) as pool:
+        list(pool.map(lambda number: upload(number, stock_for(number)), range(MAX_WAITING)))
+    upload(0, STOCKS[0], status=409)
+
+
+with open("shop.json", "w") as file:
+    rates = {stock: 6_000 for stock in STOCKS}
+    shop = {"copies_per_hour": rates, "changeover_minutes": 15, "max_artwork_bytes": MAX_ARTWORK}
+    json.dump(shop, file)
+
+server = start()
+try:
+    artwork = os.urandom(1_000_000) * (MAX_ARTWORK // 1_000_000)
+    upload(0, STOCKS[0], status=413, artwork=artwork + b"x")
+    receipt = upload(0, STOCKS[0], artwork=artwork)
+
+    # The job is really on the disk.
+    server.kill()
+    server.wait()
+    server = start()
+    staff = log_in()
+    assert as_staff("GET", f"{receipt}/artwork", 200) == artwork
+    as_staff("POST", f"{receipt}/remove", 303)
+
+    # The largest batch.
+    fill_queue(lambda _: STOCKS[0])
+    assert f"{MAX_WAITING} jobs in 1 batch" in run_next_batch().replace("5,000", "5000")
+    rows = csv.DictReader(io.StringIO(as_staff("GET", "/schedule.csv", 200).decode("utf-8-sig")))
+    assert len({row["job"] for row in rows}) == MAX_WAITING
+
+    # The slowest plan, in which each job passes about half of those before it.
+    fill_queue(lambda number: STOCKS[number % len(STOCKS)])
+    assert f"jobs in {len(STOCKS)} batches" in run_next_batch()
+
+    server.terminate()
+    assert server.wait(40) == 0
+finally:
+    server.kill()
