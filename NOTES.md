@@ -15,3 +15,20 @@
 5. A job that the shop has accepted keeps its artwork for as long as the job exists.
 6. I'm mailed when my job's batch is finished, and not before.
 7. Only staff see the queue, my address and my artwork, or work the press.
+
+## Other rules
+- The form also asks for an email address, which nobody confirms. Customers have no accounts.
+- A quantity is 1 to 1,000,000. Artwork may be any kind of file, but not an empty one.
+- A due time has to be in the future, but is accepted even if it can't be met. The queue then marks the job late.
+- A due time is on the shop's clock unless it has an offset, and its seconds are dropped. In a change of the clocks, it takes its earlier reading.
+- An address may try 120 uploads an hour, and then gets 429. With 5,000 jobs waiting, an upload gets 409.
+- A form that's sent again unchanged, with the same hidden `form_id`, leads to the first job and makes no other.
+- Jobs that are due in the same minute are in plain order by their arrival.
+- The press keeps the last batch's setup, even overnight. Its very first batch costs a changeover.
+- The schedule is planned afresh at each look, from the next whole minute or the running batch's expected end. A batch that has overrun is taken to be about to end.
+- A start gets 409 if the next batch's jobs have changed since the page was loaded. Repeating a start or a finish changes nothing, and neither can be undone.
+- A started batch isn't interrupted, even for an urgent job that comes later.
+- A new rate applies to waiting jobs. One whose stock has been dropped stays in the queue, at the rate from when it was ordered.
+- A customer isn't mailed when staff remove their job.
+- A mail that can't be sent is tried for three days, and then logged as given up. A crash while one is being sent may send it twice.
+- A day's spreadsheet has the batches that are on the press at any time in that day, so one that runs past midnight is in both days'.
