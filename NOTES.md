@@ -21,7 +21,7 @@
 - A quantity is 1 to 1,000,000. Artwork may be any kind of file, but not an empty one.
 - A due time has to be in the future, but is accepted even if it can't be met. The queue then marks the job late.
 - A due time is on the shop's clock unless it has an offset, and its seconds are dropped. In a change of the clocks, it takes its earlier reading.
-- An address may try 120 uploads an hour, and then gets 429. With 5,000 jobs waiting, an upload gets 409.
+- One IP address may try 120 uploads an hour, and then gets 429. With 5,000 jobs waiting, an upload gets 409.
 - A form that's sent again unchanged, with the same hidden `form_id`, leads to the first job and makes no other.
 - Jobs that are due in the same minute are in plain order by their arrival.
 - The press keeps the last batch's setup, even overnight. Its very first batch costs a changeover.

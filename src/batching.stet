@@ -51,6 +51,8 @@ fn running_order(press: Press, plain: [Job]) -> List<Slot> {
   for done, job in plain {
     invariant is_permutation(slots.map(slot => slot.job), plain[..done])
     invariant are_timed_slots(press, slots)
+
+    // A job is no later than in plain order when it's placed, and is then only held up until due.
     invariant every slot in slots { is_soon_enough(press, plain, slot.job, slot.ends) }
 
     // Where the two orders leave different setups on the press, this one is a changeover ahead. So
