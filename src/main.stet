@@ -1,4 +1,5 @@
 // A print shop's queue. NOTES.md lists the rules that must always hold.
+import io
 import settings
 import system
 import server/attachments
@@ -45,6 +46,13 @@ fn sign_in(request: http.SignInRequest) -> auth.SignIn<Text> {
   members.identify_caller(request, database.members())
 }
 
+// The library marks an upload in this folder until its row is saved, so that a restart can delete
+// one that has no row. But it doesn't sync the folder when it makes it, so a power failure during
+// the first upload could lose the mark, and leave the artwork on the disk for good.
+fn prepare_for_uploads() {
+  io.make_folders("{database.upload_folder().path}/blobs/-unfinished")
+}
+
 fn main() {
   system.private_file_modes()
   host = settings.host("HOST") else "127.0.0.1"
@@ -56,6 +64,7 @@ fn main() {
   mailer = done_mail.load_mailer()
   with settings.Given = settings.give(shop.load()),
       saved_state.Store = database.open(store_options) {
+    prepare_for_uploads()
     members.add_admin_from_env("STAFF_NAME", "STAFF_PASSWORD", database, accounts.staff_role)
     http.serve(
       host,
