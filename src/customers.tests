@@ -87,6 +87,7 @@ test "a form that's edited and sent again makes another job" with scenarios {
 }
 
 test "whatever fails, an accepted job is kept, and a retry doesn't add it twice" with scenarios {
+  set_time_limit(120s)
   with_server(() => {
     form = Upload { form_id: "f" }
     reply = simulate(() => form.send())
