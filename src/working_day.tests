@@ -1,0 +1,266 @@
+// Takes the real server through drawn days. After each step, the queue page, the spreadsheet and
+// the mail are judged by a model that's written from the spec, and calls none of the server's code.
+//
+// Times are minutes since midnight on the first day. The clock only moves by whole minutes, so it's
+// always a few seconds past one.
+import server/scenarios {
+  Checkpoint, TestClient, becomes_true, checkpoint, kill, move_clock, start,
+}
+import ./scenes { Upload, operator, with_server }
+
+const minutes_per_day = 24 * 60
+const changeover_minutes = 10
+
+// Few setups and close times, so that jobs compete and often tie.
+table Stock | minutes_per_copy: Int {
+  gloss     | 1
+  matte     | 2
+}
+
+type Finishing = folding | binding
+type Copies = Int where 1 <= it <= 20
+type Quarters = Int where 1 <= it <= 16
+data Wanted { stock: Stock, finishing: Finishing, copies: Copies, due_in: Quarters }
+
+type Pause = Int where 1 <= it <= 60
+type Step = upload(Wanted) | remove(u8) | start | finish | pass(Pause) | work_late | crash
+type Steps = List<Step> where it.size <= 14
+
+data Job { number: Int, setup: Text, copies: Int, minutes: Int, due: Int, receipt: Text }
+
+data Batch { status: Text, jobs: List<Job>, changes_over: Bool, starts: Int, ends: Int }
+
+data Shop {
+  now: Int = 9 * 60,
+  uploads: Int = 0,
+  waiting: List<Job> = [],  // in order of arrival
+  running: Batch? = none,
+  finished: List<Batch> = [],
+  loaded: Text = "",
+}
+
+fn clock_time(minute: Int) -> Text {
+  (day, hour) = (1 + minute / minutes_per_day, minute % minutes_per_day / 60)
+  "2027-03-{day.zero_pad(2)} {hour.zero_pad(2)}:{(minute % 60).zero_pad(2)}"
+}
+
+fn Job.email(self) -> Text { "customer{@number}@example.com" }
+
+// A batch that has overrun is about to end.
+fn Shop.on_press(self) -> Batch? { @running.map(it => Batch { ..it, ends: max(it.ends, @now) }) }
+
+fn Shop.free_at(self) -> Int { max(@running?.ends else 0, @now + 1) }
+
+// Runs each group of jobs in turn, from when the press is free.
+fn Shop.run(self, groups: [List<Job>]) -> List<Batch> {
+  var batches = List<Batch>(), clock = @free_at(), loaded = copy @loaded
+  for jobs in groups {
+    expect jobs.all(job => job.setup == jobs[0].setup)
+    changes_over = loaded != jobs[0].setup
+    ends = clock + jobs.sum(job => job.minutes) + if changes_over { changeover_minutes } else { 0 }
+    batches.push(Batch { status: "waiting", jobs, changes_over, starts: clock, ends })
+    (clock, loaded) = (ends, jobs[0].setup)
+  }
+
+  batches
+}
+
+fn Shop.expect_no_worse_than_plain(self, planned: [Batch]) {
+  plain = @run(@waiting.sorted_by(job => (job.due, job.number)).map(job => List.filled(1, job)))
+  expect planned.flat_map(batch => batch.jobs).sorted_by(job => job.number) == @waiting
+  expect planned.count(it => it.changes_over) <= plain.count(it => it.changes_over)
+  for alone in plain {
+    job = alone.jobs[0]
+    expect planned.any(batch => batch.jobs.has(job) and batch.ends <= max(job.due, alone.ends))
+  }
+}
+
+// The queue page
+
+fn texts_between(html: Str, before: Str, after: Str) -> List<Text> {
+  html.split_text(before).list()[1..].map(part => Text(part.cut_text(after).0))
+}
+
+fn Batch.expect_shown_in(self, section: Str) {
+  changeover = if @changes_over { "beginning with a changeover" } else { "with no changeover" }
+  expect section.contains("<h2>{@jobs[0].setup} <small>{@status}</small>")
+  expect section.contains("{clock_time(@starts)} to {clock_time(@ends)}, {changeover}")
+
+  rows = texts_between(section, `<td class="job">`, "</tr>")
+  expect rows.size == @jobs.size
+  for at, job in @jobs {
+    expect rows[at].starts_with("{job.number}</td><td>{job.email()}</td>")
+    expect rows[at].contains("{job.receipt}/artwork")
+    expect rows[at].contains("<td>{job.copies}</td><td>{job.minutes}</td>")
+    expect rows[at].contains(clock_time(job.due))
+    expect rows[at].contains(">late<") == (@ends > job.due)
+  }
+}
+
+// Takes only the grouping from the page. Returns the waiting batches, with the model's own times.
+fn Shop.judge_page(self, page: Str) -> List<Batch> {
+  var sections = texts_between(page, "<section ", "</section>")
+  if @on_press() is some(batch) { batch.expect_shown_in(sections.remove(0)) }
+
+  planned = @run(sections.map(section => {
+    texts_between(section, `<td class="job">`, "<").map(number => {
+      @waiting.first_where(job => "{job.number}" == number) else panic("job {number} isn't waiting")
+    })
+  }))
+
+  @expect_no_worse_than_plain(planned)
+  for at, batch in planned { batch.expect_shown_in(sections[at]) }
+  expect page.contains("Waiting: {@waiting.size.with_noun("job", "jobs")} in {planned.size} batch")
+  expect page.contains("with {planned.count(batch => batch.changes_over)} changeover")
+  planned
+}
+
+// The spreadsheet
+
+fn yes_or_no(is_so: Bool) -> Str {
+  if is_so { "yes" } else { "no" }
+}
+
+fn Shop.sheet_rows(self, planned: [Batch], day: Int) -> List<Text> {
+  var batches = copy @finished
+  if @on_press() is some(batch) { batches.push(batch) }
+  batches.extend(planned)
+
+  // A real end is a few seconds past its minute, and a planned one is on it.
+  batches.retain(batch => {
+    last_minute = if batch.status == "finished" { batch.ends } else { batch.ends - 1 }
+    is_overrun_today = batch.status == "running" and @now / minutes_per_day == day
+    is_overrun_today or batch.starts / minutes_per_day <= day <= last_minute / minutes_per_day
+  })
+
+  var rows = List<Text>()
+  for position, batch in batches {
+    for at, job in batch.jobs {
+      rows.push(
+        "{position + 1},{batch.status},{job.setup.replace(" ", "")},"
+          + "{yes_or_no(batch.changes_over and at == 0)},"
+          + "{clock_time(batch.starts)},{clock_time(batch.ends)},{job.number},{job.email()},"
+          + "flyer.pdf,{job.copies},{job.minutes},{clock_time(job.due)},"
+          + yes_or_no(batch.ends > job.due)
+      )
+    }
+  }
+
+  rows
+}
+
+fn Shop.judge_sheet(self, planned: [Batch], pat: TestClient, day: Int) {
+  sheet = pat.get("/schedule.csv?day={clock_time(day * minutes_per_day).cut(' ').0}")
+  expect sheet.body.replace("\"", "").lines()[1..].map(row => Text(row))
+    == @sheet_rows(planned, day)
+}
+
+// The mail
+
+fn Shop.judge_mail(self, since: Checkpoint) {
+  done = @finished.flat_map(batch => batch.jobs)
+  expect becomes_true(1s, () => since.outgoing_calls("MAIL").size >= done.size)
+  expect since.outgoing_calls("MAIL").size == done.size
+  for job in done { expect since.outgoing_calls("MAIL {job.email()}").size == 1 }
+}
+
+// The steps
+
+fn Shop.upload(edit self, wanted: Wanted) {
+  @uploads += 1
+  var job = Job {
+    number: @uploads,
+    setup: "{wanted.stock.name}, {wanted.finishing.name}",
+    copies: wanted.copies,
+    minutes: wanted.copies * wanted.stock.minutes_per_copy,
+    due: @now + 15 * wanted.due_in,
+    receipt: "",
+  }
+
+  form = Upload {
+    email: job.email(),
+    stock: wanted.stock.name,
+    finishing: wanted.finishing.name,
+    quantity: "{job.copies}",
+    due: clock_time(job.due).replace(" ", "T"),
+  }
+
+  job.receipt = form.send().header("location")
+  @waiting.push(job)
+}
+
+fn Shop.pass(edit self, minutes: Int) {
+  move_clock(1m * minutes)
+  @now += minutes
+}
+
+// Presses the page's button for "start" or "finish", which is there only if it should be.
+fn press_button(pat: TestClient, page: Str, step: Str, is_offered: Bool) {
+  paths = texts_between(page, "action='", "'").filter(path => path.ends_with("/{step}"))
+  expect paths.size == if is_offered { 1 } else { 0 }
+  for path in paths { expect pat.post(path, "", :form).status() == 303 }
+}
+
+fn Shop.take_step(edit self, step: Step, pat: TestClient, page: Str, planned: [Batch]) {
+  match step {
+    :upload(wanted) => @upload(wanted)
+    :remove(choice) => if not @waiting.is_empty() {
+      job = @waiting.remove(Int(choice) % @waiting.size)
+      expect pat.post("{job.receipt}/remove", "", :form).status() == 303
+    }
+    :start => {
+      press_button(pat, page, "start", @running is none and not planned.is_empty())
+      if @running is none and planned.first() is some(next) {
+        @running = Batch { ..next, status: "running", starts: @now }
+        @loaded = next.jobs[0].setup
+        @waiting.retain(job => not next.jobs.has(job))
+      }
+    }
+    :finish => {
+      press_button(pat, page, "finish", @running is not none)
+      if @running.take() is some(batch) {
+        @finished.push(Batch { ..batch, status: "finished", ends: @now })
+      }
+    }
+    :pass(minutes) => @pass(minutes)
+    :work_late => @pass(max(23 * 60 + 30 - @now, 0))
+    :crash => {
+      kill()
+      start([])
+    }
+  }
+}
+
+fn play_day(first_jobs: [Wanted], steps: [Step]) {
+  with_server(() => {
+    (pat, since) = (operator(), checkpoint())
+    var shop = Shop {}
+    for wanted in first_jobs { shop.upload(wanted) }
+
+    for at in 0..=steps.size {
+      page = pat.get("/queue").body
+      planned = shop.judge_page(page)
+      for day in 0..2 { shop.judge_sheet(planned, pat, day) }
+      shop.judge_mail(since)
+      if steps.get(at) is some(step) { shop.take_step(step, pat, page, planned) }
+    }
+  })
+}
+
+// A day that began with an empty queue would seldom have enough jobs to batch.
+test "the page and the sheet are never worse than plain order" (
+  first_jobs: [Wanted; 6],
+  steps: Steps,
+) with scenarios {
+  set_time_limit(120s)
+  play_day(first_jobs, steps)
+}
+
+test "a whole queue is worked through, and past midnight" (first_jobs: [Wanted; 5], pause: Pause)
+    with scenarios {
+  set_time_limit(120s)
+  var steps: List<Step> = [:work_late]
+  for wanted in first_jobs { steps.push(:upload(wanted)) }
+  for _ in first_jobs { steps.extend([:start, :pass(pause), :finish]) }
+  play_day([], steps)
+}
