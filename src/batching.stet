@@ -3,7 +3,7 @@
 // The jobs are placed in due-time order. Each follows the last job of its own setup, if every job
 // that this holds up is still on time, and otherwise goes at the end. Neighbors then become
 // batches.
-part batching_terms
+part batching_terms, batching_lemmas
 
 import ./printing { ChangeoverMinutes, RunMinutes, Setup }
 
@@ -31,14 +31,16 @@ pub fn plan(press: Press, queue: [Job]) -> List<Batch> {
 
   claim result.count(batch => batch.changes_over) <= changeovers(press, plain_order(queue))
 
-  group(press, running_order(press, plain_order(queue)))
+  group(press, running_order(press, by_due_time(queue)))
 }
 
-fn plain_order(queue: [Job]) -> List<Job> {
+fn by_due_time(queue: [Job]) -> List<Job> {
+  claim result == plain_order(queue)
   claim is_permutation(result, queue)
-  claim every at in 1..result.size { result[at - 1].due <= result[at].due }
 
-  queue.sorted_by(job => job.due)
+  sorted = queue.sorted_by(job => job.due)
+  proof stable_sort_is_plain_order(queue, sorted)
+  sorted
 }
 
 fn running_order(press: Press, plain: [Job]) -> List<Slot> {

@@ -1,6 +1,37 @@
 // The terms that the claims in batching.stet use. They call none of the code that they judge.
 part of batching
 
+// Plain due-time order
+
+// Each job that arrives goes behind all those that are due no later than it is.
+spec fn plain_order(queue: [Job]) -> [Job] {
+  claim result.size == queue.size
+  claim is_by_due_time(result)
+
+  last = queue.last() else return []
+  with_arrival(plain_order(queue[..queue.size - 1]), last)
+}
+
+spec fn with_arrival(jobs: [Job], job: Job) -> [Job] {
+  at = place_on_arrival(jobs, job)
+  jobs[..at] + [job] + jobs[at..]
+}
+
+spec fn place_on_arrival(jobs: [Job], job: Job) -> Int {
+  claim 0 <= result <= jobs.size
+  claim result == 0 or jobs[result - 1].due <= job.due
+  claim every at in result..jobs.size { jobs[at].due > job.due }
+
+  last = jobs.last() else return 0
+  if last.due <= job.due { jobs.size } else { place_on_arrival(jobs[..jobs.size - 1], job) }
+}
+
+spec fn is_by_due_time(jobs: [Job]) -> Bool {
+  every later in 0..jobs.size {
+    every at in 0..later { jobs[at].due <= jobs[later].due }
+  }
+}
+
 // Jobs that are run one by one, as in plain order
 
 spec fn loaded_after(press: Press, jobs: [Job]) -> Setup? {
