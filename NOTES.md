@@ -23,6 +23,7 @@
 - A due time is on the shop's clock unless it has an offset, and its seconds are dropped. In a change of the clocks, it takes its earlier reading.
 - One IP address may try 120 uploads an hour, and then gets 429. With 5,000 jobs waiting, an upload gets 409.
 - A form that's sent again unchanged, with the same hidden `form_id`, leads to the first job and makes no other.
+- A job goes ahead of its turn only if each job that it passes would still be on time with no more batching. So a long queue with little time to spare saves fewer changeovers than it could.
 - Jobs that are due in the same minute are in plain order by their arrival.
 - The press keeps the last batch's setup, even overnight. Its very first batch costs a changeover.
 - The schedule is planned afresh at each look, from the next whole minute or the running batch's expected end. A batch that has overrun is taken to be about to end.

@@ -1,8 +1,7 @@
 // Puts the waiting jobs into batches. Times here are whole minutes since 1970.
 //
-// The jobs are placed in due-time order. Each follows the last job of its own setup, if every job
-// that this holds up is still on time, and otherwise goes at the end. Neighbors then become
-// batches.
+// The jobs are taken in due-time order. One that has the press's setup goes ahead of its turn, if
+// every job that it passes is still on time in plain order. Neighbors share a batch.
 part batching_terms, batching_lemmas
 
 import ./printing { ChangeoverMinutes, RunMinutes, Setup }
@@ -15,8 +14,9 @@ pub data Press { free_at: Int, loaded: Setup?, changeover_minutes: ChangeoverMin
 // Any changeover comes at the start of a batch. Its jobs are all finished when it ends.
 pub data Batch { setup: Setup, jobs: List<Job>, changes_over: Bool, starts: Int, ends: Int }
 
-// A job's place in the running order.
-data Slot { job: Job, changes_over: Bool, ends: Int }
+fn Press.after(self, batch: Batch) -> Press {
+  Press { ..self, free_at: batch.ends, loaded: batch.setup }
+}
 
 // `queue` is in order of arrival, which breaks ties between due times.
 pub fn plan(press: Press, queue: [Job]) -> List<Batch> {
@@ -31,7 +31,26 @@ pub fn plan(press: Press, queue: [Job]) -> List<Batch> {
 
   claim result.count(batch => batch.changes_over) <= changeovers(press, plain_order(queue))
 
-  group(press, running_order(press, by_due_time(queue)))
+  var batches = List<Batch>(), jobs = by_due_time(queue), done: Size = 0, now = press
+  spec plain = plain_order(queue)
+  while done < jobs.size {
+    invariant now == if batches.last() is some(last) { press.after(last) } else { press }
+    invariant every at in 0..batches.size { is_timed_batch(press, batches, at) }
+    invariant done <= jobs.size and jobs_of(batches) == jobs[..done] and is_permutation(jobs, queue)
+    invariant are_soon_enough(press, plain, batches)
+    invariant stay_soon_enough(press, plain, now, jobs[done..])
+    invariant batches.count(batch => batch.changes_over) + changeovers(now, jobs[done..])
+      <= changeovers(press, plain)
+
+    spec left = jobs[done..]
+    batch = first_batch(now, edit jobs[done..])
+    proof soon_enough_again(press, plain, now, left)
+    done += batch.jobs.size
+    now = now.after(batch)
+    batches.push(batch)
+  }
+
+  batches
 }
 
 fn by_due_time(queue: [Job]) -> List<Job> {
@@ -43,127 +62,90 @@ fn by_due_time(queue: [Job]) -> List<Job> {
   sorted
 }
 
-fn running_order(press: Press, plain: [Job]) -> List<Slot> {
-  claim is_permutation(result.map(slot => slot.job), plain)
-  claim are_timed_slots(press, result)
-  claim every slot in result { is_soon_enough(press, plain, slot.job, slot.ends) }
-  claim result.count(slot => slot.changes_over) <= changeovers(press, plain)
+// Returns the batch to run first. Its jobs are moved to the front, and the rest stay in plain
+// order.
+fn first_batch(press: Press, edit jobs: [Job]) -> Batch {
+  require not jobs.is_empty()
+  claim is_timed_batch(press, [result], 0)
+  claim result.jobs.is_prefix_of(jobs) and is_permutation(jobs, old jobs)
+  claim are_soon_enough(press, old jobs, [result])
+  claim stay_soon_enough(press, old jobs, press.after(result), jobs[result.jobs.size..])
+  claim changeovers(press.after(result), jobs[result.jobs.size..])
+    <= changeovers(press, old jobs) - if result.changes_over { 1 } else { 0 }
 
-  var slots = List<Slot>()
-  for done, job in plain {
-    invariant is_permutation(slots.map(slot => slot.job), plain[..done])
-    invariant are_timed_slots(press, slots)
-
-    // A job is no later than in plain order when it's placed, and is then only held up until due.
-    invariant every slot in slots { is_soon_enough(press, plain, slot.job, slot.ends) }
-
-    // Where the two orders leave different setups on the press, this one is a changeover ahead. So
-    // it can always afford the changeover for a job that has to go last.
-    invariant slots.count(slot => slot.changes_over) + lead(press, slots, plain[..done])
-      <= changeovers(press, plain[..done])
-    invariant every at in 0..=slots.size {
-      slot_free_before(press, slots, at)
-          + (if lead(press, slots, plain[..done]) == 1 { press.changeover_minutes } else { 0 })
-        <= end_of(press, plain[..done])
-    }
-
-    if place_without_changeover(press, slots, job) is some(at) {
-      slip_in(press, edit slots, at, job)
-    } else {
-      ends = free_before(press, slots, slots.size) + press.changeover_minutes + job.minutes
-      slots.push(Slot { job, changes_over: true, ends })
-    }
+  spec plain = old jobs
+  first = next_without_changeover(press, jobs) else 0
+  move_to_front(edit jobs, first)
+  changes_over = press.loaded != jobs[0].setup
+  var first_due = jobs[0].due
+  var batch = Batch {
+    setup: jobs[0].setup,
+    jobs: [jobs[0]],
+    changes_over,
+    starts: press.free_at,
+    ends: press.free_at + jobs[0].minutes + if changes_over { press.changeover_minutes } else { 0 },
   }
 
-  slots
+  proof going_first(press, plain, first, press.after(batch))
+
+  // A job joins the batch if every job there can wait for it.
+  loop {
+    invariant is_timed_batch(press, [batch], 0)
+    invariant batch.jobs.is_prefix_of(jobs) and is_permutation(jobs, plain)
+    invariant every job in batch.jobs { first_due <= job.due }
+    invariant every job in batch.jobs { is_soon_enough(press, plain, job, batch.ends) }
+    invariant stay_soon_enough(press, plain, press.after(batch), jobs[batch.jobs.size..])
+    invariant changeovers(press.after(batch), jobs[batch.jobs.size..])
+      <= changeovers(press, plain) - if batch.changes_over { 1 } else { 0 }
+
+    taken = batch.jobs.size
+    busy = press.after(batch)
+    at = next_without_changeover(busy, jobs[taken..]) else break
+    job = jobs[taken + at]
+    if batch.ends + job.minutes > first_due { break }
+
+    batch.ends += job.minutes
+    first_due = min(first_due, job.due)
+    batch.jobs.push(job)
+    proof going_first(busy, jobs[taken..], at, press.after(batch))
+    proof soon_enough_again(press, plain, busy, jobs[taken..])
+    move_to_front(edit jobs[taken..], at)
+  }
+
+  batch
 }
 
-// Returns the last place where the press already has the job's setup, unless a job after that place
-// can't wait for this one.
+fn move_to_front(edit jobs: [Job], at: Size) {
+  require at < jobs.size
+  claim jobs == [(old jobs)[at]] + (old jobs).without(at)
+
+  jobs[..at + 1].rotate_right(1)
+}
+
+// Finds the first job that has the press's setup, unless a job before it can't wait for it.
 //
-// A job never waits past its due time, even if plain order would have it later still. Plain order
-// changes as batches start, so that allowance could grow until a job that was on time is late.
-fn place_without_changeover(press: Press, slots: [Slot], job: Job) -> Size? {
-  claim if result is some(place) {
-    place <= slots.size
-      and slot_loaded_before(press, slots, place) == job.setup
-      and every at in place..slots.size { slots[at].ends + job.minutes <= slots[at].job.due }
-  }
+// Those jobs are timed in plain order, with no credit for changeovers that later batches may save.
+// A removal or an early finish changes those batches, and a job that counted on them could be late.
+fn next_without_changeover(press: Press, plain: [Job]) -> Size? {
+  claim if result is some(at) { at < plain.size and can_go_first(press, plain, at) }
 
-  claim if slot_loaded_before(press, slots, slots.size) == job.setup { result == slots.size }
-
-  for at, slot in reverse slots {
-    if slot.job.setup == job.setup { return at + 1 }
-    if slot.ends + job.minutes > slot.job.due { return none }
-  }
-
-  if press.loaded == job.setup { 0 } else { none }
-}
-
-fn slip_in(press: Press, edit slots: List<Slot>, at: Size, job: Job) {
-  proved require at <= slots.size
-  claim slots.size == (old slots).size + 1
-  claim every i in 0..at { slots[i] == (old slots)[i] }
-  claim slots[at].job == job
-    and not slots[at].changes_over
-    and slots[at].ends == slot_free_before(press, old slots, at) + job.minutes
-  claim every i in at + 1..slots.size {
-    slots[i].job == (old slots)[i - 1].job
-      and slots[i].changes_over == (old slots)[i - 1].changes_over
-      and slots[i].ends == (old slots)[i - 1].ends + job.minutes
-  }
-
-  claim is_permutation(slots.map(slot => slot.job), (old slots).map(slot => slot.job) + [job])
-  claim slots.count(slot => slot.changes_over) == (old slots).count(slot => slot.changes_over)
-
-  ends = free_before(press, slots, at) + job.minutes
-  for later in at..slots.size { slots[later].ends += job.minutes }
-  slots.insert(at, Slot { job, changes_over: false, ends })
-}
-
-fn free_before(press: Press, slots: [Slot], at: Size) -> Int {
-  if at == 0 { press.free_at } else { slots[at - 1].ends }
-}
-
-// A job joins the batch before it if it needs no changeover, and every job there can wait for it.
-fn group(press: Press, slots: [Slot]) -> List<Batch> {
-  proved require are_timed_slots(press, slots)
-  claim jobs_of(result) == slots.map(slot => slot.job)
-  claim every at in 0..result.size { is_timed_batch(press, result, at) }
-  claim hold_up_only_until_due(slots, result)
-  claim result.count(batch => batch.changes_over) == slots.count(slot => slot.changes_over)
-
-  var batches = List<Batch>()
-  var first_due = 0  // in the last batch
-  for at, slot in slots {
-    invariant jobs_of(batches) == slots[..at].map(it => it.job)
-    invariant every done in 0..batches.size { is_timed_batch(press, batches, done) }
-    invariant hold_up_only_until_due(slots, batches)
-    invariant batches.count(it => it.changes_over) == slots[..at].count(it => it.changes_over)
-    invariant (at == 0) == (batches.size == 0)
-    invariant if at > 0 {
-      batches[batches.size - 1].ends == slots[at - 1].ends
-        and batches[batches.size - 1].setup == slots[at - 1].job.setup
-        and every job in batches[batches.size - 1].jobs { first_due <= job.due }
+  var ends = press.free_at, time_to_spare = Int.max_value()
+  for at, job in plain {
+    invariant ends == end_of(press, plain[..at])
+    invariant at == 0 or press.loaded != plain[at - 1].setup
+    invariant every i in 0..at {
+      end_of(press, plain[..i + 1]) + time_to_spare <= plain[i].due
     }
 
-    if at > 0 and not slot.changes_over and slot.ends <= first_due {
-      edit batch = batches[batches.size - 1]
-      batch.jobs.push(slot.job)
-      batch.ends = slot.ends
-      first_due = min(first_due, slot.job.due)
-    } else {
-      batches.push(Batch {
-        setup: slot.job.setup,
-        jobs: [slot.job],
-        changes_over: slot.changes_over,
-        starts: free_before(press, slots, at),
-        ends: slot.ends,
-      })
-
-      first_due = slot.job.due
+    if press.loaded == job.setup {
+      return if job.minutes <= time_to_spare { at } else { none }
     }
+
+    if at == 0 or plain[at - 1].setup != job.setup { ends += press.changeover_minutes }
+    ends += job.minutes
+    if ends >= job.due { return none }
+    time_to_spare = min(time_to_spare, job.due - ends)
   }
 
-  batches
+  none
 }

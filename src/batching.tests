@@ -121,7 +121,7 @@ fn expect_plan_holds(press: Press, queue: [Job]) {
   expect rest == (planned(queue, press).cut(' ').1 else "")
 }
 
-// Once a1 and a2 have started, plain order would have d1 late. That mustn't let b3 in ahead of it.
+// If a2 went with a1, plain order would then have d1 late.
 test "a job that's on time isn't let slip once the first batch has started" {
   queue = [
     job("a1", 5, 40),
@@ -132,7 +132,7 @@ test "a job that's on time isn't let slip once the first batch has started" {
     job("a2", 10, 200),
     job("b3", 5, 201),
   ]
-  expect planned(queue) == "*a1+a2@25 *b1+b2@45 *c1@60 *d1@75 *b3@90"
+  expect planned(queue) == "*a1@15 *b1+b2+b3@40 *c1@55 *d1@70 *a2@90"
   expect_plan_holds(idle, queue)
 }
 
@@ -148,4 +148,21 @@ test "starting the first batch leaves the rest of the plan as it was" (
   }
 
   expect_plan_holds(press, List.filled_by(drawn.size, at => drawn[at].to_job(at)))
+}
+
+// If b2 goes with b1, a2 is only on time while it can go with a1. Once d1 is removed, it can't.
+test "a job that's on time in plain order stays so when another is removed" {
+  queue = [
+    job("b1", 10, 70),
+    job("d1", 5, 95),
+    job("a1", 20, 100),
+    job("d2", 15, 105),
+    job("a2", 15, 115),
+    job("b2", 20, 190),
+  ]
+  first = plan(idle, queue)[0]
+  left = queue.filter(it => not first.jobs.has(it) and it.id != "d1")
+  for batch in plan(Press { ..idle, free_at: first.ends, loaded: first.setup }, left) {
+    for it in batch.jobs { expect batch.ends <= it.due }
+  }
 }

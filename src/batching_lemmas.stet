@@ -35,3 +35,72 @@ proof fn plain_order_keeps_ties(queue: [Job]) {
 
   if queue.size > 0 { plain_order_keeps_ties(queue[..queue.size - 1]) }
 }
+
+// Running a job ahead of its turn
+
+// `later` is the press once it has run `job`.
+spec fn has_run(press: Press, job: Job, later: Press) -> Bool {
+  later.free_at == press.free_at + changeover_time(press, press.loaded, job.setup) + job.minutes
+    and later.loaded == job.setup
+    and later.changeover_minutes == press.changeover_minutes
+}
+
+proof fn going_first(press: Press, plain: [Job], place: Int, later: Press) {
+  require 0 <= place < plain.size, has_run(press, plain[place], later)
+  require place == 0 or can_go_first(press, plain, place)
+
+  spec left = plain.without(place)
+  claim is_soon_enough(press, plain, plain[place], later.free_at)
+  claim stay_soon_enough(press, plain, later, left)
+  claim changeovers(later, left)
+    <= changeovers(press, plain) - if press.loaded == plain[place].setup { 0 } else { 1 }
+
+  prove every count in 0..plain.size { shifts(press, plain, place, later, count) } by {
+    shifting(press, plain, place, later, count)
+  }
+
+  prove shifts(press, plain, place, later, place)
+  prove shifts(press, plain, place, later, left.size)
+  prove every at in 0..left.size {
+    is_soon_enough(press, plain, left[at], end_of(later, left[..at + 1]))
+  } by {
+    prove shifts(press, plain, place, later, at + 1)
+  }
+}
+
+// What it does to the first `count` of the other jobs. Those that it passes wait for it, and those
+// behind it are no worse off.
+spec fn shifts(press: Press, plain: [Job], place: Int, later: Press, count: Int) -> Bool {
+  if not (0 <= place < plain.size and 0 <= count < plain.size) { return false }
+  others = plain.without(place)[..count]
+  saved = if press.loaded == plain[place].setup { 0 } else { 1 }
+  (if count <= place {
+    end_of(later, others) == end_of(press, plain[..count]) + later.free_at - press.free_at
+      and changeovers(later, others) == changeovers(press, plain[..count])
+      and later.free_at <= end_of(later, others)
+  })
+    and (if count >= place {
+      extra = if loaded_after(later, others) == plain[count].setup { 0 } else { 1 }
+      end_of(later, others) + (if extra == 1 { press.changeover_minutes } else { 0 })
+          <= end_of(press, plain[..count + 1])
+        and changeovers(later, others) + extra <= changeovers(press, plain[..count + 1]) - saved
+    })
+}
+
+proof fn shifting(press: Press, plain: [Job], place: Int, later: Press, count: Int) {
+  require 0 <= place < plain.size, 0 <= count < plain.size, has_run(press, plain[place], later)
+  require place == 0 or press.loaded == plain[place].setup
+  claim shifts(press, plain, place, later, count)
+
+  if count > 0 { shifting(press, plain, place, later, count - 1) }
+}
+
+// What's soon enough for a later plan is soon enough for the first.
+proof fn soon_enough_again(press: Press, plain: [Job], later: Press, left: [Job]) {
+  require stay_soon_enough(press, plain, later, left)
+  claim every job: Job {
+    every ends: Int {
+      if is_soon_enough(later, left, job, ends) { is_soon_enough(press, plain, job, ends) }
+    }
+  }
+}

@@ -63,31 +63,18 @@ spec fn is_soon_enough(press: Press, plain: [Job], job: Job, ends: Int) -> Bool 
     or any at in 0..plain.size { plain[at] == job and ends <= end_of(press, plain[..at + 1]) }
 }
 
-// The running order
-
-spec fn slot_loaded_before(press: Press, slots: [Slot], at: Int) -> Setup? {
-  if 0 < at <= slots.size { slots[at - 1].job.setup } else { press.loaded }
-}
-
-spec fn slot_free_before(press: Press, slots: [Slot], at: Int) -> Int {
-  if 0 < at <= slots.size { slots[at - 1].ends } else { press.free_at }
-}
-
-spec fn are_timed_slots(press: Press, slots: [Slot]) -> Bool {
-  every at in 0..slots.size {
-    loaded = slot_loaded_before(press, slots, at)
-    job = slots[at].job
-    slots[at].changes_over == (loaded != job.setup)
-      and slots[at].ends
-        == slot_free_before(press, slots, at)
-          + changeover_time(press, loaded, job.setup)
-          + job.minutes
+// The same for each job that's `left`, if they're run one by one from when the press is as `later`.
+spec fn stay_soon_enough(press: Press, plain: [Job], later: Press, left: [Job]) -> Bool {
+  every at in 0..left.size {
+    is_soon_enough(press, plain, left[at], end_of(later, left[..at + 1]))
   }
 }
 
-// 1 if the running order leaves another setup on the press than `plain` does.
-spec fn lead(press: Press, slots: [Slot], plain: [Job]) -> Int {
-  if slot_loaded_before(press, slots, slots.size) == loaded_after(press, plain) { 0 } else { 1 }
+// The job at `place` needs no changeover, and those before it are on time even if it goes first.
+spec fn can_go_first(press: Press, plain: [Job], place: Int) -> Bool {
+  0 <= place < plain.size and press.loaded == plain[place].setup and every at in 0..place {
+    end_of(press, plain[..at + 1]) + plain[place].minutes <= plain[at].due
+  }
 }
 
 // Batches
@@ -110,14 +97,5 @@ spec fn is_timed_batch(press: Press, batches: [Batch], at: Int) -> Bool {
 spec fn are_soon_enough(press: Press, plain: [Job], batches: [Batch]) -> Bool {
   every batch in batches {
     every job in batch.jobs { is_soon_enough(press, plain, job, batch.ends) }
-  }
-}
-
-// Each job's batch ends by its due time, or else as its own slot does.
-spec fn hold_up_only_until_due(slots: [Slot], batches: [Batch]) -> Bool {
-  every batch in batches {
-    every job in batch.jobs {
-      batch.ends <= job.due or any slot in slots { slot.job == job and slot.ends == batch.ends }
-    }
   }
 }

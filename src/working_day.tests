@@ -264,3 +264,21 @@ test "a whole queue is worked through, and past midnight" (first_jobs: [Wanted; 
   for _ in first_jobs { steps.extend([:start, :pass(pause), :finish]) }
   play_day([], steps)
 }
+
+// Plain order has every job on time, with or without the one that's removed.
+test "removing a job doesn't make another late" with scenarios {
+  with_server(() => {
+    forms = [
+      Upload { finishing: "binding", quantity: "10", due: "2027-03-01T10:11" },
+      Upload { finishing: "lamination", quantity: "5", due: "2027-03-01T10:36" },
+      Upload { finishing: "folding", quantity: "20", due: "2027-03-01T10:41" },
+      Upload { finishing: "lamination", quantity: "15", due: "2027-03-01T10:46" },
+      Upload { finishing: "folding", quantity: "15", due: "2027-03-01T10:56" },
+      Upload { finishing: "binding", quantity: "20", due: "2027-03-01T12:11" },
+    ]
+    (receipts, pat) = (forms.map(form => form.send().header("location")), operator())
+    press_button(pat, pat.get("/queue").body, "start", true)
+    expect pat.post("{receipts[1]}/remove", "", :form).status() == 303
+    expect not pat.get("/queue").body.contains(">late<")
+  })
+}
