@@ -2,7 +2,7 @@
 //
 // The jobs are taken in due-time order. One that has the press's setup goes ahead of its turn, if
 // every job that it passes is still on time in plain order. Neighbors share a batch.
-part batching_terms, batching_lemmas
+part batching_terms, batching_lemmas, replanning
 
 import ./printing { ChangeoverMinutes, RunMinutes, Setup }
 
@@ -31,6 +31,9 @@ pub fn plan(press: Press, queue: [Job]) -> List<Batch> {
 
   claim result.count(batch => batch.changes_over) <= changeovers(press, plain_order(queue))
 
+  // It's made a batch at a time, which replanning.stet relies on.
+  claim result == batch_by_batch(press, plain_order(queue))
+
   var batches = List<Batch>(), jobs = by_due_time(queue), done: Size = 0, now = press
   spec plain = plain_order(queue)
   while done < jobs.size {
@@ -41,9 +44,13 @@ pub fn plan(press: Press, queue: [Job]) -> List<Batch> {
     invariant stay_soon_enough(press, plain, now, jobs[done..])
     invariant batches.count(batch => batch.changes_over) + changeovers(now, jobs[done..])
       <= changeovers(press, plain)
+    invariant batches + batch_by_batch(now, jobs[done..]) == batch_by_batch(press, plain)
 
     spec left = jobs[done..]
     batch = first_batch(now, edit jobs[done..])
+    prove split_first(now, left) is some((same, rest))
+      and same == batch
+      and rest == jobs[done + batch.jobs.size..]
     proof soon_enough_again(press, plain, now, left)
     done += batch.jobs.size
     now = now.after(batch)
@@ -68,6 +75,10 @@ fn first_batch(press: Press, edit jobs: [Job]) -> Batch {
   require not jobs.is_empty()
   claim is_timed_batch(press, [result], 0)
   claim result.jobs.is_prefix_of(jobs) and is_permutation(jobs, old jobs)
+  claim if are_distinct(old jobs) {
+    jobs[result.jobs.size..] == apart_from(old jobs, result.jobs)
+  }
+
   claim are_soon_enough(press, old jobs, [result])
   claim stay_soon_enough(press, old jobs, press.after(result), jobs[result.jobs.size..])
   claim changeovers(press.after(result), jobs[result.jobs.size..])
@@ -87,11 +98,13 @@ fn first_batch(press: Press, edit jobs: [Job]) -> Batch {
   }
 
   proof going_first(press, plain, first, press.after(batch))
+  proof taking_one(plain, [], first)
 
   // A job joins the batch if every job there can wait for it.
   loop {
     invariant is_timed_batch(press, [batch], 0)
     invariant batch.jobs.is_prefix_of(jobs) and is_permutation(jobs, plain)
+    invariant if are_distinct(plain) { jobs[batch.jobs.size..] == apart_from(plain, batch.jobs) }
     invariant every job in batch.jobs { first_due <= job.due }
     invariant every job in batch.jobs { is_soon_enough(press, plain, job, batch.ends) }
     invariant stay_soon_enough(press, plain, press.after(batch), jobs[batch.jobs.size..])
@@ -104,6 +117,7 @@ fn first_batch(press: Press, edit jobs: [Job]) -> Batch {
     job = jobs[taken + at]
     if batch.ends + job.minutes > first_due { break }
 
+    proof taking_one(plain, batch.jobs, at)
     batch.ends += job.minutes
     first_due = min(first_due, job.due)
     batch.jobs.push(job)

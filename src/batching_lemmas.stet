@@ -104,3 +104,46 @@ proof fn soon_enough_again(press: Press, plain: [Job], later: Press, left: [Job]
     }
   }
 }
+
+// Jobs that leave the queue
+
+proof fn taking_one(jobs: [Job], gone: [Job], at: Int) {
+  spec left = apart_from(jobs, gone)
+  claim if are_distinct(jobs) and 0 <= at < left.size {
+    left.without(at) == apart_from(jobs, gone + [left[at]])
+  }
+
+  if are_distinct(jobs) and 0 <= at < left.size {
+    prove are_distinct(left)
+    leaving_in_turn(jobs, gone, [left[at]])
+    prove left == left[..at] + [left[at]] + left[at + 1..]
+    filter_all(left[..at], job => not [left[at]].has(job))
+    filter_all(left[at + 1..], job => not [left[at]].has(job))
+  }
+}
+
+proof fn leaving_in_turn(jobs: [Job], first: [Job], next: [Job]) {
+  claim apart_from(apart_from(jobs, first), next) == apart_from(jobs, first + next)
+
+  if jobs.last() is some(last) {
+    leaving_in_turn(jobs[..jobs.size - 1], first, next)
+    prove (first + next).has(last) == (first.has(last) or next.has(last))
+  }
+}
+
+proof fn leaving_keeps_plain_order(queue: [Job], gone: [Job]) {
+  claim plain_order(apart_from(queue, gone)) == apart_from(plain_order(queue), gone)
+
+  if queue.last() is some(last) {
+    leaving_keeps_plain_order(queue[..queue.size - 1], gone)
+    leaving_keeps_an_arrival(plain_order(queue[..queue.size - 1]), last, gone)
+  }
+}
+
+proof fn leaving_keeps_an_arrival(jobs: [Job], job: Job, gone: [Job]) {
+  require is_by_due_time(jobs)
+
+  spec left = apart_from(jobs, gone)
+  claim apart_from(with_arrival(jobs, job), gone)
+    == if gone.has(job) { left } else { with_arrival(left, job) }
+}

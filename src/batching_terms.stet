@@ -5,7 +5,7 @@ part of batching
 
 // Each job that arrives goes behind all those that are due no later than it is.
 spec fn plain_order(queue: [Job]) -> [Job] {
-  claim result.size == queue.size
+  claim is_permutation(result, queue)
   claim is_by_due_time(result)
 
   last = queue.last() else return []
@@ -31,6 +31,12 @@ spec fn is_by_due_time(jobs: [Job]) -> Bool {
     every at in 0..later { jobs[at].due <= jobs[later].due }
   }
 }
+
+// Jobs that leave the queue
+
+spec fn are_distinct(jobs: [Job]) -> Bool { jobs.all_distinct(job => job.id) }
+
+spec fn apart_from(jobs: [Job], gone: [Job]) -> [Job] { jobs.filter(job => not gone.has(job)) }
 
 // Jobs that are run one by one, as in plain order
 
