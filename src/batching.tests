@@ -166,3 +166,13 @@ test "a job that's on time in plain order stays so when another is removed" {
     for it in batch.jobs { expect batch.ends <= it.due }
   }
 }
+
+// The claim on `work_through` would also hold of a day in which nothing ran.
+test "a day that's worked through finishes every job that isn't removed" {
+  queue = [job("a1", 5, 30), job("b1", 5, 35), job("c1", 5, 60), job("a2", 5, 99)]
+  usual = Turn { removed: [], minutes_early: 0 }
+  turns = [Turn { ..usual, minutes_early: 3 }, Turn { ..usual, removed: [queue[1]] }, usual]
+  finished = work_through(idle, queue, turns)
+  expect finished.map(batch => (batch.jobs.map(it => it.id).join("+"), batch.ends))
+    == [("a1+a2", 17), ("c1", 32)]
+}

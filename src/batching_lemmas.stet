@@ -147,3 +147,24 @@ proof fn leaving_keeps_an_arrival(jobs: [Job], job: Job, gone: [Job]) {
   claim apart_from(with_arrival(jobs, job), gone)
     == if gone.has(job) { left } else { with_arrival(left, job) }
 }
+
+// No job is later for another's removal, or for the press being free sooner.
+proof fn less_work_is_no_later(press: Press, sooner: Press, jobs: [Job], gone: [Job]) {
+  require sooner.free_at <= press.free_at, sooner == Press { ..press, free_at: sooner.free_at }
+
+  spec left = apart_from(jobs, gone)
+  spec is_same_setup = loaded_after(sooner, left) == loaded_after(press, jobs)
+  claim end_of(sooner, left) + (if is_same_setup { 0 } else { press.changeover_minutes })
+    <= end_of(press, jobs)
+  claim stay_soon_enough(press, jobs, sooner, left)
+
+  if jobs.last() is some(last) {
+    spec earlier = jobs[..jobs.size - 1]
+    spec left_earlier = apart_from(earlier, gone)
+    less_work_is_no_later(press, sooner, earlier, gone)
+    prove left == if gone.has(last) { left_earlier } else { left_earlier + [last] }
+    prove every at in 0..earlier.size { earlier[..at + 1] == jobs[..at + 1] }
+    prove every at in 0..left_earlier.size { left_earlier[..at + 1] == left[..at + 1] }
+    prove jobs[..jobs.size] == jobs and left[..left.size] == left
+  }
+}
