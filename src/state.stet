@@ -88,6 +88,36 @@ pub State is saved_state.Stored {
 
     tx.guard_rule("a job that has been started stays in its batch", printed_once)
 
+    lists_own_jobs = batches.all_changes(before.batches, (id, old_batch, new_batch) => {
+      match (old_batch, new_batch) {
+        (none, some(batch)) => batch.jobs.all(run => jobs.get(run.job_id)?.batch_id == id)
+        (some(was), none) => was.jobs.all(run => not jobs.has(run.job_id))
+        _ => true
+      }
+    })
+
+    tx.guard_rule("a batch lists only its own jobs, and is only removed with them", lists_own_jobs)
+
+    // Given the rule above, counting is enough. A search of the batch for each job would be slow.
+    lists_each_once = batches.all_changes(
+      before.batches,
+      (_, _, batch) => not has_repeats(batch?.jobs else []),
+    )
+      and jobs.total_change(before.jobs, job => if job.batch_id is none { 0 } else { 1 })
+        == batches.total_change(before.batches, batch => batch.jobs.size)
+    tx.guard_rule("a job that has been started is listed by its batch, once", lists_each_once)
+
+    stays_as_started = batches.all_changes(before.batches, (_, old_batch, new_batch) => {
+      match (old_batch, new_batch) {
+        (some(was), some(batch)) => batch == StartedBatch { ..was, finished_at: batch.finished_at }
+        (some(was), none) => was.finished_at is not none
+        (none, some(batch)) => batch.finished_at is none
+        (none, none) => true
+      }
+    })
+
+    tx.guard_rule("a batch stays as it was started, until it's finished", stays_as_started)
+
     finished_once = batches.all_changes(before.batches, (_, old_batch, new_batch) => {
       old_batch?.finished_at is none or new_batch is none or new_batch == old_batch
     })
@@ -98,3 +128,5 @@ pub State is saved_state.Stored {
     tx.guard_rule("the press runs one batch at a time", running <= 1)
   }
 }
+
+fn has_repeats(runs: [JobRun]) -> Bool { Set.of(runs.map(run => run.job_id)).size < runs.size }
