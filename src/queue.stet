@@ -27,7 +27,7 @@ pub fn add_job(
     }
   }
 
-  if state.jobs.all_by(it => it.waiting).count() >= max_waiting_jobs {
+  if state.jobs.count_by(it => it.is_waiting, true) >= max_waiting_jobs {
     fail error.conflict("The queue is full. Please try again later.")
   }
 

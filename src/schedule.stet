@@ -1,4 +1,6 @@
 // The schedule as staff see it. It isn't stored, but is planned again each time that it's needed.
+part schedule_terms
+
 import codec
 import sha256
 import ./batching
@@ -32,6 +34,16 @@ fn started_status(batch: StartedBatch) -> Status {
 }
 
 pub fn running(state: State, now: Moment) -> Batch? {
+  claim if result is some(batch) {
+    state.batches.row(batch.id) is some(stored)
+      and stored.finished_at is none
+      and batch.ends == max(stored.expected_end, now)
+  } else {
+    every id: Text {
+      state.batches.row(id) is not some(StartedBatch { finished_at: none, .. })
+    }
+  }
+
   for row in state.batches.all_by(it => it.running) {
     return started(state, row.key(), row.value(), now)
   }
@@ -41,18 +53,72 @@ pub fn running(state: State, now: Moment) -> Batch? {
 
 // The batches of the waiting jobs, in the order that they're to run.
 pub fn waiting(state: State, shop: Shop, now: Moment) -> List<Batch> {
-  press = batching.Press {
+  // It's the planner's answer for the stored jobs and the press as it is, so the planner's claims
+  // hold of it.
+  claim shows_plan(result, batching.plan(press_at(state, shop, now), waiting_jobs(state, shop)))
+
+  // Each waiting job is in exactly one batch, and no other job is in any.
+  claim every id: Text {
+    times_listed(result, id) == if is_waiting(state, id) { 1 } else { 0 }
+  }
+
+  claim every batch in result {
+    every line in batch.lines {
+      state.jobs.row(line.job_id) == line.job and line.job.order.setup == batch.setup
+    }
+  }
+
+  queue = waiting_jobs(state, shop)
+  plan = batching.plan(press_at(state, shop, now), queue)
+  shown = plan.map(planned => to_show(state, planned))
+  prove every id: Text {
+    times_listed(shown, id) == if is_waiting(state, id) { 1 } else { 0 }
+  } by {
+    listed_as_planned(shown, plan, id)
+    counted_once(queue, id)
+  }
+
+  proof planned_from(plan, queue)
+  prove every batch in plan {
+    every job in batch.jobs { queue.has(job) and job.setup == batch.setup }
+  }
+
+  shown
+}
+
+fn press_at(state: State, shop: Shop, now: Moment) -> batching.Press {
+  claim is_minute_from(result.free_at, running(state, now)?.ends else now)
+  claim result.loaded == state.loaded and result.changeover_minutes == shop.changeover_minutes
+
+  batching.Press {
     free_at: minute_of(running(state, now)?.ends else now),
     loaded: state.loaded,
     changeover_minutes: shop.changeover_minutes,
   }
+}
 
-  var queue = List<batching.Job>()
-  for row in state.jobs.all_by(it => it.waiting) {
-    queue.push(to_plan(shop, row.key(), row.value()))
+fn waiting_jobs(state: State, shop: Shop) -> List<batching.Job> {
+  claim every id: Text { result.any(job => job.id == id) == is_waiting(state, id) }
+  claim result.all_distinct(job => job.id)
+  claim every job in result {
+    state.jobs.row(job.id) is some(stored) and is_as_ordered(shop, job, stored.order)
   }
 
-  batching.plan(press, queue).map(planned => Batch {
+  // They're in order of arrival.
+  claim every at in 1..result.size {
+    number_of(state, result[at - 1].id) <= number_of(state, result[at].id)
+  }
+
+  var rows = state.jobs.all_with_key(it => it.is_waiting, true).to_list()
+  rows.sort_by(row => row.1.number)
+  rows.map(((id, job)) => to_plan(shop, id, job))
+}
+
+fn to_show(state: State, planned: batching.Batch) -> Batch {
+  claim shows_batch(result, planned)
+  claim every line in result.lines { state.jobs.row(line.job_id) == line.job }
+
+  Batch {
     id: batch_id(planned),
     status: :waiting,
     setup: planned.setup,
@@ -60,7 +126,7 @@ pub fn waiting(state: State, shop: Shop, now: Moment) -> List<Batch> {
     starts: moment_of(planned.starts),
     ends: moment_of(planned.ends),
     lines: planned.jobs.map(job => line(state, job.id, job.minutes)),
-  })
+  }
 }
 
 // The batches that were on the press, or are to be, at any time from `from` until just before
@@ -92,6 +158,8 @@ fn started(state: State, id: Str, batch: StartedBatch, now: Moment) -> Batch {
 }
 
 fn to_plan(shop: Shop, id: Str, job: Job) -> batching.Job {
+  claim result.id == id and is_as_ordered(shop, result, job.order)
+
   order = job.order
 
   // A stock that the shop has dropped still has to be printed for those who ordered it.

@@ -25,11 +25,11 @@ pub data Job {
 
 pub type FormId = Text where 1 <= it.size <= 100
 
-pub data JobIndexes { waiting: store.Index<Int>, form_id: store.Index<Text> }
+pub data JobIndexes { is_waiting: store.Index<Bool>, form_id: store.Index<Text> }
 
 pub JobIndexes is store.Indexes<Text, Job> {
   fn add_keys(edit self, _id: Text, job: Job) {
-    if job.batch_id is none { @waiting.add(job.number) }
+    if job.batch_id is none { @is_waiting.add(true) }
     if job.form_id is some(form_id) { @form_id.add(form_id) }
   }
 }

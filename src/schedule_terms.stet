@@ -1,0 +1,81 @@
+// The terms that the claims in schedule.stet use. They call none of the code that they judge.
+part of schedule
+
+import ./state { Order }
+
+spec fn is_waiting(state: State, id: Str) -> Bool {
+  state.jobs.row(id) is some(job) and job.batch_id is none
+}
+
+spec fn number_of(state: State, id: Str) -> Int { state.jobs.row(id)?.number else 0 }
+
+// Moments come to an end, so nothing is claimed of times after this, which is in the year 11476.
+const last_minute = 5_000_000_000
+const micros_per_minute = 60_000_000
+
+// `minute` is the first whole one that isn't before `moment`.
+spec fn is_minute_from(minute: Int, moment: Moment) -> Bool {
+  if moment.micros() <= last_minute * micros_per_minute {
+    (minute - 1) * micros_per_minute < moment.micros() <= minute * micros_per_minute
+  }
+}
+
+spec fn is_at_minute(moment: Moment, minute: Int) -> Bool {
+  if 0 <= minute <= last_minute { moment.micros() == minute * micros_per_minute }
+}
+
+spec fn is_as_ordered(shop: Shop, job: batching.Job, order: Order) -> Bool {
+  rate = shop.copies_per_hour.get(order.setup.stock) else order.copies_per_hour
+  job.setup == order.setup
+    and (job.minutes - 1) * rate < order.quantity * 60 <= job.minutes * rate
+    and is_minute_from(job.due, order.due)
+}
+
+spec fn shows_batch(shown: Batch, planned: batching.Batch) -> Bool {
+  shown.status is :waiting
+    and shown.setup == planned.setup
+    and shown.changes_over == planned.changes_over
+    and is_at_minute(shown.starts, planned.starts)
+    and is_at_minute(shown.ends, planned.ends)
+    and shown.lines.size == planned.jobs.size
+    and every at, job in planned.jobs {
+      shown.lines[at].job_id == job.id and shown.lines[at].minutes == job.minutes
+    }
+}
+
+spec fn shows_plan(shown: [Batch], plan: [batching.Batch]) -> Bool {
+  shown.size == plan.size and every at, planned in plan { shows_batch(shown[at], planned) }
+}
+
+spec fn times_listed(batches: [Batch], id: Str) -> Int {
+  batches.sum(batch => batch.lines.count(line => line.job_id == id))
+}
+
+proof fn listed_as_planned(shown: [Batch], plan: [batching.Batch], id: Str) {
+  require shows_plan(shown, plan)
+  claim times_listed(shown, id) == plan.flat_map(batch => batch.jobs).count(job => job.id == id)
+
+  if plan.size > 0 {
+    listed_as_planned(shown[..shown.size - 1], plan[..plan.size - 1], id)
+  }
+}
+
+proof fn counted_once(queue: [batching.Job], id: Str) {
+  require queue.all_distinct(job => job.id)
+  claim queue.count(job => job.id == id) == if queue.any(job => job.id == id) { 1 } else { 0 }
+
+  if queue.size > 0 { counted_once(queue[..queue.size - 1], id) }
+}
+
+proof fn planned_from(plan: [batching.Batch], queue: [batching.Job]) {
+  require every job in plan.flat_map(batch => batch.jobs) { queue.has(job) }
+  claim every batch in plan {
+    every job in batch.jobs { queue.has(job) }
+  }
+
+  if plan.last() is some(last) {
+    spec earlier = plan[..plan.size - 1]
+    prove plan.flat_map(batch => batch.jobs) == earlier.flat_map(batch => batch.jobs) + last.jobs
+    planned_from(earlier, queue)
+  }
+}
