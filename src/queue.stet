@@ -54,6 +54,17 @@ pub fn remove_waiting_job(edit state: State, id: Str) {
 // Only the next batch of the plan as it now is may start, since any other could make a job late.
 // Starting a batch again changes nothing.
 pub fn start_batch(edit state: State, shop: Shop, id: Str, now: Moment) {
+  claim if (old state).is_valid() { state.is_valid() }
+
+  // What's started is the plan's first batch, and only its jobs stop waiting.
+  claim if succeeds and not (old state).batches.has(id) {
+    schedule.waiting(old state, shop, now).first() is some(next)
+      and state.batches.row(id) is some(batch)
+      and batch.jobs.map(run => run.job_id) == next.lines.map(line => line.job_id)
+      and batch.expected_end == next.ends
+      and state.loaded == next.setup
+  }
+
   if state.batches.has(id) { return }
   if schedule.running(state, now) is not none {
     fail error.conflict("Another batch is on the press. Finish that one first.")
@@ -65,7 +76,16 @@ pub fn start_batch(edit state: State, shop: Shop, id: Str, now: Moment) {
   }
 
   next = plan[0]
-  for line in next.lines {
+  for done, line in next.lines {
+    invariant every job_id: Text {
+      state.jobs.row(job_id)
+        == if next.lines[..done].any(it => it.job_id == job_id) {
+          (old state).jobs.row(job_id).map(job => Job { ..job, batch_id: next.id })
+        } else {
+          (old state).jobs.row(job_id)
+        }
+    }
+
     state.jobs.put(line.job_id, Job { ..line.job, batch_id: next.id })
   }
 
@@ -77,6 +97,20 @@ pub fn start_batch(edit state: State, shop: Shop, id: Str, now: Moment) {
     started_at: now,
     expected_end: next.ends,
   })
+
+  spec runs = next.lines.map(line => JobRun { job_id: line.job_id, minutes: line.minutes })
+  prove every job_id: Text {
+    runs.any(run => run.job_id == job_id) == next.lines.any(it => it.job_id == job_id)
+  }
+
+  prove runs.all_distinct(run => run.job_id)
+  prove every run in runs {
+    (old state).jobs.row(run.job_id) is some(job) and job.batch_id is none
+  }
+
+  prove every run in runs { state.jobs.row(run.job_id)?.batch_id == id }
+  prove if (old state).is_valid() { state.started_jobs_are_listed() }
+  prove if (old state).is_valid() { state.listed_jobs_are_started() }
 }
 
 // The mail is queued in the same change, so a crash can't lose it. Finishing a batch again changes
@@ -95,13 +129,55 @@ pub fn finish_batch(edit state: State, edit tx: Tx, id: Str) {
 const max_jobs_per_sweep = 2_000
 
 pub fn remove_finished_before(edit state: State, cutoff: Moment) {
+  claim if (old state).is_valid() { has_only_expired(old state, state, cutoff) }
+
   var removed = 0
   expired =
     state.batches.all_by(it => it.finished).before(cutoff).limit(max_jobs_per_sweep).to_list()
+  prove every (id, batch) in expired {
+    state.batches.row(id) == batch and batch.finished_at is some(at) and at < cutoff
+  }
+
   for (id, batch) in expired {
-    for run in batch.jobs { state.jobs.remove(run.job_id) }
+    invariant if (old state).is_valid() { has_only_expired(old state, state, cutoff) }
+
+    spec jobs_before = state.jobs
+    for done, run in batch.jobs {
+      invariant every job_id: Text {
+        state.jobs.row(job_id)
+          == if batch.jobs[..done].any(it => it.job_id == job_id) {
+            none
+          } else {
+            jobs_before.row(job_id)
+          }
+      }
+
+      state.jobs.remove(run.job_id)
+    }
+
+    prove if (old state).is_valid() {
+      every job_id: Text {
+        batch.jobs.any(it => it.job_id == job_id) == ((old state).jobs.row(job_id)?.batch_id == id)
+      }
+    }
+
     state.batches.remove(id)
     removed += batch.jobs.size
     if removed >= max_jobs_per_sweep { return }
   }
+}
+
+// All that's gone is batches that were finished before the cutoff, each with just its own jobs.
+spec fn has_only_expired(before: State, after: State, cutoff: Moment) -> Bool {
+  (every id: Text {
+    after.batches.row(id) == before.batches.row(id)
+      or (after.batches.row(id) is none
+        and before.batches.row(id)?.finished_at is some(at)
+        and at < cutoff)
+  })
+    and every id: Text {
+      is_gone =
+        before.jobs.row(id)?.batch_id is some(batch_id) and after.batches.row(batch_id) is none
+      after.jobs.row(id) == if is_gone { none } else { before.jobs.row(id) }
+    }
 }

@@ -39,9 +39,7 @@ pub fn running(state: State, now: Moment) -> Batch? {
       and stored.finished_at is none
       and batch.ends == max(stored.expected_end, now)
   } else {
-    every id: Text {
-      state.batches.row(id) is not some(StartedBatch { finished_at: none, .. })
-    }
+    every id: Text { not state.is_running(id) }
   }
 
   for row in state.batches.all_by(it => it.running) {
@@ -64,9 +62,13 @@ pub fn waiting(state: State, shop: Shop, now: Moment) -> List<Batch> {
 
   claim every batch in result {
     every line in batch.lines {
-      state.jobs.row(line.job_id) == line.job and line.job.order.setup == batch.setup
+      state.jobs.row(line.job_id) == line.job
+        and line.job.batch_id is none
+        and line.job.order.setup == batch.setup
     }
   }
+
+  claim every batch in result { batch.lines.all_distinct(line => line.job_id) }
 
   queue = waiting_jobs(state, shop)
   plan = batching.plan(press_at(state, shop, now), queue)
@@ -76,6 +78,10 @@ pub fn waiting(state: State, shop: Shop, now: Moment) -> List<Batch> {
   } by {
     listed_as_planned(shown, plan, id)
     counted_once(queue, id)
+  }
+
+  prove every batch in shown { batch.lines.all_distinct(line => line.job_id) } by {
+    listed_at_most_once(shown, batch)
   }
 
   proof planned_from(plan, queue)

@@ -79,3 +79,16 @@ proof fn planned_from(plan: [batching.Batch], queue: [batching.Job]) {
     planned_from(earlier, queue)
   }
 }
+
+proof fn listed_at_most_once(shown: [Batch], batch: Batch) {
+  require shown.has(batch), every id: Text { times_listed(shown, id) <= 1 }
+  claim batch.lines.all_distinct(line => line.job_id)
+
+  prove every later in 0..batch.lines.size {
+    every at in 0..later { batch.lines[at].job_id != batch.lines[later].job_id }
+  } by {
+    spec id = batch.lines[later].job_id
+    prove batch.lines.count(line => line.job_id == id) <= times_listed(shown, id)
+    prove batch.lines[..later].count(line => line.job_id == id) == 0
+  }
+}

@@ -74,7 +74,7 @@ pub State is saved_state.Stored {
     State { jobs, batches, last_job_number: _, loaded: _ } = after
 
     keeps_order = jobs.all_changes(before.jobs, (_, old_job, new_job) => match (old_job, new_job) {
-      (some(was), some(job)) => job.order == was.order and job.artwork == was.artwork
+      (some(was), some(job)) => job == Job { ..was, batch_id: job.batch_id }
       _ => true
     })
 
@@ -126,7 +126,53 @@ pub State is saved_state.Stored {
 
     running = batches.all_by(it => it.running).count()
     tx.guard_rule("the press runs one batch at a time", running <= 1)
+
+    // No route or background job can break these. Only a test may skip the proof.
+    if not tx.skips_proof {
+      proved require if before.is_valid() { after.is_valid() }
+      proved require if before.is_valid() { keeps_order }
+      proved require if before.is_valid() { printed_once }
+      proved require if before.is_valid() { lists_own_jobs }
+      proved require if before.is_valid() { stays_as_started }
+      proved require if before.is_valid() { finished_once }
+    }
   }
 }
 
 fn has_repeats(runs: [JobRun]) -> Bool { Set.of(runs.map(run => run.job_id)).size < runs.size }
+
+pub spec fn State.is_valid(self) -> Bool {
+  @started_jobs_are_listed() and @listed_jobs_are_started() and @has_one_press()
+}
+
+pub spec fn State.started_jobs_are_listed(self) -> Bool {
+  every id: Text {
+    if @jobs.row(id) is some(job) and job.batch_id is some(batch_id) {
+      @batches.row(batch_id) is some(batch) and batch.jobs.any(run => run.job_id == id)
+    }
+  }
+}
+
+// A job has only one batch's id, so no two batches list it.
+pub spec fn State.listed_jobs_are_started(self) -> Bool {
+  every id: Text {
+    if @batches.row(id) is some(batch) {
+      batch.jobs.all_distinct(run => run.job_id)
+        and every run in batch.jobs { @jobs.row(run.job_id)?.batch_id == id }
+    }
+  }
+}
+
+pub spec fn State.has_one_press(self) -> Bool {
+  every id: Text {
+    every other: Text {
+      if @is_running(id) and @is_running(other) { id == other }
+    }
+  }
+}
+
+pub spec fn State.is_running(self, id: Str) -> Bool {
+  @batches.row(id) is some(batch) and batch.finished_at is none
+}
+
+pub proof fn new_state_is_valid() { claim State {}.is_valid() }
