@@ -1,6 +1,6 @@
 import tasks
 import server/scenarios {
-  anonymous, becomes_true, count_files_containing, count_writes_containing, power_loss, start,
+  anonymous, becomes_true, count_files_containing, count_writes_containing, kill, power_loss, start,
   stored_rows,
 }
 import ./scenes { Upload, post_form, with_server }
@@ -73,6 +73,16 @@ test "a form that's sent twice at once makes one job" with scenarios {
   with_server(() => {
     replies = simulate(only: [], () => tasks.map_index(2, _ => Upload { form_id: "f" }.send()))
     expect replies[0].header("location") == replies[1].header("location")
+    expect stored_rows("jobs").size == 1
+  })
+}
+
+test "a form that's sent again after its stock's rate has changed makes one job" with scenarios {
+  with_server(() => {
+    receipt = Upload { form_id: "f" }.send().header("location")
+    kill()
+    start(["SHOP=later-shop.json"])
+    expect Upload { form_id: "f" }.send().header("location") == receipt
     expect stored_rows("jobs").size == 1
   })
 }

@@ -23,7 +23,10 @@ pub fn add_job(
   if form_id is some(sent) {
     for row in state.jobs.all_with_key(it => it.form_id, sent) {
       earlier = row.value()
-      if earlier.order == order and earlier.artwork.sha256 == artwork.sha256 { return row.key() }
+
+      // The rate is the shop's and not the form's, and may have changed in between.
+      is_same_order = order == Order { ..earlier.order, copies_per_hour: order.copies_per_hour }
+      if is_same_order and earlier.artwork.sha256 == artwork.sha256 { return row.key() }
     }
   }
 
