@@ -8,3 +8,5 @@ limits src/main.stet
   may edit ($DATA or data) including $MORE_DATA
   may connect to $SMTP
   nobody may use saved_state.Tx.skip_proof
+  only src/customers may use attachments.create_many
+  nobody may use attachments.create, attachments.receive, attachments.receive_only

@@ -45,12 +45,39 @@ Uploads is http.Limit { rate = rate.Rate { name: "uploads", n: 120, per: 1h } }
 // The form is read whole, since its fields may follow the file, and nothing may reach the disk
 // until they've all been checked.
 fn upload(_: Anyone<Uploads>, form: multipart.Form) -> Response {
-  // Nothing is stored until the order and the size of each file have been accepted.
-  claim before attachments.create_many(_, _, _, contents, _, _) {
-    order_form.read_order returned _
-      and contents.size == 1
-      and order_form.check_artwork_size(size: contents[0].size) returned _
+  // Nothing is stored until the form's order has been accepted under the shop's own settings.
+  claim before attachments.create_many(_, _, _, _, _, _) {
+    any shop.current returned own {
+      any order_form.read_order(given, fields, _) returned order {
+        identical(given, own)
+          and identical(fields, form.fields)
+          and own.copies_per_hour.has(order.setup.stock)
+      }
+    }
   }
+
+  // There's one file, which is within the shop's limit.
+  claim before attachments.create_many(_, _, _, contents, _, _) {
+    contents.size == 1
+      and any shop.current returned own { 0 < contents[0].size <= own.max_artwork_bytes }
+  }
+
+  // It's the form's artwork.
+  claim before attachments.create_many(_, _, _, contents, _, _) {
+    any multipart.Form.file(_, name) returned file {
+      name == "artwork"
+        and file is some(artwork)
+        and contents.size == 1
+        and contents[0] == artwork.content
+    }
+  }
+
+  // The order that's stored is the one that was accepted.
+  claim order_form.read_order.calls.size <= 1
+  claim before queue.add_job(_, _, order, _, _, _) { order_form.read_order returned order }
+
+  // The customer only gets a receipt once it's saved.
+  claim if succeeds { attachments.create_many returned _ }
 
   claim never uses files except [attachments.create_many]
 

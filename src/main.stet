@@ -17,6 +17,9 @@ import ./shop
 import ./staff
 import ./state { database, State }
 
+// The upload route, which has claims of its own, is the only way to add a job.
+claim never uses queue.add_job except [customers.upload]
+
 const store_options = saved_state.Options {
   members: members.Options { token_transport: :cookie },
   // All artwork counts against one owner, the shop.
@@ -54,6 +57,11 @@ fn prepare_for_uploads() {
 }
 
 fn main() {
+  // The settings that the routes are given are the ones that were loaded.
+  claim before settings.give<shop.Shop>(given) {
+    last shop.load returned loaded and identical(given, loaded)
+  }
+
   system.private_file_modes()
   host = settings.host("HOST") else "127.0.0.1"
   port = settings.port("PORT") else 8080

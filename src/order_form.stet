@@ -8,7 +8,12 @@ import ./shop { Shop }
 import ./state { FormId, Order }
 
 pub fn read_order(shop: Shop, fields: multipart.Fields, now: Moment) -> Order {
-  claim if succeeds { shop.copies_per_hour.has(result.setup.stock) }
+  // The stock is the one in the form, and the shop has it.
+  claim if succeeds {
+    fields.get("stock") returns some(stock)
+      and result.setup.stock == stock.trim()
+      and shop.copies_per_hour.get(result.setup.stock) == result.copies_per_hour
+  }
 
   (stock, copies_per_hour) = known_stock(shop, required(fields, "stock"))
   finishing = error.check_field(

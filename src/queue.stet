@@ -20,6 +20,23 @@ pub fn add_job(
   artwork_name: Str,
   form_id: FormId?,
 ) -> Text {
+  // The job has the order and the artwork that were given, and a new one is last in the queue.
+  claim if succeeds and not (old state).jobs.has(result) {
+    state.jobs.row(result)
+        == Job { number: state.last_job_number, order, artwork, artwork_name, form_id }
+      and state.last_job_number == (old state).last_job_number + 1
+  }
+
+  claim if succeeds and (old state).jobs.row(result) is some(job) {
+    form_id is not none
+      and job.form_id == form_id
+      and job.artwork.sha256 == artwork.sha256
+      and order == Order { ..job.order, copies_per_hour: order.copies_per_hour }
+  }
+
+  // Only a full queue refuses it.
+  claim if (old state).jobs.count_by(it => it.is_waiting, true) < 5_000 { succeeds }
+
   if form_id is some(sent) {
     for row in state.jobs.all_with_key(it => it.form_id, sent) {
       earlier = row.value()
