@@ -19,10 +19,18 @@ DoneMails is jobs.Queue {
   Value = DoneMail
 }
 
-// Nobody has confirmed the address, so the mail has no words of the uploader's own.
 pub fn add(edit tx: Tx, job: Job) {
+  claim jobs.Queue.add.calls.size == 1 and mail_for(job) returned _
+
+  DoneMails {}.add(edit tx, "shop", mail_for(job))
+}
+
+// Nobody has confirmed the address, so the mail has no words of the uploader's own.
+fn mail_for(job: Job) -> DoneMail {
+  claim result.to == job.order.email
+
   order = job.order
-  DoneMails {}.add(edit tx, "shop", DoneMail {
+  DoneMail {
     to: order.email,
     subject: "Your print job {job.number} is done",
     text: """
@@ -32,7 +40,7 @@ pub fn add(edit tx: Tx, job: Job) {
       Finishing: {order.setup.finishing.name}
       Quantity: {order.quantity.with_commas()}
       """,
-  })
+  }
 }
 
 pub type Mailer { relay: mail.Relay, sender: smtp.Address }
@@ -56,6 +64,19 @@ pub fn Mailer.send_queued(self) {
 }
 
 fn Mailer.send(self, queued: jobs.Job<DoneMail>) {
+  // It goes to the address that it was queued for, and to nobody else.
+  claim before mail.try_send_smtp(_, _, message, _, _) {
+    message.to.size == 1
+      and message.cc.is_empty()
+      and message.bcc.is_empty()
+      and smtp.Address.parse_international(queued.value.to) == message.to[0].address
+  }
+
+  // It only leaves the queue as sent if the relay took it.
+  claim if succeeds {
+    any mail.try_send_smtp returned verdict { jobs.require_sent(verdict) returned _ }
+  }
+
   address = smtp.Address.parse_international(queued.value.to)
     else fail jobs.give_up(error.other("the customer's address can't be read"))
   message = smtp.Mail {

@@ -6,6 +6,7 @@ import server/attachments
 import server/auth
 import server/http
 import server/jobs
+import server/mail
 import server/members
 import server/saved_state { Tx }
 import ./accounts
@@ -19,6 +20,11 @@ import ./state { database, State }
 
 // The upload route, which has claims of its own, is the only way to add a job.
 claim never uses queue.add_job except [customers.upload]
+
+// Finishing a batch and queuing its mail only happen together, and only queued mail is sent.
+claim never uses state.StartedBatch.finished except [queue.finish_batch]
+claim never uses done_mail.add except [queue.finish_batch]
+claim never uses mail.try_send_smtp except [done_mail.Mailer.send_queued]
 
 const store_options = saved_state.Options {
   members: members.Options { token_transport: :cookie },

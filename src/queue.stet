@@ -110,13 +110,16 @@ pub fn start_batch(edit state: State, shop: Shop, id: Str, now: Moment) {
   }
 
   state.loaded = next.setup
-  state.batches.insert(next.id, StartedBatch {
-    setup: next.setup,
-    changes_over: next.changes_over,
-    jobs: next.lines.map(line => JobRun { job_id: line.job_id, minutes: line.minutes }),
-    started_at: now,
-    expected_end: next.ends,
-  })
+  state.batches.insert(
+    next.id,
+    StartedBatch(
+      setup: next.setup,
+      changes_over: next.changes_over,
+      jobs: next.lines.map(line => JobRun { job_id: line.job_id, minutes: line.minutes }),
+      started_at: now,
+      expected_end: next.ends,
+    ),
+  )
 
   spec runs = next.lines.map(line => JobRun { job_id: line.job_id, minutes: line.minutes })
   prove every job_id: Text {
@@ -136,13 +139,31 @@ pub fn start_batch(edit state: State, shop: Shop, id: Str, now: Moment) {
 // The mail is queued in the same change, so a crash can't lose it. Finishing a batch again changes
 // nothing.
 pub fn finish_batch(edit state: State, edit tx: Tx, id: Str) {
+  // Any batch that has been started can be finished, and no other batch is.
+  claim succeeds == (old state).batches.has(id)
+  claim if succeeds { state.batches.row(id)?.finished_at is not none }
+  claim state.batches.differs_only_at((old state).batches, id)
+
+  // If it was running, a mail is queued for each of its jobs in turn. Otherwise none is.
+  claim done_mail.add.calls.size == unmailed_jobs(old state, id).size
+  claim before done_mail.add(_, job) {
+    unmailed_jobs(old state, id).get(done_mail.add.calls.size) is some(run)
+      and (old state).jobs.row(run.job_id) == job
+  }
+
   batch = state.batches.get(id) else fail error.conflict("That batch hasn't been started.")
   if batch.finished_at is not none { return }
 
-  state.batches.put(id, StartedBatch { ..batch, finished_at: tx.now })
-  for run in batch.jobs {
+  state.batches.put(id, batch.finished(tx.now))
+  for done, run in batch.jobs {
+    invariant done_mail.add.calls.size == done
+
     done_mail.add(edit tx, state.jobs.get(run.job_id) else panic("a batch's jobs are stored"))
   }
+}
+
+spec fn unmailed_jobs(state: State, id: Str) -> [JobRun] {
+  if state.batches.row(id) is some(batch) and batch.finished_at is none { batch.jobs } else { [] }
 }
 
 // Other writers wait for a sweep, so one stops at about this many jobs and leaves the rest.

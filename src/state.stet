@@ -35,13 +35,30 @@ pub JobIndexes is store.Indexes<Text, Job> {
 }
 
 // A batch is stored once it has been started, and its jobs are fixed from then on.
-pub data StartedBatch {
+pub type StartedBatch {
+  pub setup: Setup,
+  pub changes_over: Bool,
+  pub jobs: List<JobRun>,
+  pub started_at: Moment,
+  pub expected_end: Moment,
+  pub readonly finished_at: Moment? = none,
+}
+
+pub StartedBatch is store.Row
+
+pub fn StartedBatch.new(
   setup: Setup,
   changes_over: Bool,
-  jobs: List<JobRun>,
+  take jobs: List<JobRun>,
   started_at: Moment,
   expected_end: Moment,
-  finished_at: Moment? = none,
+) -> StartedBatch {
+  StartedBatch { setup, changes_over, jobs, started_at, expected_end }
+}
+
+// This is the only way to finish a batch, so that main can claim that it goes with the mail.
+pub fn StartedBatch.finished(self, at: Moment) -> StartedBatch {
+  StartedBatch { ..self, finished_at: at }
 }
 
 pub data JobRun { job_id: Text, minutes: RunMinutes }
