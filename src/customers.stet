@@ -6,14 +6,15 @@ import server/attachments
 import server/http { Anyone, Response }
 import server/rate
 import server/rules
+import server/saved_state
 import server/verbs { Verbs }
 import ./customer_pages
 import ./layout
 import ./order_form
 import ./queue
 import ./schedule
-import ./shop
-import ./state { database }
+import ./shop { Shop }
+import ./state { database, State }
 
 // A body may be this much larger than its artwork.
 const room_for_fields = 65_536
@@ -28,14 +29,24 @@ pub fn add_routes(edit router: http.Router<Text>) {
 }
 
 fn show_form(_: Anyone) -> Response {
+  claim never uses saved_state.Store
+
   form = customer_pages.order_form(shop.current(), codec.hex(Random.bytes(16)), Clock.now())
   layout.respond("Send a print job", form)
 }
 
 fn show_receipt(_: Anyone, id: Str) -> Response {
-  state = database.state()
+  claim if succeeds {
+    last receipt_reply returned reply and identical(reply, result)
+  }
+
+  receipt_reply(database.state(), shop.current(), id)
+}
+
+// privacy.stet proves that this gives nothing away, so keep all of the route's logic here.
+pub fn receipt_reply(state: State, settings: Shop, id: Str) -> Response {
   job = error.found(state.jobs.get(id))
-  receipt = customer_pages.receipt(shop.current(), job, schedule.status_of(state, job))
+  receipt = customer_pages.receipt(settings, job, schedule.status_of(state, job))
   layout.respond("Job {job.number}", receipt)
 }
 

@@ -13,6 +13,7 @@ import ./accounts
 import ./customers
 import ./done_mail { Mailer }
 import ./layout
+import ./privacy
 import ./queue
 import ./shop
 import ./staff
@@ -37,6 +38,9 @@ const store_options = saved_state.Options {
 
 fn add_routes(edit router: http.Router<Text>, mailer: Mailer) {
   from mailer
+  claim before http.Router.adds(_, route, _) {
+    route.entry is :staff or privacy.routes_for_others.has(route.text)
+  }
 
   accounts.add_routes(edit router)
   customers.add_routes(edit router)
