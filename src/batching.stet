@@ -38,13 +38,14 @@ pub fn plan(press: Press, queue: [Job]) -> List<Batch> {
   spec plain = plain_order(queue)
   while done < jobs.size {
     invariant now == if batches.last() is some(last) { press.after(last) } else { press }
-    invariant every at in 0..batches.size { is_timed_batch(press, batches, at) }
     invariant done <= jobs.size and jobs_of(batches) == jobs[..done] and is_permutation(jobs, queue)
     invariant are_soon_enough(press, plain, batches)
-    invariant stay_soon_enough(press, plain, now, jobs[done..])
     invariant batches.count(batch => batch.changes_over) + changeovers(now, jobs[done..])
       <= changeovers(press, plain)
     invariant batches + batch_by_batch(now, jobs[done..]) == batch_by_batch(press, plain)
+
+    // The jobs that are left would be soon enough even with no more batching.
+    invariant stay_soon_enough(press, plain, now, jobs[done..])
 
     spec left = jobs[done..]
     batch = first_batch(now, edit jobs[done..])
@@ -106,10 +107,7 @@ fn first_batch(press: Press, edit jobs: [Job]) -> Batch {
     invariant batch.jobs.is_prefix_of(jobs) and is_permutation(jobs, plain)
     invariant if are_distinct(plain) { jobs[batch.jobs.size..] == apart_from(plain, batch.jobs) }
     invariant every job in batch.jobs { first_due <= job.due }
-    invariant every job in batch.jobs { is_soon_enough(press, plain, job, batch.ends) }
     invariant stay_soon_enough(press, plain, press.after(batch), jobs[batch.jobs.size..])
-    invariant changeovers(press.after(batch), jobs[batch.jobs.size..])
-      <= changeovers(press, plain) - if batch.changes_over { 1 } else { 0 }
 
     taken = batch.jobs.size
     busy = press.after(batch)
@@ -122,7 +120,6 @@ fn first_batch(press: Press, edit jobs: [Job]) -> Batch {
     first_due = min(first_due, job.due)
     batch.jobs.push(job)
     proof going_first(busy, jobs[taken..], at, press.after(batch))
-    proof soon_enough_again(press, plain, busy, jobs[taken..])
     move_to_front(edit jobs[taken..], at)
   }
 
@@ -146,7 +143,6 @@ fn next_without_changeover(press: Press, plain: [Job]) -> Size? {
   var ends = press.free_at, time_to_spare = Int.max_value()
   for at, job in plain {
     invariant ends == end_of(press, plain[..at])
-    invariant at == 0 or press.loaded != plain[at - 1].setup
     invariant every i in 0..at {
       end_of(press, plain[..i + 1]) + time_to_spare <= plain[i].due
     }

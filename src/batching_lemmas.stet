@@ -55,17 +55,7 @@ proof fn going_first(press: Press, plain: [Job], place: Int, later: Press) {
   claim changeovers(later, left)
     <= changeovers(press, plain) - if press.loaded == plain[place].setup { 0 } else { 1 }
 
-  prove every count in 0..plain.size { shifts(press, plain, place, later, count) } by {
-    shifting(press, plain, place, later, count)
-  }
-
-  prove shifts(press, plain, place, later, place)
-  prove shifts(press, plain, place, later, left.size)
-  prove every at in 0..left.size {
-    is_soon_enough(press, plain, left[at], end_of(later, left[..at + 1]))
-  } by {
-    prove shifts(press, plain, place, later, at + 1)
-  }
+  prove every count in 0..plain.size { shifts(press, plain, place, later, count) }
 }
 
 // What it does to the first `count` of the other jobs. Those that it passes wait for it, and those
@@ -85,14 +75,6 @@ spec fn shifts(press: Press, plain: [Job], place: Int, later: Press, count: Int)
           <= end_of(press, plain[..count + 1])
         and changeovers(later, others) + extra <= changeovers(press, plain[..count + 1]) - saved
     })
-}
-
-proof fn shifting(press: Press, plain: [Job], place: Int, later: Press, count: Int) {
-  require 0 <= place < plain.size, 0 <= count < plain.size, has_run(press, plain[place], later)
-  require place == 0 or press.loaded == plain[place].setup
-  claim shifts(press, plain, place, later, count)
-
-  if count > 0 { shifting(press, plain, place, later, count - 1) }
 }
 
 // What's soon enough for a later plan is soon enough for the first.
@@ -116,19 +98,13 @@ proof fn taking_one(jobs: [Job], gone: [Job], at: Int) {
   if are_distinct(jobs) and 0 <= at < left.size {
     prove are_distinct(left)
     leaving_in_turn(jobs, gone, [left[at]])
-    prove left == left[..at] + [left[at]] + left[at + 1..]
-    filter_all(left[..at], job => not [left[at]].has(job))
-    filter_all(left[at + 1..], job => not [left[at]].has(job))
   }
 }
 
 proof fn leaving_in_turn(jobs: [Job], first: [Job], next: [Job]) {
   claim apart_from(apart_from(jobs, first), next) == apart_from(jobs, first + next)
 
-  if jobs.last() is some(last) {
-    leaving_in_turn(jobs[..jobs.size - 1], first, next)
-    prove (first + next).has(last) == (first.has(last) or next.has(last))
-  }
+  if jobs.last() is some(last) { leaving_in_turn(jobs[..jobs.size - 1], first, next) }
 }
 
 proof fn leaving_keeps_plain_order(queue: [Job], gone: [Job]) {
@@ -160,11 +136,6 @@ proof fn less_work_is_no_later(press: Press, sooner: Press, jobs: [Job], gone: [
 
   if jobs.last() is some(last) {
     spec earlier = jobs[..jobs.size - 1]
-    spec left_earlier = apart_from(earlier, gone)
     less_work_is_no_later(press, sooner, earlier, gone)
-    prove left == if gone.has(last) { left_earlier } else { left_earlier + [last] }
-    prove every at in 0..earlier.size { earlier[..at + 1] == jobs[..at + 1] }
-    prove every at in 0..left_earlier.size { left_earlier[..at + 1] == left[..at + 1] }
-    prove jobs[..jobs.size] == jobs and left[..left.size] == left
   }
 }

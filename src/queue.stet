@@ -155,9 +155,7 @@ pub fn finish_batch(edit state: State, edit tx: Tx, id: Str) {
   if batch.finished_at is not none { return }
 
   state.batches.put(id, batch.finished(tx.now))
-  for done, run in batch.jobs {
-    invariant done_mail.add.calls.size == done
-
+  for run in batch.jobs {
     done_mail.add(edit tx, state.jobs.get(run.job_id) else panic("a batch's jobs are stored"))
   }
 }

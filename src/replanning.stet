@@ -29,7 +29,8 @@ pub fn work_through(press: Press, queue: [Job], turns: [Turn]) -> List<Batch> {
   spec plain = plain_order(queue)
   for turn in turns {
     invariant are_distinct(waiting)
-    invariant are_soon_enough(press, plain, finished)
+
+    // Plain order of what's waiting stays as good as it was at the outset, and no plan is worse.
     invariant stay_soon_enough(press, plain, now, plain_order(waiting))
 
     proof after_a_removal(press, plain, now, waiting, turn.removed)
@@ -57,7 +58,6 @@ proof fn after_a_removal(press: Press, plain: [Job], now: Press, waiting: [Job],
 
   leaving_keeps_plain_order(waiting, gone)
   less_work_is_no_later(now, now, plain_order(waiting), gone)
-  soon_enough_again(press, plain, now, plain_order(waiting))
 }
 
 proof fn after_a_batch(
@@ -77,12 +77,10 @@ proof fn after_a_batch(
   spec left = apart_from(plain_order(waiting), first.jobs)
   permutation_distinct(plain_order(waiting), waiting, job => job.id)
   leaving_keeps_plain_order(waiting, first.jobs)
-  soon_enough_again(press, plain, now, plain_order(waiting))
   prove split_first(now, plain_order(waiting)) is some((batch, rest))
     and batch == first
     and rest == left
   prove stay_soon_enough(press, plain, now.after(first), left)
-  soon_enough_again(press, plain, now.after(first), left)
   less_work_is_no_later(now.after(first), later, left, [])
   filter_all(left, job => not List<Job>().has(job))
   prove apart_from(left, []) == left

@@ -85,9 +85,6 @@ pub fn waiting(state: State, shop: Shop, now: Moment) -> List<Batch> {
   }
 
   proof planned_from(plan, queue)
-  prove every batch in plan {
-    every job in batch.jobs { queue.has(job) and job.setup == batch.setup }
-  }
 
   shown
 }

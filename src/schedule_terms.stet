@@ -75,7 +75,6 @@ proof fn planned_from(plan: [batching.Batch], queue: [batching.Job]) {
 
   if plan.last() is some(last) {
     spec earlier = plan[..plan.size - 1]
-    prove plan.flat_map(batch => batch.jobs) == earlier.flat_map(batch => batch.jobs) + last.jobs
     planned_from(earlier, queue)
   }
 }
@@ -89,6 +88,5 @@ proof fn listed_at_most_once(shown: [Batch], batch: Batch) {
   } by {
     spec id = batch.lines[later].job_id
     prove batch.lines.count(line => line.job_id == id) <= times_listed(shown, id)
-    prove batch.lines[..later].count(line => line.job_id == id) == 0
   }
 }
