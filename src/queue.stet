@@ -20,7 +20,7 @@ pub fn add_job(
   artwork_name: Str,
   form_id: FormId?,
 ) -> Text {
-  // The job has the order and the artwork that were given, and a new one is last in the queue.
+  // The job has the order and the artwork that were given, and a new one takes the next number.
   claim if succeeds and not (old state).jobs.has(result) {
     state.jobs.row(result)
         == Job { number: state.last_job_number, order, artwork, artwork_name, form_id }
@@ -33,6 +33,9 @@ pub fn add_job(
       and job.artwork.sha256 == artwork.sha256
       and order == Order { ..job.order, copies_per_hour: order.copies_per_hour }
   }
+
+  // Nobody else's job is touched.
+  claim if succeeds { state.jobs.differs_only_at((old state).jobs, result) }
 
   // Only a full queue refuses it.
   claim if (old state).jobs.count_by(it => it.is_waiting, true) < 5_000 { succeeds }
@@ -66,6 +69,11 @@ pub fn add_job(
 
 // The store deletes the artwork along with the row.
 pub fn remove_waiting_job(edit state: State, id: Str) {
+  // Any waiting job can be removed, and it's the only one that goes.
+  claim succeeds == ((old state).jobs.row(id) is some(job) and job.batch_id is none)
+  claim if succeeds { not state.jobs.has(id) }
+  claim state.jobs.differs_only_at((old state).jobs, id)
+
   job = error.found(state.jobs.get(id))
   if job.batch_id is not none { fail error.conflict("That job has already been started.") }
   state.jobs.remove(id)
