@@ -43,26 +43,82 @@ artwork are deleted after that long. Otherwise they're kept forever.
 
 ## What's checked
 
-**Proved** of the planner, for any list of jobs and any state of the press:
-- A job's batch ends by its due time, or else no later than the job would in plain due-time order.
-  So a job that plain order finishes on time is on time.
+The proofs take the libraries' word for what the store, the file store and the mail queue do.
+
+### Proved, and where each proof stops
+
+**One plan** (src/batching.stet), for any jobs and any state of the press. Plain order is by due
+time and then by arrival, and is defined apart from the planner.
+- A job's batch ends by its due time, or else no later than the job would in plain order.
 - Every job is in exactly one batch, whose jobs all have the same stock and finishing.
-- There are no more changeovers than in plain due-time order.
-- Each batch's times add up from its jobs' run minutes and its changeover. Run minutes are the
-  quantity at the given rate, rounded up.
+- There are no more changeovers than in plain order.
+- Each batch's times add up from its jobs' run minutes and its changeover.
 
-Also proved: the upload route stores no file until its size has passed the check against the limit
-and the form has been read with a known stock. The routes in the table that say Staff ask for a
-member of staff.
+That the planner saves any changeovers is only tested, and it doesn't always find the fewest.
 
-**Checked on every change to the data:** a job keeps its order and its artwork, a started job stays
-in its batch, a finished batch doesn't change, and the press runs one batch at a time.
+**From one plan to the next** (src/replanning.stet).
+- Starting the first batch leaves the rest of the plan as it was.
+- As a queue is worked through, a job that plain order had on time at the outset is finished on
+  time, whichever other jobs are removed and however early a batch ends.
 
-**Only tested:**
-- That the planner saves changeovers at all (it doesn't always find the fewest), how it breaks ties,
-  and that starting the first batch leaves the rest of the plan as it was.
-- Giving the planner the stored jobs, rates and state of the press, and showing its answer on the
-  page and in the spreadsheet.
-- That a refused upload leaves nothing on the disk, that accepted jobs and queued mail outlast
-  crashes and disk faults, and that mail goes out only for a finished batch.
-- Signing in, removing jobs, requests that overlap, and the largest artwork and queue.
+These are about the planner, with each batch starting as the last one ends. They don't cover a new
+upload, a new rate, an overrun or an idle press. After one of those, the next plan is only proved
+against plain order as it then is.
+
+**The schedule** (src/schedule.stet).
+- The planner is given just the stored jobs that are waiting, in order of their numbers, each with
+  its own setup, due time and run minutes. Those are the quantity at the stock's rate, rounded up.
+- It's given the stored setup of the press, and the running batch's expected end or the present
+  time, whichever is later.
+- The schedule has the planner's batches and times, so each waiting job is in it exactly once.
+- The only batch that can be started is the schedule's first.
+
+Nothing is claimed of times after the year 11476. Writing the schedule out as a page or a
+spreadsheet, marking a job late and choosing a day's batches are only tested. So is that a start
+is accepted.
+
+**The stored data** (src/state.stet), for every route and background job.
+- A started job is listed once by its own batch, and by no other. A batch lists only such jobs.
+- A job's order and artwork never change, and a started job stays in its batch.
+- A batch only changes by being finished, once. It's only removed after that, with its jobs.
+- One batch runs at a time.
+
+The proof starts from an empty store. Data that an older version wrote isn't examined.
+
+**Uploads** (src/customers.stet).
+- No file or job is stored unless the form's stock is in the shop's settings, and its artwork is
+  within their limit and isn't empty. The order that's stored is the one that was checked.
+- An upload or a removal touches no job but its own.
+
+Reading the settings file and the form's other fields is only tested. So are that a good upload is
+accepted, that its job gets the file that was saved, and that a refused one leaves nothing on the disk.
+
+**Mail** (src/queue.stet, src/done_mail.stet).
+- Finishing a running batch queues one mail for each of its jobs, in the same change. Finishing it
+  again queues none. Nothing else can finish a batch or queue a mail.
+- The mail that's written for a job has that job's address, and a queued mail is sent to no address
+  but its own.
+
+A mail's words, and its way through the queue to the relay, are only tested.
+
+**Privacy** (src/privacy.stet).
+- Every route asks for a member of staff, apart from the form, the upload, the receipt, the health
+  check and those for signing in, signing out and changing a password.
+- No receipt, and no refusal of one, depends on any job's address, artwork or file name. The form's
+  page reads no stored data.
+- An upload only leads to an earlier job if it has that job's `form_id`, order and artwork. So
+  someone who has all the rest can confirm a guess at its address.
+
+That the other replies give nothing away is only tested, by comparing all that a guest is sent in
+two worlds. Signing in is only tested. Nothing checks how long a reply takes.
+
+### Checked as the server runs
+
+Every change is also tested against the rules under "The stored data", and one that breaks a rule
+isn't saved.
+
+### Also tested
+- The queue page, the spreadsheet and the mail, against a model of plain order, over drawn uploads,
+  removals, starts, finishes, crashes and moves of the clock (src/working_day.tests).
+- That accepted jobs, their artwork and queued mail outlast crashes and disk faults.
+- Requests that overlap, resent forms, expiry, and the largest artwork and queue.
