@@ -1,7 +1,7 @@
 import tasks
 import server/scenarios {
-  anonymous, becomes_true, count_files_containing, count_writes_containing, kill, power_loss, start,
-  stored_rows,
+  anonymous, becomes_true, count_files_containing, count_writes_containing, kill, move_clock,
+  power_loss, start, stored_rows,
 }
 import ./scenes { Upload, post_form, with_server }
 
@@ -83,6 +83,17 @@ test "a form that's sent again after its stock's rate has changed makes one job"
     kill()
     start(["SHOP=later-shop.json"])
     expect Upload { form_id: "f" }.send().header("location") == receipt
+    expect stored_rows("jobs").size == 1
+  })
+}
+
+test "a form that's sent again after its due time leads to its job" with scenarios {
+  with_server(() => {
+    form = Upload { form_id: "f", due: "2027-03-01T09:45" }
+    receipt = form.send().header("location")
+    move_clock(1h)
+    again = form.send()
+    expect again.status() == 303 and again.header("location") == receipt
     expect stored_rows("jobs").size == 1
   })
 }
