@@ -2,6 +2,7 @@
 import codec
 import error
 import multipart
+import sha256
 import server/attachments
 import server/http { Anyone, Response }
 import server/rate
@@ -59,7 +60,7 @@ fn upload(_: Anyone<Uploads>, form: multipart.Form) -> Response {
   // Nothing is stored until the form's order has been accepted under the shop's own settings.
   claim before attachments.create_many(_, _, _, _, _, _) {
     any shop.current returned own {
-      any order_form.read_order(given, fields, _) returned order {
+      any order_form.read_order(given, fields) returned order {
         identical(given, own)
           and identical(fields, form.fields)
           and own.copies_per_hour.has(order.setup.stock)
@@ -87,18 +88,28 @@ fn upload(_: Anyone<Uploads>, form: multipart.Form) -> Response {
   claim order_form.read_order.calls.size <= 1
   claim before queue.add_job(_, _, order, _, _, _) { order_form.read_order returned order }
 
-  // The customer only gets a receipt once it's saved.
-  claim if succeeds { attachments.create_many returned _ }
+  // The customer only gets a receipt once it's saved, now or when the form was first sent.
+  claim if succeeds {
+    attachments.create_many returned _ or queue.earlier_job returned some(_)
+  }
 
   claim never uses files except [attachments.create_many]
 
   settings = shop.current()
-  order = order_form.read_order(settings, form.fields, Clock.now())
+  order = order_form.read_order(settings, form.fields)
   artwork =
     form.file("artwork") else fail error.with_field(error.bad_request("is needed"), "artwork")
   order_form.check_artwork_size(settings, artwork.content.size)
   artwork_name: Text = artwork.header.client_file_name.last_bytes(200)
   form_id = order_form.read_form_id(form.fields)
+
+  // It's too late for a new job, but the form may have been accepted when it was first sent.
+  if order.due <= Clock.now() {
+    artwork_sha256 = codec.hex(sha256.sha256(artwork.content))
+    earlier = queue.earlier_job(database.state(), form_id, order, artwork_sha256)
+      else fail error.with_field(error.bad_request("has already gone by"), "due")
+    return http.redirect("/jobs/{earlier}")
+  }
 
   id = attachments.create_many(
     rules.no_caller(),

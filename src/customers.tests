@@ -98,6 +98,30 @@ test "a form that's sent again after its due time leads to its job" with scenari
   })
 }
 
+test "a due time is still to come, unless the form is the very one that was accepted"
+    with scenarios {
+  with_server(() => {
+    expect Upload { due: "2027-03-01T09:00" }.send().status() == 400
+    first = Upload { form_id: "f", due: "2027-03-01T09:01" }
+    expect first.send().status() == 303
+
+    move_clock(1m)
+    others = [
+      Upload { ..first, form_id: "g" },
+      Upload { ..first, form_id: "" },
+      Upload { ..first, email: "bo@example.com" },
+      Upload { ..first, artwork: "artwork!" },
+    ]
+
+    for form in others {
+      reply = form.send()
+      expect reply.status() == 400 and reply.contains("due: has already gone by")
+    }
+
+    expect stored_rows("jobs").size == 1 and count_writes_containing("artwork!") == 0
+  })
+}
+
 test "a form that's edited and sent again makes another job" with scenarios {
   with_server(() => {
     first = Upload { form_id: "f" }

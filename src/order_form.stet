@@ -7,7 +7,8 @@ import ./printing { CopiesPerHour, Finishing, Quantity, Setup, Stock }
 import ./shop { Shop }
 import ./state { FormId, Order }
 
-pub fn read_order(shop: Shop, fields: multipart.Fields, now: Moment) -> Order {
+// The due time may have gone by, since a form that's sent again is read in the same way.
+pub fn read_order(shop: Shop, fields: multipart.Fields) -> Order {
   // The stock is the one in the form, and the shop has it.
   claim if succeeds {
     fields.get("stock") returns some(stock)
@@ -28,8 +29,8 @@ pub fn read_order(shop: Shop, fields: multipart.Fields, now: Moment) -> Order {
   )
   due = error.check_field(
     "due",
-    read_due(required(fields, "due"), shop.zone, now),
-    "must be a date and time that is still to come, written as YYYY-MM-DDTHH:MM",
+    read_due(required(fields, "due"), shop.zone),
+    "must be a date and time, written as YYYY-MM-DDTHH:MM",
   )
   address = error.check_field(
     "email",
@@ -81,12 +82,10 @@ fn read_quantity(text: Str) -> Quantity? { Quantity.of(try text.to_int()) }
 
 // A time with no offset is on the shop's clock. Where a change of the clocks gives it two readings,
 // the earlier one is the one that can't disappoint the customer.
-fn read_due(text: Str, local: zone.Zone, now: Moment) -> Moment? {
+fn read_due(text: Str, local: zone.Zone) -> Moment? {
   if not text.contains(":") { return none }  // A date alone would be read as its first midnight.
 
-  due = match (try zone.parse_iso8601(text)).moment_in(local) {
+  match (try zone.parse_iso8601(text)).moment_in(local) {
     :unique(moment) | :ambiguous(moment, _) | :skipped(moment, _) => moment.round_down(1m)
   }
-
-  if due > now { due } else { none }
 }

@@ -28,27 +28,21 @@ pub fn add_job(
   }
 
   claim if succeeds and (old state).jobs.row(result) is some(job) {
-    form_id is not none
-      and job.form_id == form_id
-      and job.artwork.sha256 == artwork.sha256
-      and order == Order { ..job.order, copies_per_hour: order.copies_per_hour }
+    came_from(job, form_id, order, artwork.sha256)
   }
 
   // Nobody else's job is touched.
   claim if succeeds { state.jobs.differs_only_at((old state).jobs, result) }
 
+  // A form that already has a job doesn't get another.
+  claim if has_job_for(old state, form_id, order, artwork.sha256) {
+    succeeds and (old state).jobs.has(result)
+  }
+
   // Only a full queue refuses it.
   claim if (old state).jobs.count_by(it => it.is_waiting, true) < 5_000 { succeeds }
 
-  if form_id is some(sent) {
-    for row in state.jobs.all_with_key(it => it.form_id, sent) {
-      earlier = row.value()
-
-      // The rate is the shop's and not the form's, and may have changed in between.
-      is_same_order = order == Order { ..earlier.order, copies_per_hour: order.copies_per_hour }
-      if is_same_order and earlier.artwork.sha256 == artwork.sha256 { return row.key() }
-    }
-  }
+  if earlier_job(state, form_id, order, artwork.sha256) is some(earlier) { return earlier }
 
   if state.jobs.count_by(it => it.is_waiting, true) >= max_waiting_jobs {
     fail error.conflict("The queue is full. Please try again later.")
@@ -65,6 +59,38 @@ pub fn add_job(
   })
 
   id
+}
+
+// Returns the id of the job that the same form has already made.
+pub fn earlier_job(state: State, form_id: FormId?, order: Order, artwork_sha256: Str) -> Text? {
+  claim if result is some(id) {
+    state.jobs.row(id) is some(job) and came_from(job, form_id, order, artwork_sha256)
+  } else {
+    not has_job_for(state, form_id, order, artwork_sha256)
+  }
+
+  for row in state.jobs.all_with_key(it => it.form_id, try form_id) {
+    earlier = row.value()
+
+    // The rate is the shop's and not the form's, and may have changed in between.
+    is_same_order = order == Order { ..earlier.order, copies_per_hour: order.copies_per_hour }
+    if is_same_order and earlier.artwork.sha256 == artwork_sha256 { return row.key() }
+  }
+
+  none
+}
+
+spec fn came_from(job: Job, form_id: FormId?, order: Order, artwork_sha256: Str) -> Bool {
+  form_id is not none
+    and job.form_id == form_id
+    and job.artwork.sha256 == artwork_sha256
+    and order == Order { ..job.order, copies_per_hour: order.copies_per_hour }
+}
+
+spec fn has_job_for(state: State, form_id: FormId?, order: Order, artwork_sha256: Str) -> Bool {
+  any id: Text {
+    state.jobs.row(id) is some(job) and came_from(job, form_id, order, artwork_sha256)
+  }
 }
 
 // The store deletes the artwork along with the row.

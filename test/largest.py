@@ -45,13 +45,13 @@ def call(method, path, status, body=None, headers={}):
     return response.headers, content
 
 
-def upload(number, stock, status=303, artwork=b"art"):
+def upload(number, stock, status=303, artwork=b"art", due="9000-01-01T00:00"):
     fields = {
         "email": f"customer{number}@example.com",
         "stock": stock,
         "finishing": "folding",
         "quantity": "100",
-        "due": "9000-01-01T00:00",
+        "due": due,
     }
     part = '--edge\r\ncontent-disposition: form-data; name="{}"{}\r\n\r\n'
     head = "".join(part.format(name, "") + value + "\r\n" for name, value in fields.items())
@@ -100,6 +100,7 @@ server = start()
 try:
     artwork = os.urandom(1_000_000) * (MAX_ARTWORK // 1_000_000)
     upload(0, STOCKS[0], status=413, artwork=artwork + b"x")
+    upload(0, STOCKS[0], status=400, artwork=artwork, due="2000-01-01T00:00")
     receipt = upload(0, STOCKS[0], artwork=artwork)
 
     # The job is really on the disk.
