@@ -19,8 +19,9 @@ Customers use http://127.0.0.1:8080/, and staff use http://127.0.0.1:8080/queue.
     curl -b /tmp/cookies 127.0.0.1:8080/schedule.csv
 
 shop.json is read at startup. It has `copies_per_hour` for each stock, `changeover_minutes` and
-`max_artwork_bytes` (at most 500 MB). If you add `keep_finished_days`, finished jobs and their
-artwork are deleted after that long. Otherwise they're kept forever.
+`max_artwork_bytes` (at most 500 MB). A stock's name can't begin or end with a space, or have a
+control character. If you add `keep_finished_days`, finished jobs and their artwork are deleted
+after that long. Otherwise they're kept forever.
 
 | Variable | Meaning |
 |-|-|

@@ -28,6 +28,7 @@ pub data Shop {
 pub fn load() -> Shop {
   file = settings.json_file<ShopFile>(settings.path("SHOP") else "shop.json")
   if file.copies_per_hour.is_empty() { fail settings.invalid("SHOP", "it lists no stock") }
+  for stock, _ in file.copies_per_hour { check_stock_name(stock) }
 
   Shop {
     copies_per_hour: file.copies_per_hour,
@@ -35,6 +36,14 @@ pub fn load() -> Shop {
     max_artwork_bytes: file.max_artwork_bytes,
     keep_finished_for: file.keep_finished_days.map(days => 24h * days),
     zone: zone.local(system.time_zone()),
+  }
+}
+
+// The form's fields are trimmed, and a browser may rewrite a control character, so nobody could
+// order a stock with such a name.
+fn check_stock_name(name: Str) {
+  if name != name.trim() or name.bytes.any(byte => byte < ' ') {
+    fail settings.invalid("SHOP", "the stock {name} has a space at one end, or a control character")
   }
 }
 
