@@ -22,6 +22,9 @@ import ./state { database, State }
 // The upload route, which has claims of its own, is the only way to add a job.
 claim never uses queue.add_job except [customers.upload]
 
+// A batch can only be made by the function that holds it to the plan.
+claim never uses state.StartedBatch.new except [queue.start_batch]
+
 // Finishing a batch and queuing its mail only happen together, and only queued mail is sent.
 claim never uses state.StartedBatch.finished except [queue.finish_batch]
 claim never uses done_mail.add except [queue.finish_batch]
