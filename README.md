@@ -32,6 +32,7 @@ after that long. Otherwise they're kept forever.
 | `TZ` | The shop's time zone. The default is the machine's |
 | `SHOP`, `DATA` | The settings file (shop.json) and the data folder (data) |
 | `HOST`, `PORT`, `HOSTS` | Where to listen (127.0.0.1 and 8080), and the names that the server answers to |
+| `STET_BEHIND_PROXY` | `https` or `http`, behind a proxy. Without it, all customers there share one limit on uploads |
 
 | Route | Who | What it does |
 |-|-|-|
@@ -59,8 +60,8 @@ That the planner saves any changeovers is only tested, and it doesn't always fin
 
 **From one plan to the next** (src/replanning.stet).
 - Starting the first batch leaves the rest of the plan as it was.
-- As a queue is worked through, a job that plain order had on time at the outset is finished on
-  time, whichever other jobs are removed and however early a batch ends.
+- As a queue is worked through, a job that plain order had on time at the outset isn't finished
+  late, whichever other jobs are removed and however early a batch ends.
 
 These are about the planner, with each batch starting as the last one ends. They don't cover a new
 upload, a new rate, an overrun or an idle press. After one of those, the next plan is only proved
@@ -75,8 +76,8 @@ against plain order as it then is.
 - The only batch that can be started is the schedule's first.
 
 Nothing is claimed of times after the year 11476. Writing the schedule out as a page or a
-spreadsheet, marking a job late and choosing a day's batches are only tested. So is that a start
-is accepted.
+spreadsheet, marking a job late and choosing a day's batches are only tested. So are that a start
+is accepted, and that the routes pass on the right time and settings.
 
 **The stored data** (src/state.stet), for every route and background job.
 - A started job is listed once by its own batch, and by no other. A batch lists only such jobs.
@@ -90,9 +91,12 @@ The proof starts from an empty store. Data that an older version wrote isn't exa
 - No file or job is stored unless the form's stock is in the shop's settings, and its artwork is
   within their limit and isn't empty. The order that's stored is the one that was checked.
 - An upload or a removal touches no job but its own.
+- No second job is added with the same `form_id`, order and artwork as one that's stored.
 
 Reading the settings file and the form's other fields is only tested. So are that a good upload is
-accepted, that its job gets the file that was saved, and that a refused one leaves nothing on the disk.
+accepted, that its job gets the file that was saved, and that a refused one leaves nothing on the
+disk. So is that the route hands on the form's own `form_id` and artwork when it looks for an
+earlier job, and replies with that job's receipt.
 
 **Mail** (src/queue.stet, src/done_mail.stet).
 - Finishing a running batch queues one mail for each of its jobs, in the same change. Finishing it
@@ -100,15 +104,16 @@ accepted, that its job gets the file that was saved, and that a refused one leav
 - The mail that's written for a job has that job's address, and a queued mail is sent to no address
   but its own.
 
-A mail's words, and its way through the queue to the relay, are only tested.
+That the mail that's queued is the one that was written is only tested, so nothing proves that it
+reaches the right customer. Its words, and its way through the queue to the relay, are only tested too.
 
 **Privacy** (src/privacy.stet).
 - Every route asks for a member of staff, apart from the form, the upload, the receipt, the health
   check and those for signing in, signing out and changing a password.
 - No receipt, and no refusal of one, depends on any job's address, artwork or file name. The form's
   page reads no stored data.
-- An upload only leads to an earlier job if it has that job's `form_id`, order and artwork. So
-  someone who has all the rest can confirm a guess at its address.
+- An earlier job is only found by giving its `form_id`, order and artwork. So someone who has all
+  the rest can confirm a guess at its address, by sending the form again.
 
 That the other replies give nothing away is only tested, by comparing all that a guest is sent in
 two worlds. Signing in is only tested. Nothing checks how long a reply takes.
@@ -122,4 +127,6 @@ isn't saved.
 - The queue page, the spreadsheet and the mail, against a model of plain order, over drawn uploads,
   removals, starts, finishes, crashes and moves of the clock (src/working_day.tests).
 - That accepted jobs, their artwork and queued mail outlast crashes and disk faults.
-- Requests that overlap, resent forms, expiry, and the largest artwork and queue.
+- That a resent form leads to its job, over drawn starts, finishes, crashes, new rates and moves of
+  the clock, and that any stock that the form offers can be ordered.
+- Requests that overlap, expiry, and the largest artwork and queue.
