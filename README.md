@@ -23,6 +23,11 @@ shop.json is read at startup. It has `copies_per_hour` for each stock, `changeov
 control character. If you add `keep_finished_days`, finished jobs and their artwork are deleted
 after that long. Otherwise they're kept forever.
 
+`margin_minutes` (0 to 10,080, and 0 if it's left out) is the time to spare that batching leaves
+before each job is due. A job that plain due-time order would finish at least that early stays on
+time through overruns and idle time that add up to no more than the margin. No plan can allow for
+longer delays, or for every later upload, so those can still make a job late.
+
 | Variable | Meaning |
 |-|-|
 | `STAFF_NAME`, `STAFF_PASSWORD` | Adds this member of staff, the first time that the name is seen. They change their password at /password |

@@ -5,5 +5,6 @@
     "card-350": 600
   },
   "changeover_minutes": 15,
+  "margin_minutes": 30,
   "max_artwork_bytes": 50000000
 }

@@ -1,15 +1,19 @@
 // Puts the waiting jobs into batches. Times here are whole minutes since 1970.
 //
 // The jobs are taken in due-time order. One that has the press's setup goes ahead of its turn, if
-// every job that it passes is still on time in plain order. Neighbors share a batch.
+// every job that it passes still keeps its margin in plain order. Neighbors share a batch.
 part batching_terms, batching_lemmas, replanning
 
-import ./printing { ChangeoverMinutes, RunMinutes, Setup }
+import ./printing { ChangeoverMinutes, MarginMinutes, RunMinutes, Setup }
 
 pub data Job { id: Text, setup: Setup, minutes: RunMinutes, due: Int }
 
-// `loaded` is none for a press that has run nothing yet.
-pub data Press { free_at: Int, loaded: Setup?, changeover_minutes: ChangeoverMinutes }
+pub data Press {
+  free_at: Int,
+  loaded: Setup?,  // none if it has run nothing yet
+  changeover_minutes: ChangeoverMinutes,
+  margin_minutes: MarginMinutes = 0,
+}
 
 // Any changeover comes at the start of a batch. Its jobs are all finished when it ends.
 pub data Batch { setup: Setup, jobs: List<Job>, changes_over: Bool, starts: Int, ends: Int }
@@ -17,6 +21,9 @@ pub data Batch { setup: Setup, jobs: List<Job>, changes_over: Bool, starts: Int,
 fn Press.after(self, batch: Batch) -> Press {
   Press { ..self, free_at: batch.ends, loaded: batch.setup }
 }
+
+// Batching may hold a job until this time.
+fn Press.deadline(self, job: Job) -> Int { job.due - @margin_minutes }
 
 // `queue` is in order of arrival, which breaks ties between due times.
 pub fn plan(press: Press, queue: [Job]) -> List<Batch> {
@@ -26,7 +33,8 @@ pub fn plan(press: Press, queue: [Job]) -> List<Batch> {
   // Every job is in exactly one batch.
   claim is_permutation(jobs_of(result), queue)
 
-  // A job is on time, or else it's no later than it would be in plain order.
+  // A job ends at least the margin before it's due, or else no later than it would be in plain
+  // order.
   claim are_soon_enough(press, plain_order(queue), result)
 
   claim result.count(batch => batch.changes_over) <= changeovers(press, plain_order(queue))
@@ -89,7 +97,7 @@ fn first_batch(press: Press, edit jobs: [Job]) -> Batch {
   first = next_without_changeover(press, jobs) else 0
   move_to_front(edit jobs, first)
   changes_over = press.loaded != jobs[0].setup
-  var first_due = jobs[0].due
+  var deadline = press.deadline(jobs[0])
   var batch = Batch {
     setup: jobs[0].setup,
     jobs: [jobs[0]],
@@ -106,18 +114,18 @@ fn first_batch(press: Press, edit jobs: [Job]) -> Batch {
     invariant is_timed_batch(press, [batch], 0)
     invariant batch.jobs.is_prefix_of(jobs) and is_permutation(jobs, plain)
     invariant if are_distinct(plain) { jobs[batch.jobs.size..] == apart_from(plain, batch.jobs) }
-    invariant every job in batch.jobs { first_due <= job.due }
+    invariant every job in batch.jobs { deadline + press.margin_minutes <= job.due }
     invariant stay_soon_enough(press, plain, press.after(batch), jobs[batch.jobs.size..])
 
     taken = batch.jobs.size
     busy = press.after(batch)
     at = next_without_changeover(busy, jobs[taken..]) else break
     job = jobs[taken + at]
-    if batch.ends + job.minutes > first_due { break }
+    if batch.ends + job.minutes > deadline { break }
 
     proof taking_one(plain, batch.jobs, at)
     batch.ends += job.minutes
-    first_due = min(first_due, job.due)
+    deadline = min(deadline, press.deadline(job))
     batch.jobs.push(job)
     proof going_first(busy, jobs[taken..], at, press.after(batch))
     move_to_front(edit jobs[taken..], at)
@@ -144,7 +152,7 @@ fn next_without_changeover(press: Press, plain: [Job]) -> Size? {
   for at, job in plain {
     invariant ends == end_of(press, plain[..at])
     invariant every i in 0..at {
-      end_of(press, plain[..i + 1]) + time_to_spare <= plain[i].due
+      end_of(press, plain[..i + 1]) + time_to_spare + press.margin_minutes <= plain[i].due
     }
 
     if press.loaded == job.setup {
@@ -153,8 +161,8 @@ fn next_without_changeover(press: Press, plain: [Job]) -> Size? {
 
     if at == 0 or plain[at - 1].setup != job.setup { ends += press.changeover_minutes }
     ends += job.minutes
-    if ends >= job.due { return none }
-    time_to_spare = min(time_to_spare, job.due - ends)
+    if ends >= press.deadline(job) { return none }
+    time_to_spare = min(time_to_spare, press.deadline(job) - ends)
   }
 
   none

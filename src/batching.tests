@@ -34,6 +34,12 @@ test "a job is held up to its due time, and not a minute more" {
   expect planned([job("a1", 5, 30), job("b1", 5, 34), job("a2", 5, 99)]) == "*a1@15 *b1@30 *a2@45"
 }
 
+test "with a margin, a job is held until that long before it's due" {
+  queue = [job("a1", 5, 50), job("b1", 5, 55), job("a2", 5, 99)]
+  expect planned(queue, Press { ..idle, margin_minutes: 20 }) == "*a1+a2@20 *b1@35"
+  expect planned(queue, Press { ..idle, margin_minutes: 21 }) == "*a1@15 *b1@30 *a2@45"
+}
+
 test "a batch is cut in two, with no changeover, if its first job can't wait for its last" {
   expect planned([job("a1", 5, 19), job("b1", 5, 50), job("a2", 5, 99)]) == "*a1@15 a2@20 *b1@35"
 }
@@ -64,6 +70,18 @@ fn Drawn.to_job(self, number: Int) -> Job {
   job("{@paper.name}{number}", @minutes, @due, if @is_bound { :binding } else { :folding })
 }
 
+type Margin = Int where 0 <= it <= 60
+data DrawnPress { last: Drawn?, pause: Pause, margin: Margin? }
+
+fn DrawnPress.to_press(self) -> Press {
+  Press {
+    free_at: 0,
+    loaded: @last.map(it => it.to_job(0).setup),
+    changeover_minutes: @pause,
+    margin_minutes: @margin else 0,
+  }
+}
+
 // Runs groups of jobs on the press as the spec describes, with none of the planner's code. Returns
 // when each job finishes, and the number of changeovers.
 fn run_press(press: Press, groups: [List<Job>]) -> (Map<Text, Int>, Int) {
@@ -89,13 +107,8 @@ fn run_press(press: Press, groups: [List<Job>]) -> (Map<Text, Int>, Int) {
   (finishes, changeovers)
 }
 
-test "the three rules hold when a plan is run" (drawn: List<Drawn>, last: Drawn?, pause: Pause) {
-  press = Press {
-    free_at: 0,
-    loaded: last.map(it => it.to_job(0).setup),
-    changeover_minutes: pause,
-  }
-
+test "the three rules hold when a plan is run" (drawn: List<Drawn>, on: DrawnPress) {
+  press = on.to_press()
   queue = List.filled_by(drawn.size, at => drawn[at].to_job(at))
   one_by_one: List<List<Job>> = queue.sorted_by(it => it.due).map(it => List.filled(1, it))
   (plain_finishes, plain_changeovers) = run_press(press, one_by_one)
@@ -105,7 +118,7 @@ test "the three rules hold when a plan is run" (drawn: List<Drawn>, last: Drawn?
   expect changeovers <= plain_changeovers
   expect finishes.size == queue.size
   for queued in queue {
-    expect finishes[queued.id] <= max(queued.due, plain_finishes[queued.id])
+    expect finishes[queued.id] <= max(queued.due - press.margin_minutes, plain_finishes[queued.id])
   }
 
   for batch in batches { expect batch.ends == finishes[batch.jobs[0].id] }
@@ -138,16 +151,9 @@ test "a job that's on time isn't let slip once the first batch has started" {
 
 test "starting the first batch leaves the rest of the plan as it was" (
   drawn: List<Drawn>,
-  last: Drawn?,
-  pause: Pause,
+  on: DrawnPress,
 ) {
-  press = Press {
-    free_at: 0,
-    loaded: last.map(it => it.to_job(0).setup),
-    changeover_minutes: pause,
-  }
-
-  expect_plan_holds(press, List.filled_by(drawn.size, at => drawn[at].to_job(at)))
+  expect_plan_holds(on.to_press(), List.filled_by(drawn.size, at => drawn[at].to_job(at)))
 }
 
 // If b2 goes with b1, a2 is only on time while it can go with a1. Once d1 is removed, it can't.

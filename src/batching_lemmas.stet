@@ -43,6 +43,7 @@ spec fn has_run(press: Press, job: Job, later: Press) -> Bool {
   later.free_at == press.free_at + changeover_time(press, press.loaded, job.setup) + job.minutes
     and later.loaded == job.setup
     and later.changeover_minutes == press.changeover_minutes
+    and later.margin_minutes == press.margin_minutes
 }
 
 proof fn going_first(press: Press, plain: [Job], place: Int, later: Press) {

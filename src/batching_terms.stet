@@ -62,10 +62,10 @@ spec fn changeovers(press: Press, jobs: [Job]) -> Int {
   changeovers(press, earlier) + if loaded_after(press, earlier) == last.setup { 0 } else { 1 }
 }
 
-// A job that ends at `ends` is on time, or no later than in `plain`. So if it's on time there, it's
-// on time.
+// A job that ends at `ends` keeps its margin, or is no later than in `plain`. So if it's on time
+// there, it's on time.
 spec fn is_soon_enough(press: Press, plain: [Job], job: Job, ends: Int) -> Bool {
-  ends <= job.due
+  ends + press.margin_minutes <= job.due
     or any at in 0..plain.size { plain[at] == job and ends <= end_of(press, plain[..at + 1]) }
 }
 
@@ -76,10 +76,10 @@ spec fn stay_soon_enough(press: Press, plain: [Job], later: Press, left: [Job]) 
   }
 }
 
-// The job at `place` needs no changeover, and those before it are on time even if it goes first.
+// The job at `place` needs no changeover, and those before it keep their margin if it goes first.
 spec fn can_go_first(press: Press, plain: [Job], place: Int) -> Bool {
   0 <= place < plain.size and press.loaded == plain[place].setup and every at in 0..place {
-    end_of(press, plain[..at + 1]) + plain[place].minutes <= plain[at].due
+    end_of(press, plain[..at + 1]) + plain[place].minutes + press.margin_minutes <= plain[at].due
   }
 }
 

@@ -92,11 +92,13 @@ pub fn waiting(state: State, shop: Shop, now: Moment) -> List<Batch> {
 fn press_at(state: State, shop: Shop, now: Moment) -> batching.Press {
   claim is_minute_from(result.free_at, running(state, now)?.ends else now)
   claim result.loaded == state.loaded and result.changeover_minutes == shop.changeover_minutes
+  claim result.margin_minutes == shop.margin_minutes
 
   batching.Press {
     free_at: minute_of(running(state, now)?.ends else now),
     loaded: state.loaded,
     changeover_minutes: shop.changeover_minutes,
+    margin_minutes: shop.margin_minutes,
   }
 }
 

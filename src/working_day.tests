@@ -4,9 +4,9 @@
 // Times are minutes since midnight on the first day. The clock only moves by whole minutes, so it's
 // always a few seconds past one.
 import server/scenarios {
-  Checkpoint, TestClient, becomes_true, checkpoint, kill, move_clock, start,
+  Checkpoint, TestClient, becomes_true, checkpoint, kill, move_clock, start, write_file,
 }
-import ./scenes { Upload, operator, with_server }
+import ./scenes { Upload, operator, shop_file, with_server }
 
 const minutes_per_day = 24 * 60
 const changeover_minutes = 10
@@ -22,8 +22,22 @@ type Copies = Int where 1 <= it <= 20
 type Quarters = Int where 1 <= it <= 16
 data Wanted { stock: Stock, finishing: Finishing, copies: Copies, due_in: Quarters }
 
+// What's added to shop.json.
+type Margin = Int where 0 <= it <= 60
+data Planning { margin: Margin? = none }
+
 type Pause = Int where 1 <= it <= 60
-type Step = upload(Wanted) | remove(u8) | start | finish | pass(Pause) | work_late | crash
+
+type Step =
+  | upload(Wanted)
+  | remove(u8)
+  | start
+  | finish
+  | pass(Pause)
+  | work_late
+  | crash
+  | set(Planning)
+
 type Steps = List<Step> where it.size <= 14
 
 data Job { number: Int, setup: Text, copies: Int, minutes: Int, due: Int, receipt: Text }
@@ -37,6 +51,7 @@ data Shop {
   running: Batch? = none,
   finished: List<Batch> = [],
   loaded: Text = "",
+  planning: Planning = Planning {},
 }
 
 fn clock_time(minute: Int) -> Text {
@@ -71,7 +86,8 @@ fn Shop.expect_no_worse_than_plain(self, planned: [Batch]) {
   expect planned.count(it => it.changes_over) <= plain.count(it => it.changes_over)
   for alone in plain {
     job = alone.jobs[0]
-    expect planned.any(batch => batch.jobs.has(job) and batch.ends <= max(job.due, alone.ends))
+    latest = max(job.due - (@planning.margin else 0), alone.ends)
+    expect planned.any(batch => batch.jobs.has(job) and batch.ends <= latest)
   }
 }
 
@@ -194,6 +210,14 @@ fn Shop.pass(edit self, minutes: Int) {
   @now += minutes
 }
 
+fn Shop.restart_with(edit self, planning: Planning) {
+  var file = Text(shop_file.trim_suffix("}"))
+  if planning.margin is some(minutes) { file.add(",\"margin_minutes\":{minutes}") }
+  write_file("shop.json", file + "}")
+  start([])
+  @planning = planning
+}
+
 // Presses the page's button for "start" or "finish", which is there only if it should be.
 fn press_button(pat: TestClient, page: Str, step: Str, is_offered: Bool) {
   paths = texts_between(page, "action='", "'").filter(path => path.ends_with("/{step}"))
@@ -228,13 +252,15 @@ fn Shop.take_step(edit self, step: Step, pat: TestClient, page: Str, planned: [B
       kill()
       start([])
     }
+    :set(planning) => @restart_with(planning)
   }
 }
 
-fn play_day(first_jobs: [Wanted], steps: [Step]) {
+fn play_day(first_jobs: [Wanted], planning: Planning?, steps: [Step]) {
   with_server(() => {
     (pat, since) = (operator(), checkpoint())
     var shop = Shop {}
+    if planning is some(chosen) { shop.restart_with(chosen) }
     for wanted in first_jobs { shop.upload(wanted) }
 
     for at in 0..=steps.size {
@@ -250,10 +276,11 @@ fn play_day(first_jobs: [Wanted], steps: [Step]) {
 // A day that began with an empty queue would seldom have enough jobs to batch.
 test "the page and the sheet are never worse than plain order" (
   first_jobs: [Wanted; 6],
+  planning: Planning?,
   steps: Steps,
 ) with scenarios {
   set_time_limit(120s)
-  play_day(first_jobs, steps)
+  play_day(first_jobs, planning, steps)
 }
 
 test "a whole queue is worked through, and past midnight" (first_jobs: [Wanted; 5], pause: Pause)
@@ -262,7 +289,7 @@ test "a whole queue is worked through, and past midnight" (first_jobs: [Wanted; 
   var steps: List<Step> = [:work_late]
   for wanted in first_jobs { steps.push(:upload(wanted)) }
   for _ in first_jobs { steps.extend([:start, :pass(pause), :finish]) }
-  play_day([], steps)
+  play_day([], none, steps)
 }
 
 // Plain order has every job on time, with or without the one that's removed.
