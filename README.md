@@ -28,6 +28,10 @@ before each job is due. A job that plain due-time order would finish at least th
 time through overruns and idle time that add up to no more than the margin. No plan can allow for
 longer delays, or for every later upload, so those can still make a job late.
 
+`max_batch_minutes` (1 to 10,080, and no limit if it's left out) is the longest that a batch of
+several jobs is planned to take, counting its changeover. A longer job is a batch by itself. The
+supplied shop.json has a margin of 30 and a limit of 120.
+
 | Variable | Meaning |
 |-|-|
 | `STAFF_NAME`, `STAFF_PASSWORD` | Adds this member of staff, the first time that the name is seen. They change their password at /password |

@@ -6,5 +6,6 @@
   },
   "changeover_minutes": 15,
   "margin_minutes": 30,
+  "max_batch_minutes": 120,
   "max_artwork_bytes": 50000000
 }

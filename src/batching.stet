@@ -4,7 +4,7 @@
 // every job that it passes still keeps its margin in plain order. Neighbors share a batch.
 part batching_terms, batching_lemmas, replanning
 
-import ./printing { ChangeoverMinutes, MarginMinutes, RunMinutes, Setup }
+import ./printing { BatchLimit, ChangeoverMinutes, MarginMinutes, RunMinutes, Setup }
 
 pub data Job { id: Text, setup: Setup, minutes: RunMinutes, due: Int }
 
@@ -13,6 +13,7 @@ pub data Press {
   loaded: Setup?,  // none if it has run nothing yet
   changeover_minutes: ChangeoverMinutes,
   margin_minutes: MarginMinutes = 0,
+  max_batch_minutes: BatchLimit? = none,
 }
 
 // Any changeover comes at the start of a batch. Its jobs are all finished when it ends.
@@ -38,6 +39,9 @@ pub fn plan(press: Press, queue: [Job]) -> List<Batch> {
   claim are_soon_enough(press, plain_order(queue), result)
 
   claim result.count(batch => batch.changes_over) <= changeovers(press, plain_order(queue))
+
+  // No batch of several jobs takes longer than the limit.
+  claim every batch in result { is_short_enough(press, batch) }
 
   // It's made a batch at a time, which replanning.stet relies on.
   claim result == batch_by_batch(press, plain_order(queue))
@@ -82,7 +86,7 @@ fn by_due_time(queue: [Job]) -> List<Job> {
 // order.
 fn first_batch(press: Press, edit jobs: [Job]) -> Batch {
   require not jobs.is_empty()
-  claim is_timed_batch(press, [result], 0)
+  claim is_timed_batch(press, [result], 0) and is_short_enough(press, result)
   claim result.jobs.is_prefix_of(jobs) and is_permutation(jobs, old jobs)
   claim if are_distinct(old jobs) {
     jobs[result.jobs.size..] == apart_from(old jobs, result.jobs)
@@ -109,9 +113,9 @@ fn first_batch(press: Press, edit jobs: [Job]) -> Batch {
   proof going_first(press, plain, first, press.after(batch))
   proof taking_one(plain, [], first)
 
-  // A job joins the batch if every job there can wait for it.
+  // A job joins the batch if every job there can wait for it, and it fits within the limit.
   loop {
-    invariant is_timed_batch(press, [batch], 0)
+    invariant is_timed_batch(press, [batch], 0) and is_short_enough(press, batch)
     invariant batch.jobs.is_prefix_of(jobs) and is_permutation(jobs, plain)
     invariant if are_distinct(plain) { jobs[batch.jobs.size..] == apart_from(plain, batch.jobs) }
     invariant every job in batch.jobs { deadline + press.margin_minutes <= job.due }
@@ -121,10 +125,12 @@ fn first_batch(press: Press, edit jobs: [Job]) -> Batch {
     busy = press.after(batch)
     at = next_without_changeover(busy, jobs[taken..]) else break
     job = jobs[taken + at]
-    if batch.ends + job.minutes > deadline { break }
+    ends = batch.ends + job.minutes
+    if ends > deadline { break }
+    if press.max_batch_minutes is some(limit) and ends - batch.starts > limit { break }
 
     proof taking_one(plain, batch.jobs, at)
-    batch.ends += job.minutes
+    batch.ends = ends
     deadline = min(deadline, press.deadline(job))
     batch.jobs.push(job)
     proof going_first(busy, jobs[taken..], at, press.after(batch))

@@ -44,6 +44,18 @@ test "a batch is cut in two, with no changeover, if its first job can't wait for
   expect planned([job("a1", 5, 19), job("b1", 5, 50), job("a2", 5, 99)]) == "*a1@15 a2@20 *b1@35"
 }
 
+test "a batch takes up to its limit, counting its changeover, and not a minute more" {
+  queue = [job("a1", 5, 100), job("b1", 5, 101), job("a2", 5, 102), job("a3", 5, 103)]
+  expect planned(queue, Press { ..idle, max_batch_minutes: 20 }) == "*a1+a2@20 a3@25 *b1@40"
+  expect planned(queue, Press { ..idle, max_batch_minutes: 19 }) == "*a1@15 a2+a3@25 *b1@40"
+  expect planned(queue, Press { ..idle, max_batch_minutes: 1 }) == "*a1@15 a2@20 a3@25 *b1@40"
+}
+
+test "the job that doesn't fit begins the next batch, though a later one would fit" {
+  queue = [job("a1", 5, 100), job("a2", 10, 101), job("a3", 5, 102)]
+  expect planned(queue, Press { ..idle, max_batch_minutes: 20 }) == "*a1@15 a2+a3@30"
+}
+
 test "a job that's late anyway is made no later, and those behind it are still batched" {
   queue = [job("a1", 5, -9), job("b1", 5, -5), job("a2", 5, 90), job("b2", 5, 91), job("a3", 5, 92)]
   expect planned(queue) == "*a1@15 *b1@30 b2@35 *a2+a3@55"
@@ -71,7 +83,8 @@ fn Drawn.to_job(self, number: Int) -> Job {
 }
 
 type Margin = Int where 0 <= it <= 60
-data DrawnPress { last: Drawn?, pause: Pause, margin: Margin? }
+type Limit = Int where 1 <= it <= 60
+data DrawnPress { last: Drawn?, pause: Pause, margin: Margin?, limit: Limit? }
 
 fn DrawnPress.to_press(self) -> Press {
   Press {
@@ -79,6 +92,7 @@ fn DrawnPress.to_press(self) -> Press {
     loaded: @last.map(it => it.to_job(0).setup),
     changeover_minutes: @pause,
     margin_minutes: @margin else 0,
+    max_batch_minutes: @limit,
   }
 }
 
@@ -107,7 +121,7 @@ fn run_press(press: Press, groups: [List<Job>]) -> (Map<Text, Int>, Int) {
   (finishes, changeovers)
 }
 
-test "the three rules hold when a plan is run" (drawn: List<Drawn>, on: DrawnPress) {
+test "the rules hold when a plan is run" (drawn: List<Drawn>, on: DrawnPress) {
   press = on.to_press()
   queue = List.filled_by(drawn.size, at => drawn[at].to_job(at))
   one_by_one: List<List<Job>> = queue.sorted_by(it => it.due).map(it => List.filled(1, it))
@@ -122,6 +136,12 @@ test "the three rules hold when a plan is run" (drawn: List<Drawn>, on: DrawnPre
   }
 
   for batch in batches { expect batch.ends == finishes[batch.jobs[0].id] }
+
+  var starts = press.free_at
+  for batch in batches {
+    if on.limit is some(limit) { expect batch.jobs.size == 1 or batch.ends - starts <= limit }
+    starts = batch.ends
+  }
 }
 
 // The server plans again after each batch starts, so the rules only hold over a day if that changes

@@ -100,6 +100,12 @@ spec fn is_timed_batch(press: Press, batches: [Batch], at: Int) -> Bool {
     and batch.ends == batch.starts + changeover_time(press, loaded, batch.setup) + run_time
 }
 
+spec fn is_short_enough(press: Press, batch: Batch) -> Bool {
+  if press.max_batch_minutes is some(limit) and batch.jobs.size >= 2 {
+    batch.ends - batch.starts <= limit
+  }
+}
+
 spec fn are_soon_enough(press: Press, plain: [Job], batches: [Batch]) -> Bool {
   every batch in batches {
     every job in batch.jobs { is_soon_enough(press, plain, job, batch.ends) }

@@ -1,5 +1,5 @@
-// The margin, on the real server with the supplied rates. Every job is folded, and minutes count
-// from 09:01, when the first plan starts.
+// The margin and the limit on a batch, on the real server with the supplied rates. Every job is
+// folded, and minutes count from 09:01, when the first plan starts.
 import server/scenarios { TestClient, checkpoint, move_clock, start, write_file }
 import ./scenes { Upload, operator, shown_batches, with_server }
 
@@ -129,6 +129,61 @@ test "the server only starts with a margin of 0 to 10,080 whole minutes" with sc
     for bad in ["-1", "1.5", "10081", `"30"`] { expect not restart_with([("margin_minutes", bad)]) }
     for good in ["0", "10080"] {
       expect restart_with([("margin_minutes", good)])
+      expect operator().get("/queue").status() == 200
+    }
+  })
+}
+
+test "short batches leave room for an urgent job" with scenarios {
+  with_server(() => {
+    pat = operator()
+    expect restart_with([("margin_minutes", "30"), ("max_batch_minutes", "120")])
+    order_hour_jobs(10)
+    expect waiting(pat) == [
+      "*1: 0 to 75",
+      "2 3: 75 to 195",
+      "4 5: 195 to 315",
+      "6 7: 315 to 435",
+      "8 9: 435 to 555",
+      "10: 555 to 615",
+    ]
+
+    mark_first_batch(pat, "start")
+    order(50, "card-350", due_at: 180)
+    expect waiting(pat)[0] == "*11: 75 to 95"
+  })
+}
+
+test "a job that's longer than the limit is a batch by itself" with scenarios {
+  with_server(() => {
+    pat = operator()
+    expect restart_with([("max_batch_minutes", "120")])
+    set_up_for_gloss(pat)
+    for copies in [9_000, 500] { order(copies, "gloss-170") }
+    expect waiting(pat) == ["2: 0 to 180", "3: 180 to 190"]
+  })
+}
+
+test "new settings apply to waiting jobs, and leave a running batch alone" with scenarios {
+  with_server(() => {
+    pat = operator()
+    expect restart_with([])
+    order_hour_jobs(3)
+    mark_first_batch(pat, "start")
+    order_hour_jobs(3)
+    expect waiting(pat) == ["4 5 6: 195 to 375"]
+
+    expect restart_with([("margin_minutes", "30"), ("max_batch_minutes", "120")])
+    expect shown_batches(pat.get("/queue"))[0].jobs == "1 2 3"
+    expect waiting(pat) == ["4 5: 195 to 315", "6: 315 to 375"]
+  })
+}
+
+test "the server only starts with a limit of 1 to 10,080 whole minutes" with scenarios {
+  with_server(() => {
+    for bad in ["0", "1.5", "10081"] { expect not restart_with([("max_batch_minutes", bad)]) }
+    for good in ["1", "10080"] {
+      expect restart_with([("margin_minutes", "0"), ("max_batch_minutes", good)])
       expect operator().get("/queue").status() == 200
     }
   })

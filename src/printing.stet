@@ -10,6 +10,7 @@ pub type Quantity = Int where 1 <= it <= 1_000_000
 pub type CopiesPerHour = Int where 1 <= it <= 10_000_000
 pub type ChangeoverMinutes = Int where 0 <= it <= 24 * 60
 pub type MarginMinutes = Int where 0 <= it <= 7 * 24 * 60
+pub type BatchLimit = Int where 1 <= it <= 7 * 24 * 60
 pub type RunMinutes = Int where 1 <= it <= 60_000_000
 
 // A part of a minute counts as a whole one.

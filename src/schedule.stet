@@ -93,12 +93,14 @@ fn press_at(state: State, shop: Shop, now: Moment) -> batching.Press {
   claim is_minute_from(result.free_at, running(state, now)?.ends else now)
   claim result.loaded == state.loaded and result.changeover_minutes == shop.changeover_minutes
   claim result.margin_minutes == shop.margin_minutes
+  claim result.max_batch_minutes == shop.max_batch_minutes
 
   batching.Press {
     free_at: minute_of(running(state, now)?.ends else now),
     loaded: state.loaded,
     changeover_minutes: shop.changeover_minutes,
     margin_minutes: shop.margin_minutes,
+    max_batch_minutes: shop.max_batch_minutes,
   }
 }
 

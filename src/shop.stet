@@ -3,7 +3,7 @@ import json { Json }
 import settings
 import system
 import zone
-import ./printing { ChangeoverMinutes, CopiesPerHour, MarginMinutes, Stock }
+import ./printing { BatchLimit, ChangeoverMinutes, CopiesPerHour, MarginMinutes, Stock }
 
 // An upload is held in memory until it has been checked, so the limit itself has a ceiling.
 pub type ArtworkLimit = Int where 1 <= it <= 500_000_000
@@ -14,6 +14,7 @@ data ShopFile is Json {
   copies_per_hour: Map<Stock, CopiesPerHour>,
   changeover_minutes: ChangeoverMinutes,
   margin_minutes: MarginMinutes = 0,
+  max_batch_minutes: BatchLimit?,
   max_artwork_bytes: ArtworkLimit,
   keep_finished_days: Days?,
 }
@@ -22,6 +23,7 @@ pub data Shop {
   copies_per_hour: Map<Stock, CopiesPerHour>,  // A stock is known if it has a rate here.
   changeover_minutes: ChangeoverMinutes,
   margin_minutes: MarginMinutes = 0,
+  max_batch_minutes: BatchLimit? = none,
   max_artwork_bytes: ArtworkLimit,
   keep_finished_for: Duration? = none,  // none keeps finished jobs forever
   zone: zone.Zone,
@@ -36,6 +38,7 @@ pub fn load() -> Shop {
     copies_per_hour: file.copies_per_hour,
     changeover_minutes: file.changeover_minutes,
     margin_minutes: file.margin_minutes,
+    max_batch_minutes: file.max_batch_minutes,
     max_artwork_bytes: file.max_artwork_bytes,
     keep_finished_for: file.keep_finished_days.map(days => 24h * days),
     zone: zone.local(system.time_zone()),

@@ -24,7 +24,8 @@ data Wanted { stock: Stock, finishing: Finishing, copies: Copies, due_in: Quarte
 
 // What's added to shop.json.
 type Margin = Int where 0 <= it <= 60
-data Planning { margin: Margin? = none }
+type Limit = Int where 1 <= it <= 60
+data Planning { margin: Margin? = none, limit: Limit? = none }
 
 type Pause = Int where 1 <= it <= 60
 
@@ -125,6 +126,10 @@ fn Shop.judge_page(self, page: Str) -> List<Batch> {
   }))
 
   @expect_no_worse_than_plain(planned)
+  if @planning.limit is some(limit) {
+    expect planned.all(batch => batch.jobs.size == 1 or batch.ends - batch.starts <= limit)
+  }
+
   for at, batch in planned { batch.expect_shown_in(sections[at]) }
   expect page.contains("Waiting: {@waiting.size.with_noun("job", "jobs")} in {planned.size} batch")
   expect page.contains("with {planned.count(batch => batch.changes_over)} changeover")
@@ -213,6 +218,7 @@ fn Shop.pass(edit self, minutes: Int) {
 fn Shop.restart_with(edit self, planning: Planning) {
   var file = Text(shop_file.trim_suffix("}"))
   if planning.margin is some(minutes) { file.add(",\"margin_minutes\":{minutes}") }
+  if planning.limit is some(minutes) { file.add(",\"max_batch_minutes\":{minutes}") }
   write_file("shop.json", file + "}")
   start([])
   @planning = planning
