@@ -35,6 +35,7 @@ supplied shop.json has a margin of 30 and a limit of 120.
 | Variable | Meaning |
 |-|-|
 | `STAFF_NAME`, `STAFF_PASSWORD` | Adds this member of staff, the first time that the name is seen. They change their password at /password |
+| `STAFF_REMOVE` | Removes this member of staff for good, and ends their sessions. It can't be the name in `STAFF_NAME` |
 | `MAIL_FROM` | The address that mail comes from |
 | `SMTP` | The relay's `HOST:PORT`, which has to offer TLS. `log` prints mail instead |
 | `SMTP_LOGIN` | `user:password@HOST`, if the relay needs it |
@@ -42,6 +43,9 @@ supplied shop.json has a margin of 30 and a limit of 120.
 | `SHOP`, `DATA` | The settings file (shop.json) and the data folder (data) |
 | `HOST`, `PORT`, `HOSTS` | Where to listen (127.0.0.1 and 8080), and the names that the server answers to |
 | `STET_BEHIND_PROXY` | `https` or `http`, behind a proxy. Without it, all customers there share one limit on uploads |
+
+For a forgotten password, remove the account and add one under a new name, as with
+`STAFF_REMOVE=pat STAFF_NAME=pat2 STAFF_PASSWORD='toner and glue'`. The old name can't be used again.
 
 | Route | Who | What it does |
 |-|-|-|

@@ -1,7 +1,12 @@
-// Signing staff in and out. Nobody can sign up, since main adds staff from the settings.
+// Signing staff in and out. Nobody can sign up, since main adds and removes staff as the
+// settings say.
+import logging
+import settings
+import unicode
 import server/account
 import server/http { Anyone, NoLimit, Request, Response, SignedIn }
 import server/members
+import server/rules
 import server/verbs { Verbs }
 import ./layout
 import ./state { database }
@@ -59,4 +64,33 @@ fn change_password(caller: SignedIn<Text>, request: Request) -> Response {
     database,
     (_, _) => http.redirect("/queue"),
   )
+}
+
+pub fn load_name_to_remove() -> Text? {
+  name = try settings.text("STAFF_REMOVE")
+  if settings.text("STAFF_NAME") is some(kept) and name_key(kept) == name_key(name) {
+    fail settings.invalid("STAFF_REMOVE", "it's the same name as STAFF_NAME")
+  }
+
+  "{name}"
+}
+
+// Spellings that server/members takes for one name have the same key. It ignores joiners too.
+fn name_key(name: Str) -> Text {
+  unicode.name_key(name.replace("\u{200c}", "").replace("\u{200d}", ""))
+}
+
+// This also ends their sessions. STAFF_NAME only adds a name once, so it can't bring them back.
+pub fn remove_staff(name: Str) {
+  member = database.members().by_name(name) else {
+    logging.warn("STAFF_REMOVE: nobody has the name {name}")
+    return
+  }
+
+  // Whoever starts the server may remove anyone.
+  database.change(rules.no_caller(), (_, tx) => {
+    members.remove_account(edit tx, member.id, members.allowed_by_app(), database)
+  })
+
+  logging.info("removed {name} from the staff")
 }

@@ -1,5 +1,7 @@
-import server/scenarios { anonymous }
-import ./scenes { try_password, operator, with_server }
+import server/scenarios {
+  Reply, TestClient, anonymous, as_user, checkpoint, power_loss, start, stored_rows,
+}
+import ./scenes { Upload, operator, send_mixed_jobs, shown_batches, try_password, with_server }
 
 test "staff sign in with their password, and out again" with scenarios {
   with_server(() => {
@@ -26,5 +28,91 @@ test "a new password replaces the old one, and signs out other sessions" with sc
     expect other.get("/password").status() == 401
     expect try_password("ink and paper").status() == 401
       and try_password("toner and glue").status() == 303
+  })
+}
+
+fn sams_login() -> Reply {
+  anonymous().post("/login", "name=sam&password=ink+and+paper", :form)
+}
+
+fn add_sam() -> TestClient {
+  start(["STAFF_NAME=sam"])
+  as_user("sam").with_login(sams_login())
+}
+
+test "someone who has been removed can't see or do anything that's for staff" with scenarios {
+  with_server(() => {
+    send_mixed_jobs()
+    receipt = Upload {}.send().header("location")
+    (pat, sam) = (operator(), add_sam())
+    expect pat.get("/queue").status() == 200
+    page = sam.get("/queue")
+    batch = shown_batches(page)[0]
+
+    // An empty setting is the same as none. The last start tries to add pat again.
+    for (name, removed) in [("sam", "pat"), ("sam", "pat"), ("sam", ""), ("pat", "")] {
+      start(["STAFF_NAME={name}", "STAFF_REMOVE={removed}"])
+      for path in ["/queue", "/schedule.csv", "{receipt}/artwork", "/password"] {
+        expect pat.get(path).status() == 401
+      }
+
+      for step in ["start", "finish"] { expect batch.mark(pat, step).status() == 401 }
+      expect pat.post("{receipt}/remove", "", :form).status() == 401
+      expect try_password("ink and paper").status() == 401
+
+      expect sam.get("/queue").body == page.body
+      expect sam.get("{receipt}/artwork").body == Upload {}.artwork
+    }
+  })
+}
+
+test "a removal is on the disk before any request is answered, whatever fails" with scenarios {
+  set_time_limit(120s)
+  with_server(() => {
+    (pat, sam) = (operator(), add_sam())
+    simulate(() => start(["STAFF_REMOVE=pat"]))
+    expect pat.get("/queue").status() == 401
+
+    power_loss()
+    start(["STAFF_REMOVE="])
+    expect pat.get("/queue").status() == 401 and sam.get("/queue").status() == 200
+  })
+}
+
+test "the last member of staff can be replaced, in one start or in two" with scenarios {
+  with_server(() => {
+    pat = operator()
+    if each(false, true) { start(["STAFF_NAME=", "STAFF_REMOVE=PAT"]) }
+    start(["STAFF_NAME=sam", "STAFF_REMOVE=PAT"])
+    expect pat.get("/queue").status() == 401 and sams_login().status() == 303
+  })
+}
+
+test "removing a name that nobody has only logs a warning" with scenarios {
+  with_server(() => {
+    (pat, since) = (operator(), checkpoint())
+    start(["STAFF_REMOVE=patt"])
+    expect since.was_logged("warn: STAFF_REMOVE: nobody has the name patt")
+    expect pat.get("/queue").status() == 200
+  })
+}
+
+test "the server doesn't start if it's to remove STAFF_NAME, however that's spelled"
+    with scenarios {
+  with_server(() => {
+    sam = add_sam()
+    (rows, since) = (stored_rows(), checkpoint())
+    (name, removed) = each(
+      ("sam", "sam"),
+      ("sam", "SAM"),
+      ("sam", " sam "),
+      ("sam", "s\u{200d}am"),
+      ("zoë", "zoe\u{308}"),  // She isn't added either.
+    )
+    start(["STAFF_NAME={name}", "STAFF_REMOVE={removed}"])
+    expect since.exit_codes().last() == 2 and stored_rows() == rows
+
+    start(["STAFF_NAME=sam", "STAFF_REMOVE="])
+    expect sam.get("/queue").status() == 200 and sams_login().status() == 303
   })
 }

@@ -83,10 +83,12 @@ fn main() {
   // The settings are checked first, since opening the data may upgrade it.
   http_config.validate(host)
   mailer = done_mail.load_mailer()
+  name_to_remove = accounts.load_name_to_remove()
   with settings.Given = settings.give(shop.load()),
       saved_state.Store = database.open(store_options) {
     prepare_for_uploads()
     members.add_admin_from_env("STAFF_NAME", "STAFF_PASSWORD", database, accounts.staff_role)
+    if name_to_remove is some(name) { accounts.remove_staff(name) }
     http.serve(
       host,
       port,
