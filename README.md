@@ -51,7 +51,7 @@ For a forgotten password, remove the account and add one under a new name, as wi
 |-|-|-|
 | `GET /`, `POST /jobs` | Anyone | The form, and its upload, which redirects to the receipt |
 | `GET /jobs/:id` | Whoever has the link | The receipt, with the job's status |
-| `GET /queue` | Staff | The running batch and the waiting ones |
+| `GET /queue` | Staff | The running batch, the waiting ones, and any mail that has failed and is still unsent |
 | `POST /batches/:id/start`, `POST /batches/:id/finish` | Staff | Marks a batch |
 | `GET /jobs/:id/artwork`, `POST /jobs/:id/remove` | Staff | Downloads the artwork, or removes a waiting job |
 | `GET /schedule.csv?day=2035-06-01` | Staff | A day's schedule. The default is today's |

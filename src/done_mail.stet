@@ -43,6 +43,24 @@ fn mail_for(job: Job) -> DoneMail {
   }
 }
 
+// The number is only saved in the subject, and mail that an older release queued has it there too.
+fn DoneMail.job_number(self) -> Int {
+  @subject.words().filter_map(word => word.to_int()).first()
+    else panic("a mail's subject has its job's number")
+}
+
+pub data UnsentMail { job_number: Int, address: Text, is_given_up: Bool }
+
+// The mail that has failed. The queue keeps one for 30 days after giving it up, and lists those
+// last.
+pub fn unsent(queues: jobs.Snapshot, most: Int) -> List<UnsentMail> {
+  queues.stuck(DoneMails {}, most).map(queued => UnsentMail {
+    job_number: queued.value.job_number(),
+    address: queued.value.to,
+    is_given_up: queued.is_given_up,
+  })
+}
+
 pub type Mailer { relay: mail.Relay, sender: smtp.Address }
 
 pub fn load_mailer() -> Mailer {

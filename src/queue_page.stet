@@ -1,9 +1,12 @@
 // The operator's page.
 import markup
+import ./done_mail { UnsentMail }
 import ./schedule { Batch, Line }
 import ./shop { Shop }
 
-pub fn render(shop: Shop, running: Batch?, waiting: [Batch]) -> Html {
+pub const max_mails = 100
+
+pub fn render(shop: Shop, running: Batch?, waiting: [Batch], unsent: [UnsentMail]) -> Html {
   job_count = waiting.sum(batch => batch.lines.size)
   changeovers = waiting.count(batch => batch.changes_over)
   on_press: Html = if running is some(batch) {
@@ -28,6 +31,7 @@ pub fn render(shop: Shop, running: Batch?, waiting: [Batch]) -> Html {
     <a href="/password">Change password</a>
     {button("/logout", "Sign out")}
     </nav>
+    {unsent_section(unsent)}
     {on_press}
     <p>Waiting: {job_count.with_noun("job", "jobs")} in {waiting.size.with_noun("batch", "batches")},
     with {changeovers.with_noun("changeover", "changeovers")}.</p>
@@ -72,4 +76,31 @@ fn row(shop: Shop, batch: Batch, line: Line) -> Html {
     <td>{job.order.quantity.with_commas()}</td><td>{line.minutes}</td>
     <td>{shop.clock_time(job.order.due)}{warning}</td><td>{removal}</td></tr>
     """
+}
+
+fn unsent_section(unsent: [UnsentMail]) -> Html {
+  if unsent.is_empty() { return "" }
+  more: Html = if unsent.size > max_mails {
+    "<p>There are more than these {max_mails}.</p>"
+  } else {
+    ""
+  }
+
+  rows = unsent.first_items(max_mails).map(mail => unsent_row(mail))
+
+  """
+    <section id="unsent-mail">
+    <h2>Mail that hasn't gone</h2>
+    {more}
+    <table>
+    <tr><th>Job</th><th>Customer</th><th>Status</th></tr>
+    {rows}
+    </table>
+    </section>
+    """
+}
+
+fn unsent_row(mail: UnsentMail) -> Html {
+  status = if mail.is_given_up { "given up" } else { "still being tried" }
+  "<tr><td>{mail.job_number}</td><td>{mail.address}</td><td>{status}</td></tr>"
 }

@@ -6,6 +6,7 @@ import server/http { Request, Response, Staff }
 import server/sheets
 import server/verbs { Verbs }
 import ./day_sheet
+import ./done_mail
 import ./layout
 import ./queue
 import ./queue_page
@@ -29,12 +30,14 @@ pub fn add_routes(edit router: http.Router<Text>) {
 }
 
 fn show_queue(_: Staff<Text>, request: Request) -> Response {
-  (settings, now) = (shop.current(), Clock.now())
+  (settings, now, queues) = (shop.current(), Clock.now(), database.jobs())
   content = database.read(request, state => {
     queue_page.render(
       settings,
       schedule.running(state, now),
       schedule.waiting(state, settings, now),
+      // One more shows that there are more.
+      done_mail.unsent(queues, most: queue_page.max_mails + 1),
     )
   })
 

@@ -15,4 +15,5 @@
   small { color: #566072; font-weight: normal; }
   .running { border: 2px solid #1f7a4d; }
   .late { color: #b3261e; }
+  #unsent-mail { border-color: #b3261e; max-height: 16rem; overflow-y: auto; }
 </style>
