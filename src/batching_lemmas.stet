@@ -80,7 +80,7 @@ spec fn shifts(press: Press, plain: [Job], place: Int, later: Press, count: Int)
 
 // What's soon enough for a later plan is soon enough for the first.
 proof fn soon_enough_again(press: Press, plain: [Job], later: Press, left: [Job]) {
-  require stay_soon_enough(press, plain, later, left)
+  require stay_soon_enough(press, plain, later, left), later.margin_minutes == press.margin_minutes
   claim every job: Job {
     every ends: Int {
       if is_soon_enough(later, left, job, ends) { is_soon_enough(press, plain, job, ends) }

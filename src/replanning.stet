@@ -28,7 +28,7 @@ pub fn work_through(press: Press, queue: [Job], turns: [Turn]) -> List<Batch> {
   var finished = List<Batch>(), waiting = copy queue, now = press
   spec plain = plain_order(queue)
   for turn in turns {
-    invariant are_distinct(waiting)
+    invariant are_distinct(waiting) and now.margin_minutes == press.margin_minutes
 
     // Plain order of what's waiting stays as good as it was at the outset, and no plan is worse.
     invariant stay_soon_enough(press, plain, now, plain_order(waiting))
@@ -53,6 +53,7 @@ fn remove_jobs(jobs: [Job], gone: [Job]) -> List<Job> {
 }
 
 proof fn after_a_removal(press: Press, plain: [Job], now: Press, waiting: [Job], gone: [Job]) {
+  require now.margin_minutes == press.margin_minutes
   require stay_soon_enough(press, plain, now, plain_order(waiting))
   claim stay_soon_enough(press, plain, now, plain_order(apart_from(waiting, gone)))
 
@@ -68,6 +69,7 @@ proof fn after_a_batch(
   first: Batch,
   later: Press,
 ) {
+  require now.margin_minutes == press.margin_minutes
   require are_distinct(waiting), stay_soon_enough(press, plain, now, plain_order(waiting))
   require batch_by_batch(now, plain_order(waiting)).first() == first
   require later.free_at <= first.ends, later == Press { ..now.after(first), free_at: later.free_at }
