@@ -196,9 +196,17 @@ test "a job that's on time in plain order stays so when another is removed" {
 // The claim on `work_through` would also hold of a day in which nothing ran.
 test "a day that's worked through finishes every job that isn't removed" {
   queue = [job("a1", 5, 30), job("b1", 5, 35), job("c1", 5, 60), job("a2", 5, 99)]
-  usual = Turn { removed: [], minutes_early: 0 }
-  turns = [Turn { ..usual, minutes_early: 3 }, Turn { ..usual, removed: [queue[1]] }, usual]
+  turns = [Turn { minutes_early: 3 }, Turn { removed: [queue[1]] }, Turn {}]
   finished = work_through(idle, queue, turns)
   expect finished.map(batch => (batch.jobs.map(it => it.id).join("+"), batch.ends))
     == [("a1+a2", 17), ("c1", 32)]
+}
+
+test "delays that add up to the margin use all of it, and one more minute makes a job late" {
+  queue = [job("a1", 5, 50), job("b1", 5, 55), job("a2", 5, 99)]
+  over: Size = each(12, 13)
+  turns = [Turn { minutes_over: over }, Turn { minutes_idle: 8 }]
+  finished = work_through(Press { ..idle, margin_minutes: 20 }, queue, turns)
+  expect finished.map(batch => batch.ends) == [20 + over, 43 + over]
+  expect finished[1].jobs == [queue[1]]
 }

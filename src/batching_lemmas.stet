@@ -125,18 +125,16 @@ proof fn leaving_keeps_an_arrival(jobs: [Job], job: Job, gone: [Job]) {
     == if gone.has(job) { left } else { with_arrival(left, job) }
 }
 
-// No job is later for another's removal, or for the press being free sooner.
-proof fn less_work_is_no_later(press: Press, sooner: Press, jobs: [Job], gone: [Job]) {
-  require sooner.free_at <= press.free_at, sooner == Press { ..press, free_at: sooner.free_at }
-
+// No job is later for another's removal.
+proof fn less_work_is_no_later(press: Press, jobs: [Job], gone: [Job]) {
   spec left = apart_from(jobs, gone)
-  spec is_same_setup = loaded_after(sooner, left) == loaded_after(press, jobs)
-  claim end_of(sooner, left) + (if is_same_setup { 0 } else { press.changeover_minutes })
+  spec is_same_setup = loaded_after(press, left) == loaded_after(press, jobs)
+  claim end_of(press, left) + (if is_same_setup { 0 } else { press.changeover_minutes })
     <= end_of(press, jobs)
-  claim stay_soon_enough(press, jobs, sooner, left)
+  claim stay_soon_enough(press, jobs, press, left)
 
   if jobs.last() is some(last) {
     spec earlier = jobs[..jobs.size - 1]
-    less_work_is_no_later(press, sooner, earlier, gone)
+    less_work_is_no_later(press, earlier, gone)
   }
 }

@@ -1,5 +1,5 @@
-// The server plans again after every change, so rule 1 has to last from one plan to the next.
-// Nothing calls this code, which is only here to be proved.
+// The server plans again after every change, so rules 1 and 8 have to last from one plan to the
+// next. Nothing calls this code, which is only here to be proved.
 part of batching
 
 // Starting the first batch leaves the rest of the plan as it was, with the same times.
@@ -14,36 +14,99 @@ pub proof fn plan_survives_a_start(press: Press, queue: [Job]) {
 }
 
 // What may happen before a batch is started, and while it runs.
-pub data Turn { removed: List<Job>, minutes_early: Size }
+pub data Turn {
+  removed: List<Job> = [],
+  minutes_idle: Size = 0,
+  minutes_over: Size = 0,
+  minutes_early: Size = 0,
+}
+
+spec fn delay_in(turns: [Turn]) -> Int { turns.sum(turn => turn.minutes_idle + turn.minutes_over) }
 
 // Plans, runs the first batch, and plans again, as the operator does. Returns the batches that ran.
+// New jobs aren't covered.
 pub fn work_through(press: Press, queue: [Job], turns: [Turn]) -> List<Batch> {
   proved require are_distinct(queue)
-
-  // A job that plain order had on time at the outset is finished on time, whichever others are
-  // removed and however early a batch ends. New jobs, overruns and a press left idle aren't
-  // covered.
-  claim are_soon_enough(press, plain_order(queue), result)
-
-  var finished = List<Batch>(), waiting = copy queue, now = press
   spec plain = plain_order(queue)
-  for turn in turns {
+
+  // Apart from the delays so far, a job keeps its margin or is no later than plain order had it at
+  // the outset, whichever others are removed and however early a batch ends.
+  claim result.size <= turns.size and every at, batch in result {
+    every job in batch.jobs {
+      is_soon_enough(press, plain, job, batch.ends - delay_in(turns[..at + 1]))
+    }
+  }
+
+  // If plain order had my job at least as early as those delays add up to, and they're within the
+  // margin, it isn't late.
+  claim every at, batch in result {
+    delay = delay_in(turns[..at + 1])
+    every place, job in plain {
+      if batch.jobs.has(job)
+          and delay <= press.margin_minutes
+          and end_of(press, plain[..place + 1]) + delay <= job.due {
+        batch.ends <= job.due
+      }
+    }
+  }
+
+  proof permutation_distinct(plain, queue, job => job.id)
+  var finished = List<Batch>(), waiting = copy queue, now = press
+  for done, turn in turns {
     invariant are_distinct(waiting) and now.margin_minutes == press.margin_minutes
+    invariant finished.size == done and delay_in(turns[..done]) >= 0
+    invariant every at, batch in finished {
+      every job in batch.jobs {
+        is_soon_enough(press, plain, job, batch.ends - delay_in(turns[..at + 1]))
+      }
+    }
 
-    // Plain order of what's waiting stays as good as it was at the outset, and no plan is worse.
-    invariant stay_soon_enough(press, plain, now, plain_order(waiting))
+    // Plain order of what's waiting only falls behind by the delays, and no plan is worse.
+    invariant stay_within(press, plain, now, plain_order(waiting), delay_in(turns[..done]))
 
-    proof after_a_removal(press, plain, now, waiting, turn.removed)
+    spec delay = delay_in(turns[..done]) + turn.minutes_idle
+    spec free = now
+    now.free_at += turn.minutes_idle
+    proof after_a_delay(
+      press,
+      plain,
+      free,
+      plain_order(waiting),
+      delay_in(turns[..done]),
+      now,
+      turn.minutes_idle,
+    )
+    proof after_a_removal(press, plain, now, waiting, delay, turn.removed)
     waiting = remove_jobs(waiting, turn.removed)
 
     planned = plan(now, waiting).first() else break
-    batch = Batch { ..planned, ends: planned.ends - turn.minutes_early }
-    proof after_a_batch(press, plain, now, waiting, planned, now.after(batch))
-    (now, waiting) = (now.after(batch), remove_jobs(waiting, planned.jobs))
+    proof after_a_batch(press, plain, now, waiting, delay, planned)
+    waiting = remove_jobs(waiting, planned.jobs)
+
+    batch = Batch { ..planned, ends: planned.ends + turn.minutes_over - turn.minutes_early }
+    spec as_planned = now.after(planned)
+    now = now.after(batch)
+    proof after_a_delay(
+      press,
+      plain,
+      as_planned,
+      plain_order(waiting),
+      delay,
+      now,
+      turn.minutes_over,
+    )
+    prove delay_in(turns[..done + 1]) == delay + turn.minutes_over
     finished.push(batch)
   }
 
   finished
+}
+
+// As `stay_soon_enough`, but for `delay` minutes.
+spec fn stay_within(press: Press, plain: [Job], now: Press, left: [Job], delay: Int) -> Bool {
+  every at in 0..left.size {
+    is_soon_enough(press, plain, left[at], end_of(now, left[..at + 1]) - delay)
+  }
 }
 
 fn remove_jobs(jobs: [Job], gone: [Job]) -> List<Job> {
@@ -52,13 +115,38 @@ fn remove_jobs(jobs: [Job], gone: [Job]) -> List<Job> {
   jobs.filter(job => not gone.has(job))
 }
 
-proof fn after_a_removal(press: Press, plain: [Job], now: Press, waiting: [Job], gone: [Job]) {
-  require now.margin_minutes == press.margin_minutes
-  require stay_soon_enough(press, plain, now, plain_order(waiting))
-  claim stay_soon_enough(press, plain, now, plain_order(apart_from(waiting, gone)))
+proof fn after_a_delay(
+  press: Press,
+  plain: [Job],
+  now: Press,
+  left: [Job],
+  delay: Int,
+  later: Press,
+  more: Int,
+) {
+  require stay_within(press, plain, now, left, delay)
+  require later.free_at <= now.free_at + more, later == Press { ..now, free_at: later.free_at }
+  claim stay_within(press, plain, later, left, delay + more)
+
+  prove every count in 0..=left.size {
+    end_of(later, left[..count]) <= end_of(now, left[..count]) + more
+  }
+}
+
+proof fn after_a_removal(
+  press: Press,
+  plain: [Job],
+  now: Press,
+  waiting: [Job],
+  delay: Int,
+  gone: [Job],
+) {
+  require now.margin_minutes == press.margin_minutes, delay >= 0
+  require stay_within(press, plain, now, plain_order(waiting), delay)
+  claim stay_within(press, plain, now, plain_order(apart_from(waiting, gone)), delay)
 
   leaving_keeps_plain_order(waiting, gone)
-  less_work_is_no_later(now, now, plain_order(waiting), gone)
+  less_work_is_no_later(now, plain_order(waiting), gone)
 }
 
 proof fn after_a_batch(
@@ -66,15 +154,20 @@ proof fn after_a_batch(
   plain: [Job],
   now: Press,
   waiting: [Job],
+  delay: Int,
   first: Batch,
-  later: Press,
 ) {
-  require now.margin_minutes == press.margin_minutes
-  require are_distinct(waiting), stay_soon_enough(press, plain, now, plain_order(waiting))
+  require now.margin_minutes == press.margin_minutes, delay >= 0
+  require are_distinct(waiting), stay_within(press, plain, now, plain_order(waiting), delay)
   require batch_by_batch(now, plain_order(waiting)).first() == first
-  require later.free_at <= first.ends, later == Press { ..now.after(first), free_at: later.free_at }
-  claim every job in first.jobs { is_soon_enough(press, plain, job, first.ends) }
-  claim stay_soon_enough(press, plain, later, plain_order(apart_from(waiting, first.jobs)))
+  claim every job in first.jobs { is_soon_enough(press, plain, job, first.ends - delay) }
+  claim stay_within(
+    press,
+    plain,
+    now.after(first),
+    plain_order(apart_from(waiting, first.jobs)),
+    delay,
+  )
 
   spec left = apart_from(plain_order(waiting), first.jobs)
   permutation_distinct(plain_order(waiting), waiting, job => job.id)
@@ -82,10 +175,6 @@ proof fn after_a_batch(
   prove split_first(now, plain_order(waiting)) is some((batch, rest))
     and batch == first
     and rest == left
-  prove stay_soon_enough(press, plain, now.after(first), left)
-  less_work_is_no_later(now.after(first), later, left, [])
-  filter_all(left, job => not List<Job>().has(job))
-  prove apart_from(left, []) == left
 }
 
 // A plan is its first batch, and then the plan for the jobs that this leaves.

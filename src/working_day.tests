@@ -81,8 +81,12 @@ fn Shop.run(self, groups: [List<Job>]) -> List<Batch> {
   batches
 }
 
+fn Shop.plain_order(self) -> List<Batch> {
+  @run(@waiting.sorted_by(job => (job.due, job.number)).map(job => List.filled(1, job)))
+}
+
 fn Shop.expect_no_worse_than_plain(self, planned: [Batch]) {
-  plain = @run(@waiting.sorted_by(job => (job.due, job.number)).map(job => List.filled(1, job)))
+  plain = @plain_order()
   expect planned.flat_map(batch => batch.jobs).sorted_by(job => job.number) == @waiting
   expect planned.count(it => it.changes_over) <= plain.count(it => it.changes_over)
   for alone in plain {
@@ -296,6 +300,46 @@ test "a whole queue is worked through, and past midnight" (first_jobs: [Wanted; 
   for wanted in first_jobs { steps.push(:upload(wanted)) }
   for _ in first_jobs { steps.extend([:start, :pass(pause), :finish]) }
   play_day([], none, steps)
+}
+
+// How long the press is idle before a batch, and how far the batch overruns.
+type Delay = Int where 0 <= it <= 30
+data Delays { idle: Delay, over: Delay }
+
+test "a job with the margin to spare in plain order is on time through that much delay" (
+  jobs: [Wanted; 6],
+  margin: Margin,
+  limit: Limit?,
+  delays: [Delays; 6],
+) with scenarios {
+  set_time_limit(120s)
+  with_server(() => {
+    pat = operator()
+    var shop = Shop {}
+    shop.restart_with(Planning { margin, limit })
+    for wanted in jobs { shop.upload(wanted) }
+    safe = shop.plain_order().filter(it => it.ends + margin <= it.jobs[0].due).map(it => it.jobs[0])
+
+    var unused: Int = margin
+    for delay in delays {
+      idle = min(delay.idle, unused)
+      over = min(delay.over, unused - idle)
+      unused -= idle + over
+
+      shop.pass(idle)
+      page = pat.get("/queue").body
+      planned = shop.judge_page(page)
+      next = planned.first() else break
+      shop.take_step(:start, pat, page, planned)
+      shop.pass(next.ends - next.starts + over)
+      shop.take_step(:finish, pat, pat.get("/queue").body, [])
+
+      // The clock is a few seconds past `now`.
+      expect next.jobs.all(job => shop.now < job.due or not safe.has(job))
+    }
+
+    expect shop.waiting.is_empty()
+  })
 }
 
 // Plain order has every job on time, with or without the one that's removed.
