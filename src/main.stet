@@ -30,6 +30,10 @@ claim never uses state.StartedBatch.finished except [queue.finish_batch]
 claim never uses done_mail.add except [queue.finish_batch]
 claim never uses mail.try_send_smtp except [done_mail.Mailer.send_queued]
 
+// Unsent mail is only read for the queue page, and no route can remove an account.
+claim never uses done_mail.unsent except [staff.show_queue]
+claim never uses members.remove_account except [accounts.remove_staff]
+
 const store_options = saved_state.Options {
   members: members.Options { token_transport: :cookie },
   // All artwork counts against one owner, the shop.
@@ -73,6 +77,15 @@ fn main() {
   // The settings that the routes are given are the ones that were loaded.
   claim before settings.give<shop.Shop>(given) {
     last shop.load returned loaded and identical(given, loaded)
+  }
+
+  // The data isn't opened if STAFF_REMOVE is refused, and no request comes before its removal.
+  claim before saved_state.Database.open(_, _) { accounts.load_name_to_remove returned _ }
+  claim before http.serve {
+    last accounts.load_name_to_remove returned wanted
+      and if wanted is some(name) {
+        any accounts.remove_staff(removed) returned _ { removed == name }
+      }
   }
 
   system.private_file_modes()
