@@ -38,6 +38,7 @@
 - A customer isn't mailed when staff remove their job.
 - A mail that can't be sent is tried for three days, and then logged as given up. One whose address the relay won't take is given up at once. A crash while one is being sent may send it twice.
 - The queue page lists each mail that has failed and is still unsent, with its job's number, its address, and whether it's still being tried or was given up. A mail leaves the list once it's sent, or 30 days after it was given up. With over 100, the page shows 100 and says that there are more. Those that are still being tried come first, and one stays listed even if its job has been deleted.
+- While the relay is down, only a few mails are tried at a time. One that's waiting for its first try hasn't failed, so it isn't listed yet.
 - `STAFF_REMOVE` removes an account for good, and ends its sessions, before any request is answered. If nobody has that name, the server logs a warning and starts. If it's the name in `STAFF_NAME`, the server doesn't start, and changes nothing.
 - A name's case doesn't count, nor do spaces around it. A removed name can't be added again, and the last member of staff can be removed like any other.
 - A day's spreadsheet has the batches that are on the press at any time in that day, so one that runs past midnight is in both days'.

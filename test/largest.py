@@ -91,11 +91,14 @@ def fill_queue(stock_for):
     upload(0, STOCKS[0], status=409)
 
 
-with open("shop.json", "w") as file:
+def write_settings(**more):
     rates = {stock: 6_000 for stock in STOCKS}
     shop = {"copies_per_hour": rates, "changeover_minutes": 15, "max_artwork_bytes": MAX_ARTWORK}
-    json.dump(shop, file)
+    with open("shop.json", "w") as file:
+        json.dump(shop | more, file)
 
+
+write_settings()
 server = start()
 try:
     artwork = os.urandom(1_000_000) * (MAX_ARTWORK // 1_000_000)
@@ -120,6 +123,18 @@ try:
     # The slowest plan, in which each job passes about half of those before it.
     fill_queue(lambda number: STOCKS[number % len(STOCKS)])
     assert f"jobs in {len(STOCKS)} batches" in run_next_batch()
+
+    # The most batches, with the widest margin.
+    server.terminate()
+    assert server.wait(40) == 0
+    write_settings(margin_minutes=10_080, max_batch_minutes=1)
+    server = start()
+    left = MAX_WAITING - MAX_WAITING // len(STOCKS)
+    assert f"{left} jobs in {left} batches" in run_next_batch().replace(f"{left:,}", f"{left}")
+    as_staff("GET", "/schedule.csv", 200)
+
+    # None of those jobs' mail has gone.
+    assert 1 <= as_staff("GET", "/queue", 200).count(b"still being tried") <= 100
 
     server.terminate()
     assert server.wait(40) == 0
