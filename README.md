@@ -64,27 +64,32 @@ The proofs take the libraries' word for what the store, the file store and the m
 
 **One plan** (src/batching.stet), for any jobs and any state of the press. Plain order is by due
 time and then by arrival, and is defined apart from the planner.
-- A job's batch ends by its due time, or else no later than the job would in plain order.
+- A job's batch ends at least the margin before it's due, or else no later than the job would in
+  plain order.
+- No batch of several jobs takes longer than the limit, counting its changeover.
 - Every job is in exactly one batch, whose jobs all have the same stock and finishing.
 - There are no more changeovers than in plain order.
 - Each batch's times add up from its jobs' run minutes and its changeover.
 
-That the planner saves any changeovers is only tested, and it doesn't always find the fewest.
+That the planner saves any changeovers, or fills a batch up to the limit, is only tested. It doesn't
+always find the fewest changeovers.
 
 **From one plan to the next** (src/replanning.stet).
 - Starting the first batch leaves the rest of the plan as it was.
 - As a queue is worked through, a job that plain order had on time at the outset isn't finished
-  late, whichever other jobs are removed and however early a batch ends.
+  late if nothing is delayed, whichever other jobs are removed and however early a batch ends.
+- One that plain order had at least the margin early isn't finished late either, if the overruns
+  and idle time until then add up to no more than the margin.
 
-These are about the planner, with each batch starting as the last one ends. They don't cover a new
-upload, a new rate, an overrun or an idle press. After one of those, the next plan is only proved
-against plain order as it then is.
+These are about the planner, in whole minutes. They don't cover a new upload or new settings, and
+longer delays can make a job late. After one of those, the next plan is proved against plain order
+as it then is.
 
 **The schedule** (src/schedule.stet).
 - The planner is given just the stored jobs that are waiting, in order of their numbers, each with
   its own setup, due time and run minutes. Those are the quantity at the stock's rate, rounded up.
 - It's given the stored setup of the press, and the running batch's expected end or the present
-  time, whichever is later.
+  time, whichever is later. It's given the shop's changeover, margin and limit.
 - The schedule has the planner's batches and times, so each waiting job is in it exactly once.
 - The only batch that can be started is the schedule's first.
 
@@ -119,10 +124,12 @@ earlier job, and replies with that job's receipt.
 
 That the mail that's queued is the one that was written is only tested, so nothing proves that it
 reaches the right customer. Its words, and its way through the queue to the relay, are only tested too.
+So is the queue page's list of unsent mail.
 
 **Privacy** (src/privacy.stet).
 - Every route asks for a member of staff, apart from the form, the upload, the receipt, the health
   check and those for signing in, signing out and changing a password.
+- Only the queue page asks for the list of unsent mail.
 - No receipt, and no refusal of one, depends on any job's address, artwork or file name. The form's
   page reads no stored data.
 - An earlier job is only found by giving its `form_id`, order and artwork. So someone who has all
@@ -131,6 +138,13 @@ reaches the right customer. Its words, and its way through the queue to the rela
 That the other replies give nothing away is only tested, by comparing all that a guest is sent in
 two worlds. Signing in is only tested. Nothing checks how long a reply takes.
 
+**Removing staff** (src/main.stet).
+- The data isn't opened until `STAFF_REMOVE` has been checked, and no request is answered until the
+  step that removes that name has ended. No route can remove an account.
+
+What that check refuses is only tested. So is that the step removes the right account for good, and
+ends its sessions.
+
 ### Checked as the server runs
 
 Every change is also tested against the rules under "The stored data", and one that breaks a rule
@@ -138,8 +152,11 @@ isn't saved.
 
 ### Also tested
 - The queue page, the spreadsheet and the mail, against a model of plain order, over drawn uploads,
-  removals, starts, finishes, crashes and moves of the clock (src/working_day.tests).
-- That accepted jobs, their artwork and queued mail outlast crashes and disk faults.
+  removals, starts, finishes, crashes, margins, limits and moves of the clock
+  (src/working_day.tests).
+- That the running server keeps a job on time through drawn delays within the margin.
+- That accepted jobs, their artwork, queued mail and a removal of staff outlast crashes and disk
+  faults.
 - That a resent form leads to its job, over drawn starts, finishes, crashes, new rates and moves of
   the clock, and that any stock that the form offers can be ordered.
 - Requests that overlap, expiry, and the largest artwork and queue.
