@@ -51,12 +51,13 @@ pub fn plan(press: Press, queue: [Job]) -> List<Batch> {
   while done < jobs.size {
     invariant now == if batches.last() is some(last) { press.after(last) } else { press }
     invariant done <= jobs.size and jobs_of(batches) == jobs[..done] and is_permutation(jobs, queue)
-    invariant are_soon_enough(press, plain, batches)
     invariant batches.count(batch => batch.changes_over) + changeovers(now, jobs[done..])
       <= changeovers(press, plain)
     invariant batches + batch_by_batch(now, jobs[done..]) == batch_by_batch(press, plain)
 
-    // The jobs that are left would be soon enough even with no more batching.
+    // The batches so far are soon enough, and the jobs that are left would be with no more
+    // batching.
+    invariant are_soon_enough(press, plain, batches)
     invariant stay_soon_enough(press, plain, now, jobs[done..])
 
     spec left = jobs[done..]

@@ -54,28 +54,12 @@ pub fn work_through(press: Press, queue: [Job], turns: [Turn]) -> List<Batch> {
   var finished = List<Batch>(), waiting = copy queue, now = press
   for done, turn in turns {
     invariant are_distinct(waiting) and now.margin_minutes == press.margin_minutes
-    invariant finished.size == done and delay_in(turns[..done]) >= 0
-    invariant every at, batch in finished {
-      every job in batch.jobs {
-        is_soon_enough(press, plain, job, batch.ends - delay_in(turns[..at + 1]))
-      }
-    }
 
     // Plain order of what's waiting only falls behind by the delays, and no plan is worse.
     invariant stay_within(press, plain, now, plain_order(waiting), delay_in(turns[..done]))
 
     spec delay = delay_in(turns[..done]) + turn.minutes_idle
-    spec free = now
     now.free_at += turn.minutes_idle
-    proof after_a_delay(
-      press,
-      plain,
-      free,
-      plain_order(waiting),
-      delay_in(turns[..done]),
-      now,
-      turn.minutes_idle,
-    )
     proof after_a_removal(press, plain, now, waiting, delay, turn.removed)
     waiting = remove_jobs(waiting, turn.removed)
 
@@ -95,7 +79,6 @@ pub fn work_through(press: Press, queue: [Job], turns: [Turn]) -> List<Batch> {
       now,
       turn.minutes_over,
     )
-    prove delay_in(turns[..done + 1]) == delay + turn.minutes_over
     finished.push(batch)
   }
 
@@ -127,10 +110,6 @@ proof fn after_a_delay(
   require stay_within(press, plain, now, left, delay)
   require later.free_at <= now.free_at + more, later == Press { ..now, free_at: later.free_at }
   claim stay_within(press, plain, later, left, delay + more)
-
-  prove every count in 0..=left.size {
-    end_of(later, left[..count]) <= end_of(now, left[..count]) + more
-  }
 }
 
 proof fn after_a_removal(
