@@ -30,8 +30,10 @@ claim never uses state.StartedBatch.finished except [queue.finish_batch]
 claim never uses done_mail.add except [queue.finish_batch]
 claim never uses mail.try_send_smtp except [done_mail.Mailer.send_queued]
 
-// Unsent mail is only read for the queue page, and no route can remove an account.
+// Unsent mail is only read for the queue page.
 claim never uses done_mail.unsent except [staff.show_queue]
+
+// An account is only removed as the server starts, since add_routes rules out this function.
 claim never uses members.remove_account except [accounts.remove_staff]
 
 const store_options = saved_state.Options {
@@ -48,6 +50,8 @@ fn add_routes(edit router: http.Router<Text>, mailer: Mailer) {
   claim before http.Router.adds(_, route, _) {
     route.entry is :staff or privacy.routes_for_others.has(route.text)
   }
+
+  claim never uses accounts.remove_staff
 
   accounts.add_routes(edit router)
   customers.add_routes(edit router)
