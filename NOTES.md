@@ -1,19 +1,20 @@
 # Notes
 
 ## Open questions
-- **When is the press open?** The spec gives no hours, so the schedule takes the press to run day and night. In a shop that closes, a job that's due at opening time could be planned for the night before: at 15:00, ten hours of work that's due in three weeks can go ahead of a 20-minute job that's due at 09:30 tomorrow.
+None.
 
 ## Rules that must always hold
-1. Batching never makes my job finish after its due time, if it would have been on time in plain due-time order. That stays so if another job is removed, or a batch ends early. It's judged on the queue as it stands, since no plan can allow for every later upload, or for delays beyond the margin.
+1. Batching never makes my job finish after its due time, if it would have been on time in plain due-time order, worked in opening hours. That stays so if another job is removed, or a batch ends early. It's judged on the queue as it stands, since no plan can allow for every later upload, or for delays beyond the margin.
 2. Every waiting job is in exactly one batch of the schedule, every started job is in exactly one started batch, and no job is printed twice.
 3. The batched schedule never has more changeovers than plain due-time order.
 4. An upload whose artwork is too large, or whose stock is unknown, is refused, and nothing of it is stored.
 5. A job that the shop has accepted keeps its artwork for as long as the job exists.
 6. I'm mailed when my job's batch is finished, and not before.
 7. Only staff see the queue, my address and my artwork, or work the press.
-8. If plain order would finish my job at least the margin early, and no new job comes, it's on time through overruns and idle time that add up to no more than the margin.
-9. No batch of several jobs is planned to take longer than the limit, counting its changeover.
+8. If plain order would finish my job at least the margin early, and no new job comes, it's on time through overruns and idle time that add up to no more than the margin. All of those count open minutes.
+9. No batch of several jobs is planned to take more open minutes than the limit, counting its changeover.
 10. Someone who has been removed can't see or do anything that's for staff.
+11. Every waiting batch is planned exactly the open minutes that it needs, and no batch of several jobs is planned across a closing.
 
 ## Other rules
 - The form also asks for an email address. Nobody confirms it or the order, and customers have no accounts.
@@ -26,19 +27,26 @@
 - A resent form is read by the current settings. If its stock has been dropped or its artwork is now too large, it's refused, though its first job stands. In a new time zone it has another due time, and makes a second job.
 - A job is finished when its whole batch is. So a batch is cut in two, with no changeover between, where its first jobs can't wait for its last.
 - A job's batch is planned to end at least the margin before the job is due, or else no later than the job would end in plain order. So a job that's late anyway is never delayed.
-- The margin doesn't change plain order, and a job is only marked late if it ends after its real due time.
-- The job that would take a batch over the limit begins a later batch, with no changeover if it follows directly. No shorter job takes its place. A job is never split, so a longer one is a batch by itself.
+- Plain order is by real due time, even between jobs that are due in the same closing, and the margin doesn't change it. A job is only marked late if its batch ends after its real due time.
+- A minute is open if the shop's clock, as it begins, shows a time from a span's start until just before its end, on a day that isn't closed. So an hour that the clocks repeat counts twice, and one that they skip doesn't count. Spans that touch, even at midnight, have no closing between them.
+- A span is written as HH:MM-HH:MM, with two digits in each part. A repeated date counts toward the 1,000 closed days.
+- Runs and changeovers use only open minutes. A batch starts as its first one begins, and ends as its last one ends. A batch of one job may pause at a closing, and goes on at the next opening with no new changeover.
+- The job that would take a batch over the limit, or past a closing, begins a later batch, with no changeover if it follows directly. No shorter job takes its place. A job is never split, so a longer one is a batch by itself.
 - A job goes ahead of its turn only if each job that it passes would still keep its margin with no more batching. So a long queue with little time to spare saves fewer changeovers than it could.
 - Jobs that are due in the same minute are in plain order by their arrival.
 - The press keeps the last batch's setup, even overnight. Its very first batch costs a changeover.
-- The schedule is planned afresh at each look, from the next whole minute or the running batch's expected end. A batch that has overrun is taken to be about to end.
+- The schedule is planned afresh at each look, from the first open minute after the present time and the running batch's expected end. A batch that has overrun is taken to be about to end.
 - Only the next batch can be started. A start gets 409 if the next batch's jobs have changed since the page was loaded. Repeating a start or a finish changes nothing, and neither can be undone.
 - A started batch isn't interrupted, even for an urgent job that comes later.
-- A new rate, margin or limit applies to waiting jobs, and leaves a running batch alone. A job whose stock has been dropped stays in the queue, at the rate from when it was ordered.
+- Batches can be started and finished while the shop is closed, and their mail goes at once. A plan never counts on that, so a batch that's started then keeps its planned end until it's finished or overruns.
+- A batch that's marked finished after its job's due time is late, even if the shop has been closed since its planned end.
+- New rates, margins, limits and hours apply to waiting jobs from the next start, and leave a running batch alone. A job whose stock has been dropped stays in the queue, at the rate from when it was ordered.
 - A customer isn't mailed when staff remove their job.
 - A mail that can't be sent is tried for three days, and then logged as given up. One whose address the relay won't take is given up at once. A crash while one is being sent may send it twice.
 - The queue page lists each mail that has failed and is still unsent, with its job's number, its address, and whether it's still being tried or was given up. A mail leaves the list once it's sent, or 30 days after it was given up. With over 100, the page shows 100 and says that there are more. Those that are still being tried come first, and one stays listed even if its job has been deleted.
 - While the relay is down, only a few mails are tried at a time. One that's waiting for its first try hasn't failed, so it isn't listed yet.
 - `STAFF_REMOVE` removes an account for good, and ends its sessions, before any request is answered. If nobody has that name, the server logs a warning and starts. If it's the name in `STAFF_NAME`, the server doesn't start, and changes nothing.
 - A name's case doesn't count, nor do spaces around it. A removed name can't be added again, and the last member of staff can be removed like any other.
-- A day's spreadsheet has the batches that are on the press at any time in that day, so one that runs past midnight is in both days'.
+- A day's spreadsheet has the started batches that are on the press at any time in that day, open or closed, and the waiting ones that have an open minute in it. So one that runs past midnight is in both days'.
+- While the shop is closed, the queue page says so, and when it next opens. It marks each waiting batch that will pause.
+- The order form shows the week's hours if they're set, and each closed day from today until 60 days after it, both included. Orders are taken at any hour.
