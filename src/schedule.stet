@@ -4,6 +4,7 @@ part schedule_terms
 import codec
 import sha256
 import ./batching
+import ./calendar { minute_of, moment_of }
 import ./printing { RunMinutes, Setup }
 import ./shop { Shop }
 import ./state { Job, StartedBatch, State }
@@ -185,8 +186,3 @@ fn batch_id(batch: batching.Batch) -> Text {
   job_ids = batch.jobs.map(job => job.id).join(" ")
   codec.hex(sha256.sha256(job_ids)[..16])
 }
-
-// This rounds up, so that a plan never counts on time that has gone. Due times are whole minutes.
-fn minute_of(moment: Moment) -> Int { moment.round_up(1m).seconds() / 60 }
-
-fn moment_of(minute: Int) -> Moment { Moment.epoch() + 1m * minute }
