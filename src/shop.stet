@@ -2,13 +2,17 @@
 import json { Json }
 import settings
 import system
+import time
 import zone
+import ./calendar { Calendar }
+import ./opening_hours { Span }
 import ./printing { BatchLimit, ChangeoverMinutes, CopiesPerHour, MarginMinutes, Stock }
 
 // An upload is held in memory until it has been checked, so the limit itself has a ceiling.
 pub type ArtworkLimit = Int where 1 <= it <= 500_000_000
 
 type Days = Int where 1 <= it <= 36_500
+type ClosedDays = List<time.Date> where it.size <= 1_000, "can have at most 1,000 dates"
 
 data ShopFile is Json {
   copies_per_hour: Map<Stock, CopiesPerHour>,
@@ -17,6 +21,8 @@ data ShopFile is Json {
   max_batch_minutes: BatchLimit?,
   max_artwork_bytes: ArtworkLimit,
   keep_finished_days: Days?,
+  opening_hours: json.RawJson?,
+  closed_days: ClosedDays = [],
 }
 
 pub data Shop {
@@ -27,12 +33,17 @@ pub data Shop {
   max_artwork_bytes: ArtworkLimit,
   keep_finished_for: Duration? = none,  // none keeps finished jobs forever
   zone: zone.Zone,
+  opening_hours: List<Span>? = none,  // none if every day is open all day
+  closed_days: List<time.Date> = [],
+  calendar: Frozen<Calendar>,  // made from the three above
 }
 
 pub fn load() -> Shop {
   file = settings.json_file<ShopFile>(settings.path("SHOP") else "shop.json")
   if file.copies_per_hour.is_empty() { fail settings.invalid("SHOP", "it lists no stock") }
   for stock, _ in file.copies_per_hour { check_stock_name(stock) }
+  spans = file.opening_hours.map(setting => opening_hours.read(setting))
+  local = zone.local(system.time_zone())
 
   Shop {
     copies_per_hour: file.copies_per_hour,
@@ -41,7 +52,10 @@ pub fn load() -> Shop {
     max_batch_minutes: file.max_batch_minutes,
     max_artwork_bytes: file.max_artwork_bytes,
     keep_finished_for: file.keep_finished_days.map(days => 24h * days),
-    zone: zone.local(system.time_zone()),
+    zone: local,
+    opening_hours: spans,
+    closed_days: file.closed_days,
+    calendar: Frozen.of(Calendar(local, spans else opening_hours.all_week, file.closed_days)),
   }
 }
 
