@@ -1,4 +1,5 @@
-// Puts the waiting jobs into batches. Times here are whole minutes since 1970.
+// Puts the waiting jobs into batches. Times here count only the minutes that the shop is open, as
+// its calendar numbers them.
 //
 // The jobs are taken in due-time order. One that has the press's setup goes ahead of its turn, if
 // every job that it passes still keeps its margin in plain order. Neighbors share a batch.
@@ -6,7 +7,9 @@ part batching_terms, batching_lemmas, replanning
 
 import ./printing { BatchLimit, ChangeoverMinutes, MarginMinutes, RunMinutes, Setup }
 
-pub data Job { id: Text, setup: Setup, minutes: RunMinutes, due: Int }
+// Jobs that are due in the same closing have the same `due`, so plain order is by `real_due`, which
+// counts every minute.
+pub data Job { id: Text, setup: Setup, minutes: RunMinutes, due: Int, real_due: Int }
 
 pub data Press {
   free_at: Int,
@@ -78,7 +81,7 @@ fn by_due_time(queue: [Job]) -> List<Job> {
   claim result == plain_order(queue)
   claim is_permutation(result, queue)
 
-  sorted = queue.sorted_by(job => job.due)
+  sorted = queue.sorted_by(job => job.real_due)
   proof stable_sort_is_plain_order(queue, sorted)
   sorted
 }

@@ -4,7 +4,7 @@ const idle = Press { free_at: 0, loaded: none, changeover_minutes: 10 }
 
 // The first letter of a job's id is its stock.
 fn job(id: Str, minutes: RunMinutes, due: Int, finishing: Finishing = :folding) -> Job {
-  Job { id, setup: Setup { stock: id[..1], finishing }, minutes, due }
+  Job { id, setup: Setup { stock: id[..1], finishing }, minutes, due, real_due: due }
 }
 
 // Shows each batch's jobs and its end, with a * for a changeover.
@@ -69,6 +69,11 @@ test "the setup that's on the press goes first, if the others can wait" {
 
 test "of two jobs that are due together, the one that came first goes first" {
   expect planned([job("b1", 5, 20), job("a1", 5, 20)]) == "*b1@15 *a1@30"
+}
+
+test "of two jobs that are due in the same closing, the one that's really due first goes first" {
+  queue = [Job { ..job("b1", 5, 20), real_due: 900 }, Job { ..job("a1", 5, 20), real_due: 899 }]
+  expect planned(queue) == "*a1@15 *b1@30"
 }
 
 // Few setups and close times, so that jobs compete.

@@ -4,12 +4,17 @@ part of batching
 // Sorting
 
 proof fn stable_sort_is_plain_order(queue: [Job], sorted: [Job]) {
-  require is_by_due_time(sorted), keeps_ties(sorted, queue, (a, b) => a.due < b.due)
+  require is_by_due_time(sorted), keeps_ties(sorted, queue, (a, b) => a.real_due < b.real_due)
   claim sorted == plain_order(queue)
 
   plain_order_keeps_ties(queue)
-  keeps_ties_by_indexes(plain_order(queue), queue, arrivals(queue), (a, b) => a.due < b.due)
-  stable_sorts_agree(sorted, plain_order(queue), queue, (a, b) => a.due < b.due)
+  keeps_ties_by_indexes(
+    plain_order(queue),
+    queue,
+    arrivals(queue),
+    (a, b) => a.real_due < b.real_due,
+  )
+  stable_sorts_agree(sorted, plain_order(queue), queue, (a, b) => a.real_due < b.real_due)
 }
 
 // Where in the queue each job of its plain order is.
@@ -30,7 +35,9 @@ proof fn plain_order_keeps_ties(queue: [Job]) {
   spec came = arrivals(queue)
   claim every at in 0..queue.size { 0 <= came[at] < queue.size and plain[at] == queue[came[at]] }
   claim every later in 0..queue.size {
-    every at in 0..later { came[at] < came[later] or plain[at].due < plain[later].due }
+    every at in 0..later {
+      came[at] < came[later] or plain[at].real_due < plain[later].real_due
+    }
   }
 
   if queue.size > 0 { plain_order_keeps_ties(queue[..queue.size - 1]) }

@@ -19,16 +19,20 @@ spec fn with_arrival(jobs: [Job], job: Job) -> [Job] {
 
 spec fn place_on_arrival(jobs: [Job], job: Job) -> Int {
   claim 0 <= result <= jobs.size
-  claim result == 0 or jobs[result - 1].due <= job.due
-  claim every at in result..jobs.size { jobs[at].due > job.due }
+  claim result == 0 or jobs[result - 1].real_due <= job.real_due
+  claim every at in result..jobs.size { jobs[at].real_due > job.real_due }
 
   last = jobs.last() else return 0
-  if last.due <= job.due { jobs.size } else { place_on_arrival(jobs[..jobs.size - 1], job) }
+  if last.real_due <= job.real_due {
+    jobs.size
+  } else {
+    place_on_arrival(jobs[..jobs.size - 1], job)
+  }
 }
 
 spec fn is_by_due_time(jobs: [Job]) -> Bool {
   every later in 0..jobs.size {
-    every at in 0..later { jobs[at].due <= jobs[later].due }
+    every at in 0..later { jobs[at].real_due <= jobs[later].real_due }
   }
 }
 

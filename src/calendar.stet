@@ -96,6 +96,9 @@ pub fn Calendar.start_of(self, number: Int) -> Int {
   @week.start_of(first + number - stretch.open_earlier) - stretch.to_clock
 }
 
+// Returns when the first `count` open minutes are over, which may be as the shop closes.
+pub fn Calendar.end_of(self, count: Int) -> Int { @start_of(count - 1) + 1 }
+
 // This rounds up, so that a plan never counts on time that has gone. Due times are whole minutes.
 pub fn minute_of(moment: Moment) -> Int { moment.round_up(1m).seconds() / 60 }
 

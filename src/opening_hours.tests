@@ -1,7 +1,7 @@
 // Opening hours, on the real server with the supplied rates.
 import time
-import server/scenarios { checkpoint, start, write_file }
-import ./scenes { operator, with_server }
+import server/scenarios { TestClient, checkpoint, move_clock, start, write_file }
+import ./scenes { Upload, operator, shown_batches, with_server }
 
 const usual_settings = `"copies_per_hour":{"gloss-170":3000,"matte-250":1800,"card-350":600},"changeover_minutes":15,"max_artwork_bytes":1000`
 
@@ -10,6 +10,8 @@ fn restart_with(added: [Str]) {
   write_file("shop.json", "\{{usual_settings}{added.map(member => ",{member}").join("")}}")
   start([])
 }
+
+// The settings
 
 fn expect_refused(name: Str, value: Str) {
   since = checkpoint()
@@ -86,5 +88,132 @@ test "the server only starts with up to 1,000 real dates as closed days" with sc
     expect_accepted("closed_days", dates(1_000))
     expect_accepted("closed_days", `["9999-12-31","0000-01-01","2035-06-04","2035-06-04"]`)
     expect_accepted("closed_days", "[]")
+  })
+}
+
+// Planning. Every job is folded, and times are in 2035, whose June begins on a Friday.
+
+const weekdays = `"opening_hours":{"mon":["09:00-17:00"],"tue":["09:00-17:00"],"wed":["09:00-17:00"],"thu":["09:00-17:00"],"fri":["09:00-17:00"]}`
+
+fn order(copies: Int, stock: Str, due: Str = "2035-06-29T17:00") {
+  expect Upload { stock, quantity: "{copies}", due }.send().status() == 303
+}
+
+fn order_hour_jobs(count: Int) {
+  for _ in 0..count { order(3_000, "gloss-170") }
+}
+
+fn mark_first_batch(pat: TestClient, step: Str) {
+  expect shown_batches(pat.get("/queue"))[0].mark(pat, step).status() == 303
+}
+
+// `utc` is as "06-01T15:00". A plan begins at a whole minute, so by default this stops just short.
+fn set_clock(utc: Str, past: Duration = -30s) {
+  wanted = time.parse("2035-{utc}:00Z") else panic("the time is valid")
+  move_clock(wanted + past - Moment.from_ms(checkpoint().at))
+}
+
+// Setting the press up for gloss uses job number 1, so each job's number is one more than in the
+// ticket's cases.
+fn with_shop(added: [Str], utc: Str, scene: fn(TestClient)) {
+  with_server(() => {
+    restart_with(added)
+    order(1, "gloss-170")
+    for step in ["start", "finish"] { mark_first_batch(operator(), step) }
+    set_clock(utc)
+    scene(operator())
+  })
+}
+
+// Shows each batch's jobs, its start and its end, with a * for a changeover.
+fn queue(pat: TestClient) -> List<Text> {
+  page = pat.get("/queue")
+  sections = page.body.split_text(`<section id="batch-`).list()
+  var shown = List<Text>()
+  for at, batch in shown_batches(page) {
+    section = sections[at + 1]
+    times = (section.cut_text("<p>").1 else panic("a batch has its times")).cut(',').0
+    mark = if section.contains("beginning with a changeover") { "*" } else { "" }
+    late = if section.contains(">late<") { ", late" } else { "" }
+    shown.push("{mark}{batch.jobs}: {times.replace("2035-", "")}{late}")
+  }
+
+  shown
+}
+
+// Shows each row's job, and whether it's late.
+fn sheet(pat: TestClient, day: Str) -> List<Text> {
+  rows = pat.get("/schedule.csv?day=2035-{day}").body.replace("\"", "")
+  expect rows.contains("batch,status,")
+  rows.lines()[1..].map(row => {
+    cells = row.split(',').list()
+    if cells[13] == "yes" { "{cells[7]}, late" } else { Text(cells[7]) }
+  })
+}
+
+test "the margin counts open minutes" with scenarios {
+  with_shop([weekdays, `"margin_minutes":60`], "06-01T15:00", pat => {
+    order_hour_jobs(1)
+    order(500, "gloss-170", "2035-06-04T09:10")
+    expect queue(pat) == ["3 2: 06-01 15:00 to 06-01 16:10"]
+
+    restart_with([weekdays, `"margin_minutes":61`])
+    expect queue(pat) == ["3: 06-01 15:00 to 06-01 15:10", "2: 06-01 15:10 to 06-01 16:10"]
+  })
+}
+
+test "jobs that are due while the shop is closed keep their order, and can be late" with scenarios {
+  with_shop([weekdays], "06-01T16:00", pat => {
+    for due in ["2035-06-03T12:00", "2035-06-02T12:00"] { order(3_000, "gloss-170", due) }
+    expect queue(pat) == ["3: 06-01 16:00 to 06-01 17:00", "2: 06-04 09:00 to 06-04 10:00, late"]
+    expect sheet(pat, "06-01") == ["3"] and sheet(pat, "06-04") == ["2, late"]
+  })
+}
+
+const london = "TZ=GMT0BST,M3.5.0/1,M10.5.0"
+const early_sundays = `"opening_hours":{"sun":["00:00-04:00"]}`
+
+test "the shop opens by its own clock after that has gone forward" with scenarios {
+  with_shop([weekdays], "03-23T16:30", pat => {
+    start([london])
+    order_hour_jobs(1)
+    expect queue(pat) == ["2: 03-23 16:30 to 03-26 09:30"]
+  })
+}
+
+test "an hour that the clocks skip doesn't count" with scenarios {
+  with_shop([early_sundays], "03-24T12:00", pat => {
+    start([london])
+    order(10_000, "gloss-170")
+    expect queue(pat) == ["2: 03-25 00:00 to 04-01 00:20"]
+  })
+}
+
+test "an hour that the clocks repeat counts twice" with scenarios {
+  with_shop([early_sundays], "10-27T12:00", pat => {
+    start([london])
+    order(15_000, "gloss-170", "2035-11-30T17:00")
+    expect queue(pat) == ["2: 10-28 00:00 to 10-28 04:00"]
+  })
+}
+
+// It takes over a million years.
+test "a batch that outlasts the calendar can be started, and has others behind it" with scenarios {
+  with_server(() => {
+    write_file(
+      "shop.json",
+      `{"copies_per_hour":{"vellum":1},"changeover_minutes":15,"max_artwork_bytes":1000,"opening_hours":{"tue":["09:00-09:01"]}}`,
+    )
+    start([])
+    for _ in 0..2 { order(1_000_000, "vellum", "9999-12-31T12:00") }
+    pat = operator()
+    mark_first_batch(pat, "start")
+    start([])
+    expect queue(pat) == [
+      "*1: 2027-03-01 09:00 to after the year 9999, late",
+      "2: after the year 9999 to after the year 9999, late",
+    ]
+
+    expect sheet(pat, "06-05") == ["1, late"]
   })
 }

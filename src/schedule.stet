@@ -54,7 +54,11 @@ pub fn running(state: State, now: Moment) -> Batch? {
 pub fn waiting(state: State, shop: Shop, now: Moment) -> List<Batch> {
   // It's the planner's answer for the stored jobs and the press as it is, so the planner's claims
   // hold of it.
-  claim shows_plan(result, batching.plan(press_at(state, shop, now), waiting_jobs(state, shop)))
+  claim shows_plan(
+    shop,
+    result,
+    batching.plan(press_at(state, shop, now), waiting_jobs(state, shop)),
+  )
 
   // Each waiting job is in exactly one batch, and no other job is in any.
   claim every id: Text {
@@ -73,11 +77,11 @@ pub fn waiting(state: State, shop: Shop, now: Moment) -> List<Batch> {
 
   queue = waiting_jobs(state, shop)
   plan = batching.plan(press_at(state, shop, now), queue)
-  shown = plan.map(planned => to_show(state, planned))
+  shown = plan.map(planned => to_show(state, shop, planned))
   prove every id: Text {
     times_listed(shown, id) == if is_waiting(state, id) { 1 } else { 0 }
   } by {
-    listed_as_planned(shown, plan, id)
+    listed_as_planned(shop, shown, plan, id)
     counted_once(queue, id)
   }
 
@@ -91,13 +95,13 @@ pub fn waiting(state: State, shop: Shop, now: Moment) -> List<Batch> {
 }
 
 fn press_at(state: State, shop: Shop, now: Moment) -> batching.Press {
-  claim is_minute_from(result.free_at, running(state, now)?.ends else now)
+  claim is_open_time(shop, result.free_at, running(state, now)?.ends else now)
   claim result.loaded == state.loaded and result.changeover_minutes == shop.changeover_minutes
   claim result.margin_minutes == shop.margin_minutes
   claim result.max_batch_minutes == shop.max_batch_minutes
 
   batching.Press {
-    free_at: minute_of(running(state, now)?.ends else now),
+    free_at: shop.calendar.open_before(minute_of(running(state, now)?.ends else now)),
     loaded: state.loaded,
     changeover_minutes: shop.changeover_minutes,
     margin_minutes: shop.margin_minutes,
@@ -122,8 +126,8 @@ fn waiting_jobs(state: State, shop: Shop) -> List<batching.Job> {
   rows.map(((id, job)) => to_plan(shop, id, job))
 }
 
-fn to_show(state: State, planned: batching.Batch) -> Batch {
-  claim shows_batch(result, planned)
+fn to_show(state: State, shop: Shop, planned: batching.Batch) -> Batch {
+  claim shows_batch(shop, result, planned)
   claim every line in result.lines { state.jobs.row(line.job_id) == line.job }
 
   Batch {
@@ -131,8 +135,8 @@ fn to_show(state: State, planned: batching.Batch) -> Batch {
     status: :waiting,
     setup: planned.setup,
     changes_over: planned.changes_over,
-    starts: moment_of(planned.starts),
-    ends: moment_of(planned.ends),
+    starts: moment_of(shop.calendar.start_of(planned.starts)),
+    ends: moment_of(shop.calendar.end_of(planned.ends)),
     lines: planned.jobs.map(job => line(state, job.id, job.minutes)),
   }
 }
@@ -173,7 +177,14 @@ fn to_plan(shop: Shop, id: Str, job: Job) -> batching.Job {
   // A stock that the shop has dropped still has to be printed for those who ordered it.
   rate = shop.copies_per_hour.get(order.setup.stock) else order.copies_per_hour
   minutes = printing.run_minutes(order.quantity, rate)
-  batching.Job { id, setup: order.setup, minutes, due: minute_of(order.due) }
+  real_due = minute_of(order.due)
+  batching.Job {
+    id,
+    setup: order.setup,
+    minutes,
+    due: shop.calendar.open_before(real_due),
+    real_due,
+  }
 }
 
 fn line(state: State, job_id: Str, minutes: RunMinutes) -> Line {

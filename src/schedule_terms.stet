@@ -20,6 +20,13 @@ spec fn is_minute_from(minute: Int, moment: Moment) -> Bool {
   }
 }
 
+// `open` is the number of open minutes before the first whole minute from `moment`.
+spec fn is_open_time(shop: Shop, open: Int, moment: Moment) -> Bool {
+  if moment.micros() <= last_minute * micros_per_minute {
+    open == shop.calendar.open_before(moment.micros().ceil_div(micros_per_minute))
+  }
+}
+
 spec fn is_at_minute(moment: Moment, minute: Int) -> Bool {
   if 0 <= minute <= last_minute { moment.micros() == minute * micros_per_minute }
 }
@@ -28,35 +35,36 @@ spec fn is_as_ordered(shop: Shop, job: batching.Job, order: Order) -> Bool {
   rate = shop.copies_per_hour.get(order.setup.stock) else order.copies_per_hour
   job.setup == order.setup
     and (job.minutes - 1) * rate < order.quantity * 60 <= job.minutes * rate
-    and is_minute_from(job.due, order.due)
+    and is_minute_from(job.real_due, order.due)
+    and is_open_time(shop, job.due, order.due)
 }
 
-spec fn shows_batch(shown: Batch, planned: batching.Batch) -> Bool {
+spec fn shows_batch(shop: Shop, shown: Batch, planned: batching.Batch) -> Bool {
   shown.status is :waiting
     and shown.setup == planned.setup
     and shown.changes_over == planned.changes_over
-    and is_at_minute(shown.starts, planned.starts)
-    and is_at_minute(shown.ends, planned.ends)
+    and is_at_minute(shown.starts, shop.calendar.start_of(planned.starts))
+    and is_at_minute(shown.ends, shop.calendar.end_of(planned.ends))
     and shown.lines.size == planned.jobs.size
     and every at, job in planned.jobs {
       shown.lines[at].job_id == job.id and shown.lines[at].minutes == job.minutes
     }
 }
 
-spec fn shows_plan(shown: [Batch], plan: [batching.Batch]) -> Bool {
-  shown.size == plan.size and every at, planned in plan { shows_batch(shown[at], planned) }
+spec fn shows_plan(shop: Shop, shown: [Batch], plan: [batching.Batch]) -> Bool {
+  shown.size == plan.size and every at, planned in plan { shows_batch(shop, shown[at], planned) }
 }
 
 spec fn times_listed(batches: [Batch], id: Str) -> Int {
   batches.sum(batch => batch.lines.count(line => line.job_id == id))
 }
 
-proof fn listed_as_planned(shown: [Batch], plan: [batching.Batch], id: Str) {
-  require shows_plan(shown, plan)
+proof fn listed_as_planned(shop: Shop, shown: [Batch], plan: [batching.Batch], id: Str) {
+  require shows_plan(shop, shown, plan)
   claim times_listed(shown, id) == plan.flat_map(batch => batch.jobs).count(job => job.id == id)
 
   if plan.size > 0 {
-    listed_as_planned(shown[..shown.size - 1], plan[..plan.size - 1], id)
+    listed_as_planned(shop, shown[..shown.size - 1], plan[..plan.size - 1], id)
   }
 }
 
