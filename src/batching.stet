@@ -5,6 +5,7 @@
 // every job that it passes still keeps its margin in plain order. Neighbors share a batch.
 part batching_terms, batching_lemmas, replanning
 
+import ./calendar { Calendar }
 import ./printing { BatchLimit, ChangeoverMinutes, MarginMinutes, RunMinutes, Setup }
 
 // Jobs that are due in the same closing have the same `due`, so plain order is by `real_due`, which
@@ -17,6 +18,7 @@ pub data Press {
   changeover_minutes: ChangeoverMinutes,
   margin_minutes: MarginMinutes = 0,
   max_batch_minutes: BatchLimit? = none,
+  calendar: Frozen<Calendar>,
 }
 
 // Any changeover comes at the start of a batch. Its jobs are all finished when it ends.
@@ -43,7 +45,7 @@ pub fn plan(press: Press, queue: [Job]) -> List<Batch> {
 
   claim result.count(batch => batch.changes_over) <= changeovers(press, plain_order(queue))
 
-  // No batch of several jobs takes longer than the limit.
+  // No batch of several jobs takes longer than the limit, or goes past a closing.
   claim every batch in result { is_short_enough(press, batch) }
 
   // It's made a batch at a time, which replanning.stet relies on.
@@ -117,7 +119,8 @@ fn first_batch(press: Press, edit jobs: [Job]) -> Batch {
   proof going_first(press, plain, first, press.after(batch))
   proof taking_one(plain, [], first)
 
-  // A job joins the batch if every job there can wait for it, and it fits within the limit.
+  // A job joins the batch if every job there can wait for it, and it fits within the limit and
+  // before the shop closes.
   loop {
     invariant is_timed_batch(press, [batch], 0) and is_short_enough(press, batch)
     invariant batch.jobs.is_prefix_of(jobs) and is_permutation(jobs, plain)
@@ -132,6 +135,7 @@ fn first_batch(press: Press, edit jobs: [Job]) -> Batch {
     ends = batch.ends + job.minutes
     if ends > deadline { break }
     if press.max_batch_minutes is some(limit) and ends - batch.starts > limit { break }
+    if press.calendar.closes_within(batch.starts, ends) { break }
 
     proof taking_one(plain, batch.jobs, at)
     batch.ends = ends

@@ -1,6 +1,21 @@
+import zone
+import ./opening_hours { Span, all_week }
 import ./printing { Finishing }
 
-const idle = Press { free_at: 0, loaded: none, changeover_minutes: 10 }
+fn open_in(spans: [Span]) -> Frozen<Calendar> {
+  Frozen.of(Calendar(zone.Zone.new_utc(), spans, []))
+}
+
+// It closes for a minute after each `minutes`, from the start of 1970, which was a Thursday.
+fn closing_every(minutes: Int) -> Frozen<Calendar> {
+  open_in(List.filled_by(24 * 60 / (minutes + 1), at => {
+    Span { day: :thu, from: at * (minutes + 1), until: at * (minutes + 1) + minutes }
+  }))
+}
+
+fn idle() -> Press {
+  Press { free_at: 0, loaded: none, changeover_minutes: 10, calendar: open_in(all_week) }
+}
 
 // The first letter of a job's id is its stock.
 fn job(id: Str, minutes: RunMinutes, due: Int, finishing: Finishing = :folding) -> Job {
@@ -8,7 +23,7 @@ fn job(id: Str, minutes: RunMinutes, due: Int, finishing: Finishing = :folding) 
 }
 
 // Shows each batch's jobs and its end, with a * for a changeover.
-fn planned(queue: [Job], press: Press = idle) -> Text {
+fn planned(queue: [Job], press: Press = idle()) -> Text {
   plan(press, queue)
     .map(batch => {
       mark = if batch.changes_over { "*" } else { "" }
@@ -36,8 +51,8 @@ test "a job is held up to its due time, and not a minute more" {
 
 test "with a margin, a job is held until that long before it's due" {
   queue = [job("a1", 5, 50), job("b1", 5, 55), job("a2", 5, 99)]
-  expect planned(queue, Press { ..idle, margin_minutes: 20 }) == "*a1+a2@20 *b1@35"
-  expect planned(queue, Press { ..idle, margin_minutes: 21 }) == "*a1@15 *b1@30 *a2@45"
+  expect planned(queue, Press { ..idle(), margin_minutes: 20 }) == "*a1+a2@20 *b1@35"
+  expect planned(queue, Press { ..idle(), margin_minutes: 21 }) == "*a1@15 *b1@30 *a2@45"
 }
 
 test "a batch is cut in two, with no changeover, if its first job can't wait for its last" {
@@ -46,14 +61,26 @@ test "a batch is cut in two, with no changeover, if its first job can't wait for
 
 test "a batch takes up to its limit, counting its changeover, and not a minute more" {
   queue = [job("a1", 5, 100), job("b1", 5, 101), job("a2", 5, 102), job("a3", 5, 103)]
-  expect planned(queue, Press { ..idle, max_batch_minutes: 20 }) == "*a1+a2@20 a3@25 *b1@40"
-  expect planned(queue, Press { ..idle, max_batch_minutes: 19 }) == "*a1@15 a2+a3@25 *b1@40"
-  expect planned(queue, Press { ..idle, max_batch_minutes: 1 }) == "*a1@15 a2@20 a3@25 *b1@40"
+  expect planned(queue, Press { ..idle(), max_batch_minutes: 20 }) == "*a1+a2@20 a3@25 *b1@40"
+  expect planned(queue, Press { ..idle(), max_batch_minutes: 19 }) == "*a1@15 a2+a3@25 *b1@40"
+  expect planned(queue, Press { ..idle(), max_batch_minutes: 1 }) == "*a1@15 a2@20 a3@25 *b1@40"
 }
 
 test "the job that doesn't fit begins the next batch, though a later one would fit" {
   queue = [job("a1", 5, 100), job("a2", 10, 101), job("a3", 5, 102)]
-  expect planned(queue, Press { ..idle, max_batch_minutes: 20 }) == "*a1@15 a2+a3@30"
+  expect planned(queue, Press { ..idle(), max_batch_minutes: 20 }) == "*a1@15 a2+a3@30"
+}
+
+test "a batch of several jobs may end as the shop closes, and not a minute later" {
+  queue = [job("a1", 5, 100), job("b1", 5, 101), job("a2", 5, 102), job("a3", 5, 103)]
+  expect planned(queue, Press { ..idle(), calendar: closing_every(20) }) == "*a1+a2@20 a3@25 *b1@40"
+  expect planned(queue, Press { ..idle(), calendar: closing_every(19) })
+    == "*a1@15 a2@20 a3@25 *b1@40"
+}
+
+test "the job that would go past a closing begins the next batch, though a later one would fit" {
+  queue = [job("a1", 5, 100), job("a2", 10, 101), job("a3", 2, 102), job("a4", 2, 103)]
+  expect planned(queue, Press { ..idle(), calendar: closing_every(20) }) == "*a1@15 a2@25 a3+a4@29"
 }
 
 test "a job that's late anyway is made no later, and those behind it are still batched" {
@@ -62,7 +89,7 @@ test "a job that's late anyway is made no later, and those behind it are still b
 }
 
 test "the setup that's on the press goes first, if the others can wait" {
-  press = Press { ..idle, free_at: 100, loaded: Setup { stock: "b", finishing: :folding } }
+  press = Press { ..idle(), free_at: 100, loaded: Setup { stock: "b", finishing: :folding } }
   expect planned([job("a1", 5, 120), job("b1", 5, 200)], press) == "b1@105 *a1@120"
   expect planned([job("a1", 5, 119), job("b1", 5, 200)], press) == "*a1@115 *b1@130"
 }
@@ -89,7 +116,8 @@ fn Drawn.to_job(self, number: Int) -> Job {
 
 type Margin = Int where 0 <= it <= 60
 type Limit = Int where 1 <= it <= 60
-data DrawnPress { last: Drawn?, pause: Pause, margin: Margin?, limit: Limit? }
+type Shift = Int where 20 <= it <= 90
+data DrawnPress { last: Drawn?, pause: Pause, margin: Margin?, limit: Limit?, shift: Shift? }
 
 fn DrawnPress.to_press(self) -> Press {
   Press {
@@ -98,6 +126,7 @@ fn DrawnPress.to_press(self) -> Press {
     changeover_minutes: @pause,
     margin_minutes: @margin else 0,
     max_batch_minutes: @limit,
+    calendar: @shift.map(minutes => closing_every(minutes)) else idle().calendar,
   }
 }
 
@@ -145,6 +174,10 @@ test "the rules hold when a plan is run" (drawn: List<Drawn>, on: DrawnPress) {
   var starts = press.free_at
   for batch in batches {
     if on.limit is some(limit) { expect batch.jobs.size == 1 or batch.ends - starts <= limit }
+    if on.shift is some(shift) {
+      expect batch.jobs.size == 1 or starts / shift == (batch.ends - 1) / shift
+    }
+
     starts = batch.ends
   }
 }
@@ -171,7 +204,7 @@ test "a job that's on time isn't let slip once the first batch has started" {
     job("b3", 5, 201),
   ]
   expect planned(queue) == "*a1@15 *b1+b2+b3@40 *c1@55 *d1@70 *a2@90"
-  expect_plan_holds(idle, queue)
+  expect_plan_holds(idle(), queue)
 }
 
 test "starting the first batch leaves the rest of the plan as it was" (
@@ -191,9 +224,9 @@ test "a job that's on time in plain order stays so when another is removed" {
     job("a2", 15, 115),
     job("b2", 20, 190),
   ]
-  first = plan(idle, queue)[0]
+  first = plan(idle(), queue)[0]
   left = queue.filter(it => not first.jobs.has(it) and it.id != "d1")
-  for batch in plan(Press { ..idle, free_at: first.ends, loaded: first.setup }, left) {
+  for batch in plan(Press { ..idle(), free_at: first.ends, loaded: first.setup }, left) {
     for it in batch.jobs { expect batch.ends <= it.due }
   }
 }
@@ -202,7 +235,7 @@ test "a job that's on time in plain order stays so when another is removed" {
 test "a day that's worked through finishes every job that isn't removed" {
   queue = [job("a1", 5, 30), job("b1", 5, 35), job("c1", 5, 60), job("a2", 5, 99)]
   turns = [Turn { minutes_early: 3 }, Turn { removed: [queue[1]] }, Turn {}]
-  finished = work_through(idle, queue, turns)
+  finished = work_through(idle(), queue, turns)
   expect finished.map(batch => (batch.jobs.map(it => it.id).join("+"), batch.ends))
     == [("a1+a2", 17), ("c1", 32)]
 }
@@ -211,7 +244,7 @@ test "delays that add up to the margin use all of it, and one more minute makes 
   queue = [job("a1", 5, 50), job("b1", 5, 55), job("a2", 5, 99)]
   over: Size = each(12, 13)
   turns = [Turn { minutes_over: over }, Turn { minutes_idle: 8 }]
-  finished = work_through(Press { ..idle, margin_minutes: 20 }, queue, turns)
+  finished = work_through(Press { ..idle(), margin_minutes: 20 }, queue, turns)
   expect finished.map(batch => batch.ends) == [20 + over, 43 + over]
   expect finished[1].jobs == [queue[1]]
 }

@@ -105,8 +105,9 @@ spec fn is_timed_batch(press: Press, batches: [Batch], at: Int) -> Bool {
 }
 
 spec fn is_short_enough(press: Press, batch: Batch) -> Bool {
-  if press.max_batch_minutes is some(limit) and batch.jobs.size >= 2 {
-    batch.ends - batch.starts <= limit
+  if batch.jobs.size >= 2 {
+    not press.calendar.closes_within(batch.starts, batch.ends)
+      and if press.max_batch_minutes is some(limit) { batch.ends - batch.starts <= limit }
   }
 }
 

@@ -99,6 +99,11 @@ pub fn Calendar.start_of(self, number: Int) -> Int {
 // Returns when the first `count` open minutes are over, which may be as the shop closes.
 pub fn Calendar.end_of(self, count: Int) -> Int { @start_of(count - 1) + 1 }
 
+// Says whether the shop closes among the open minutes that are numbered `from..until`.
+pub fn Calendar.closes_within(self, from: Int, until: Int) -> Bool {
+  @end_of(until) - @start_of(from) > until - from
+}
+
 // This rounds up, so that a plan never counts on time that has gone. Due times are whole minutes.
 pub fn minute_of(moment: Moment) -> Int { moment.round_up(1m).seconds() / 60 }
 

@@ -135,7 +135,8 @@ fn queue(pat: TestClient) -> List<Text> {
     times = (section.cut_text("<p>").1 else panic("a batch has its times")).cut(',').0
     mark = if section.contains("beginning with a changeover") { "*" } else { "" }
     late = if section.contains(">late<") { ", late" } else { "" }
-    shown.push("{mark}{batch.jobs}: {times.replace("2035-", "")}{late}")
+    pauses = if section.contains("pauses") { ", pauses" } else { "" }
+    shown.push("{mark}{batch.jobs}: {times.replace("2035-", "")}{pauses}{late}")
   }
 
   shown
@@ -149,6 +150,46 @@ fn sheet(pat: TestClient, day: Str) -> List<Text> {
     cells = row.split(',').list()
     if cells[13] == "yes" { "{cells[7]}, late" } else { Text(cells[7]) }
   })
+}
+
+test "a job that's due on Monday morning isn't planned for the weekend" with scenarios {
+  with_shop([weekdays], "06-01T15:00", pat => {
+    order_hour_jobs(10)
+    order(200, "card-350", "2035-06-04T09:30")
+    expect queue(pat) == [
+      "2: 06-01 15:00 to 06-01 16:00",
+      "*12: 06-01 16:00 to 06-01 16:35",
+      "*3: 06-01 16:35 to 06-04 09:50, pauses",
+      "4 5 6 7 8 9 10: 06-04 09:50 to 06-04 16:50",
+      "11: 06-04 16:50 to 06-05 09:50, pauses",
+    ]
+
+    restart_with([])
+    expect queue(pat)
+      == ["2 3 4 5 6 7 8 9 10 11: 06-01 15:00 to 06-02 01:00", "*12: 06-02 01:00 to 06-02 01:35"]
+  })
+}
+
+test "a closing cuts a batch, but spans that touch have none between them" with scenarios {
+  limit = `"max_batch_minutes":120`
+  with_shop(
+    [`"opening_hours":{"fri":["09:00-12:30","13:00-17:00"]}`, limit],
+    "06-01T11:00",
+    pat => {
+      order_hour_jobs(4)
+      expect queue(pat) == [
+        "2: 06-01 11:00 to 06-01 12:00",
+        "3: 06-01 12:00 to 06-01 13:30, pauses",
+        "4 5: 06-01 13:30 to 06-01 15:30",
+      ]
+
+      restart_with([`"opening_hours":{"fri":["12:30-17:00","09:00-12:30"]}`, limit])
+      expect queue(pat) == ["2 3: 06-01 11:00 to 06-01 13:00", "4 5: 06-01 13:00 to 06-01 15:00"]
+
+      restart_with([`"opening_hours":{"fri":["22:00-24:00"],"sat":["00:00-06:00"]}`])
+      expect queue(pat) == ["2 3 4 5: 06-01 22:00 to 06-02 02:00"]
+    },
+  )
 }
 
 test "the margin counts open minutes" with scenarios {
@@ -177,7 +218,7 @@ test "the shop opens by its own clock after that has gone forward" with scenario
   with_shop([weekdays], "03-23T16:30", pat => {
     start([london])
     order_hour_jobs(1)
-    expect queue(pat) == ["2: 03-23 16:30 to 03-26 09:30"]
+    expect queue(pat) == ["2: 03-23 16:30 to 03-26 09:30, pauses"]
   })
 }
 
@@ -185,7 +226,7 @@ test "an hour that the clocks skip doesn't count" with scenarios {
   with_shop([early_sundays], "03-24T12:00", pat => {
     start([london])
     order(10_000, "gloss-170")
-    expect queue(pat) == ["2: 03-25 00:00 to 04-01 00:20"]
+    expect queue(pat) == ["2: 03-25 00:00 to 04-01 00:20, pauses"]
   })
 }
 
@@ -211,7 +252,7 @@ test "a batch that outlasts the calendar can be started, and has others behind i
     start([])
     expect queue(pat) == [
       "*1: 2027-03-01 09:00 to after the year 9999, late",
-      "2: after the year 9999 to after the year 9999, late",
+      "2: after the year 9999 to after the year 9999, pauses, late",
     ]
 
     expect sheet(pat, "06-05") == ["1, late"]

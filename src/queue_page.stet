@@ -45,12 +45,13 @@ fn button(path: Href, label: Str) -> Html {
 
 fn section(shop: Shop, batch: Batch, action: Html) -> Html {
   changeover = if batch.changes_over { "beginning with a changeover" } else { "with no changeover" }
+  pause: Html = if batch.will_pause { " <strong>(pauses at closing time)</strong>" } else { "" }
   rows = batch.lines.map(line => row(shop, batch, line))
 
   """
     <section id="batch-{batch.id}" class="{batch.status.name}">
     <h2>{batch.setup.stock}, {batch.setup.finishing.name} <small>{batch.status.name}</small></h2>
-    <p>{shop.clock_time(batch.starts)} to {shop.clock_time(batch.ends)}, {changeover}</p>
+    <p>{shop.clock_time(batch.starts)} to {shop.clock_time(batch.ends)}, {changeover}{pause}</p>
     <table>
     <tr><th>Job</th><th>Customer</th><th>Artwork</th><th>Quantity</th><th>Minutes</th><th>Due</th><th></th></tr>
     {rows}

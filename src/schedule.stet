@@ -20,6 +20,7 @@ pub data Batch {
   changes_over: Bool,
   starts: Moment,
   ends: Moment,
+  will_pause: Bool = false,  // only ever true of a waiting batch
   lines: List<Line>,
 }
 
@@ -98,7 +99,7 @@ fn press_at(state: State, shop: Shop, now: Moment) -> batching.Press {
   claim is_open_time(shop, result.free_at, running(state, now)?.ends else now)
   claim result.loaded == state.loaded and result.changeover_minutes == shop.changeover_minutes
   claim result.margin_minutes == shop.margin_minutes
-  claim result.max_batch_minutes == shop.max_batch_minutes
+  claim result.max_batch_minutes == shop.max_batch_minutes and result.calendar == shop.calendar
 
   batching.Press {
     free_at: shop.calendar.open_before(minute_of(running(state, now)?.ends else now)),
@@ -106,6 +107,7 @@ fn press_at(state: State, shop: Shop, now: Moment) -> batching.Press {
     changeover_minutes: shop.changeover_minutes,
     margin_minutes: shop.margin_minutes,
     max_batch_minutes: shop.max_batch_minutes,
+    calendar: shop.calendar,
   }
 }
 
@@ -137,6 +139,7 @@ fn to_show(state: State, shop: Shop, planned: batching.Batch) -> Batch {
     changes_over: planned.changes_over,
     starts: moment_of(shop.calendar.start_of(planned.starts)),
     ends: moment_of(shop.calendar.end_of(planned.ends)),
+    will_pause: shop.calendar.closes_within(planned.starts, planned.ends),
     lines: planned.jobs.map(job => line(state, job.id, job.minutes)),
   }
 }
