@@ -211,6 +211,29 @@ test "jobs that are due while the shop is closed keep their order, and can be la
   })
 }
 
+const closed_monday = `"closed_days":["2035-06-04"]`
+
+test "a waiting batch isn't in the spreadsheet of a day that it's paused for" with scenarios {
+  with_shop([weekdays, closed_monday], "06-01T16:30", pat => {
+    order_hour_jobs(1)
+    expect queue(pat) == ["2: 06-01 16:30 to 06-05 09:30, pauses"]
+    for day in ["06-01", "06-05"] { expect sheet(pat, day) == ["2"] }
+    for day in ["05-31", "06-02", "06-03", "06-04", "06-06"] { expect sheet(pat, day).is_empty() }
+
+    // Once it has started, it's in them all.
+    mark_first_batch(pat, "start")
+    for day in ["06-01", "06-02", "06-03", "06-04", "06-05"] { expect sheet(pat, day) == ["2"] }
+  })
+}
+
+test "a shop with no opening hours is closed for just its closed days" with scenarios {
+  with_shop([closed_monday], "06-03T23:30", pat => {
+    order_hour_jobs(1)
+    expect queue(pat) == ["2: 06-03 23:30 to 06-05 00:30, pauses"]
+    expect ["06-03", "06-04", "06-05"].map(day => sheet(pat, day).size) == [1, 0, 1]
+  })
+}
+
 const london = "TZ=GMT0BST,M3.5.0/1,M10.5.0"
 const early_sundays = `"opening_hours":{"sun":["00:00-04:00"]}`
 

@@ -102,7 +102,7 @@ fn press_at(state: State, shop: Shop, now: Moment) -> batching.Press {
   claim result.max_batch_minutes == shop.max_batch_minutes and result.calendar == shop.calendar
 
   batching.Press {
-    free_at: shop.calendar.open_before(minute_of(running(state, now)?.ends else now)),
+    free_at: open_before(shop, running(state, now)?.ends else now),
     loaded: state.loaded,
     changeover_minutes: shop.changeover_minutes,
     margin_minutes: shop.margin_minutes,
@@ -145,7 +145,7 @@ fn to_show(state: State, shop: Shop, planned: batching.Batch) -> Batch {
 }
 
 // The batches that were on the press, or are to be, at any time from `from` until just before
-// `until`.
+// `until`. A waiting batch is only on the press in open minutes.
 pub fn between(state: State, shop: Shop, now: Moment, from: Moment, until: Moment) -> List<Batch> {
   var batches = List<Batch>()
   for row in state.batches.all_by(it => it.finished).from(from) {
@@ -154,10 +154,17 @@ pub fn between(state: State, shop: Shop, now: Moment, from: Moment, until: Momen
   }
 
   if running(state, now) is some(batch) { batches.push(batch) }
-  batches.append(waiting(state, shop, now))
   batches.retain(batch => batch.starts < until and (batch.starts >= from or batch.ends > from))
-  batches
+
+  var planned = waiting(state, shop, now)
+  planned.retain(batch => {
+    open_before(shop, max(batch.starts, from)) < open_before(shop, min(batch.ends, until))
+  })
+
+  batches + planned
 }
+
+fn open_before(shop: Shop, moment: Moment) -> Int { shop.calendar.open_before(minute_of(moment)) }
 
 // A batch that has overrun is taken to be about to end.
 fn started(state: State, id: Str, batch: StartedBatch, now: Moment) -> Batch {
