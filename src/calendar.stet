@@ -104,6 +104,13 @@ pub fn Calendar.closes_within(self, from: Int, until: Int) -> Bool {
   @end_of(until) - @start_of(from) > until - from
 }
 
+// Returns none if the shop is open `now`.
+pub fn Calendar.next_opening(self, now: Moment) -> Moment? {
+  minute = minute_of(now.round_down(1m))
+  opens = @start_of(@open_before(minute))
+  if opens == minute { none } else { moment_of(opens) }
+}
+
 // This rounds up, so that a plan never counts on time that has gone. Due times are whole minutes.
 pub fn minute_of(moment: Moment) -> Int { moment.round_up(1m).seconds() / 60 }
 

@@ -1,6 +1,6 @@
 // Opening hours, on the real server with the supplied rates.
 import time
-import server/scenarios { TestClient, checkpoint, move_clock, start, write_file }
+import server/scenarios { TestClient, becomes_true, checkpoint, move_clock, start, write_file }
 import ./scenes { Upload, operator, shown_batches, with_server }
 
 const usual_settings = `"copies_per_hour":{"gloss-170":3000,"matte-250":1800,"card-350":600},"changeover_minutes":15,"max_artwork_bytes":1000`
@@ -107,10 +107,10 @@ fn mark_first_batch(pat: TestClient, step: Str) {
   expect shown_batches(pat.get("/queue"))[0].mark(pat, step).status() == 303
 }
 
-// `utc` is as "06-01T15:00". A plan begins at a whole minute, so by default this stops just short.
-fn set_clock(utc: Str, past: Duration = -30s) {
+// `utc` is as "06-01T15:00". A plan begins at a whole minute, so this stops just short.
+fn set_clock(utc: Str) {
   wanted = time.parse("2035-{utc}:00Z") else panic("the time is valid")
-  move_clock(wanted + past - Moment.from_ms(checkpoint().at))
+  move_clock(wanted - 30s - Moment.from_ms(checkpoint().at))
 }
 
 // Setting the press up for gloss uses job number 1, so each job's number is one more than in the
@@ -231,6 +231,48 @@ test "a shop with no opening hours is closed for just its closed days" with scen
     order_hour_jobs(1)
     expect queue(pat) == ["2: 06-03 23:30 to 06-05 00:30, pauses"]
     expect ["06-03", "06-04", "06-05"].map(day => sheet(pat, day).size) == [1, 0, 1]
+  })
+}
+
+fn closed_notice(pat: TestClient) -> Text? {
+  (try pat.get("/queue").body.cut_text("The shop is closed. ").1).cut('<').0
+}
+
+test "the queue page says when the shop opens, from its closing until then" with scenarios {
+  with_shop([weekdays], "06-01T17:00", pat => {
+    expect closed_notice(pat) is none
+    move_clock(30s)
+    expect closed_notice(pat) == "It opens on Monday, 2035-06-04 09:00."
+    set_clock("06-04T09:00")
+    expect closed_notice(pat) == "It opens on Monday, 2035-06-04 09:00."
+    move_clock(30s)
+    expect closed_notice(pat) is none
+
+    restart_with([closed_monday])
+    expect closed_notice(pat) == "It opens on Tuesday, 2035-06-05 00:00."
+    restart_with([])
+    expect closed_notice(pat) is none
+  })
+}
+
+test "a batch can be run in overtime, but no plan counts on that" with scenarios {
+  with_shop([weekdays], "06-02T10:01", pat => {
+    expect closed_notice(pat) == "It opens on Monday, 2035-06-04 09:00."
+    order_hour_jobs(1)
+    order(250, "card-350")
+    expect queue(pat) == ["2: 06-04 09:00 to 06-04 10:00", "*3: 06-04 10:00 to 06-04 10:40"]
+
+    mark_first_batch(pat, "start")
+    expect queue(pat) == ["2: 06-02 10:00 to 06-04 10:00", "*3: 06-04 10:00 to 06-04 10:40"]
+    restart_with([weekdays, closed_monday])
+    expect queue(pat) == ["2: 06-02 10:00 to 06-04 10:00", "*3: 06-05 09:00 to 06-05 09:40"]
+
+    set_clock("06-02T11:01")
+    since = checkpoint()
+    mark_first_batch(pat, "finish")
+    expect becomes_true(1s, () => since.outgoing_calls("MAIL").any(mail => mail.contains("job 2")))
+    expect sheet(pat, "06-02") == ["2"] and sheet(pat, "06-04").is_empty()
+    expect queue(pat) == ["*3: 06-05 09:00 to 06-05 09:40"]
   })
 }
 

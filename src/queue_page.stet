@@ -6,7 +6,13 @@ import ./shop { Shop }
 
 pub const max_mails = 100
 
-pub fn render(shop: Shop, running: Batch?, waiting: [Batch], unsent: [UnsentMail]) -> Html {
+pub fn render(
+  shop: Shop,
+  now: Moment,
+  running: Batch?,
+  waiting: [Batch],
+  unsent: [UnsentMail],
+) -> Html {
   job_count = waiting.sum(batch => batch.lines.size)
   changeovers = waiting.count(batch => batch.changes_over)
   on_press: Html = if running is some(batch) {
@@ -31,12 +37,19 @@ pub fn render(shop: Shop, running: Batch?, waiting: [Batch], unsent: [UnsentMail
     <a href="/password">Change password</a>
     {button("/logout", "Sign out")}
     </nav>
+    {closed_notice(shop, now)}
     {unsent_section(unsent)}
     {on_press}
     <p>Waiting: {job_count.with_noun("job", "jobs")} in {waiting.size.with_noun("batch", "batches")},
     with {changeovers.with_noun("changeover", "changeovers")}.</p>
     {sections}
     """
+}
+
+fn closed_notice(shop: Shop, now: Moment) -> Html {
+  opens = shop.calendar.next_opening(now) else return ""
+  weekday = shop.zone.format("%A", opens)
+  "<p class='notice'>The shop is closed. It opens on {weekday}, {shop.clock_time(opens)}.</p>"
 }
 
 fn button(path: Href, label: Str) -> Html {

@@ -34,6 +34,7 @@ fn show_queue(_: Staff<Text>, request: Request) -> Response {
   content = database.read(request, state => {
     queue_page.render(
       settings,
+      now,
       schedule.running(state, now),
       schedule.waiting(state, settings, now),
       // One more shows that there are more.

@@ -14,6 +14,7 @@
   th, td { text-align: left; padding: 0.3rem 0.6rem 0.3rem 0; border-top: 1px solid #e4e7ec; overflow-wrap: anywhere; }
   small { color: #566072; font-weight: normal; }
   .running { border: 2px solid #1f7a4d; }
+  .notice { background: #fff4d6; border: 1px solid #e0c36b; border-radius: 8px; padding: 0.5rem 1rem; }
   .late { color: #b3261e; }
   #unsent-mail { border-color: #b3261e; max-height: 16rem; overflow-y: auto; }
 </style>
