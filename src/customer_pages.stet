@@ -1,5 +1,7 @@
 // The pages that customers see.
 import markup
+import time
+import ./opening_hours { Span, Weekday }
 import ./printing { Finishing }
 import ./schedule { Status }
 import ./shop { Shop }
@@ -22,7 +24,31 @@ pub fn order_form(shop: Shop, form_id: Str, now: Moment) -> Html {
     <label>Your email address <input type="email" name="email" required></label>
     <button>Send the job</button>
     </form>
+    {if shop.opening_hours is some(spans) { week(spans) } else { "" }}
+    {coming_closed_days(shop, now)}
     """
+}
+
+fn week(spans: [Span]) -> Html {
+  rows = Weekday.all.map(day => day_row(day, spans.filter(span => span.day == day)))
+  "<section class='hours'><h2>Opening hours</h2><table>{rows}</table></section>"
+}
+
+fn day_row(day: Weekday, spans: [Span]) -> Html {
+  hours = if spans.is_empty() { "closed" } else { spans.map(span => span.hours()).join(", ") }
+  "<tr><th>{day.title}</th><td>{hours}</td></tr>"
+}
+
+const days_of_notice = 60
+
+fn coming_closed_days(shop: Shop, now: Moment) -> Html {
+  today = shop.zone.to_local(now).date
+  var dates = shop.closed_days.filter(date => 0 <= time.days_between(today, date) <= days_of_notice)
+  if dates.is_empty() { return "" }
+  dates.sort_by(date => date.day_number())
+  dates.dedup()
+  items: List<Html> = dates.map(date => "<li>{date}</li>")
+  "<section class='hours'><h2>Closed days</h2><ul>{items}</ul></section>"
 }
 
 fn choice(name: Str) -> Html { "<option value='{name}'>{name}</option>" }

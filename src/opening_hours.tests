@@ -1,6 +1,8 @@
 // Opening hours, on the real server with the supplied rates.
 import time
-import server/scenarios { TestClient, becomes_true, checkpoint, move_clock, start, write_file }
+import server/scenarios {
+  TestClient, anonymous, becomes_true, checkpoint, move_clock, start, write_file,
+}
 import ./scenes { Upload, operator, shown_batches, with_server }
 
 const usual_settings = `"copies_per_hour":{"gloss-170":3000,"matte-250":1800,"card-350":600},"changeover_minutes":15,"max_artwork_bytes":1000`
@@ -321,5 +323,46 @@ test "a batch that outlasts the calendar can be started, and has others behind i
     ]
 
     expect sheet(pat, "06-05") == ["1, late"]
+  })
+}
+
+// The order form
+
+fn on_form(before: Str, after: Str) -> List<Text> {
+  parts = anonymous().get("/").body.split_text(before).list()
+  parts[1..].map(part => part.cut_text(after).0.replace("</th><td>", ": "))
+}
+
+test "the form shows the week's hours, if they're set" with scenarios {
+  with_shop([weekdays, closed_monday], "06-01T16:30", _ => {
+    expect on_form("<tr><th>", "</td>").count(row => row.ends_with("day: 09:00-17:00")) == 5
+    expect on_form("<li>", "</li>") == ["2035-06-04"]
+
+    restart_with([`"opening_hours":{"sun":["00:00-24:00"],"tue":["13:00-17:00","09:00-12:30"]}`])
+    expect on_form("<h2>", "</h2>") == ["Opening hours"]
+    expect on_form("<tr><th>", "</td>") == [
+      "Monday: closed",
+      "Tuesday: 09:00-12:30, 13:00-17:00",
+      "Wednesday: closed",
+      "Thursday: closed",
+      "Friday: closed",
+      "Saturday: closed",
+      "Sunday: 00:00-24:00",
+    ]
+
+    restart_with([])
+    expect on_form("<h2>", "</h2>").is_empty()
+  })
+}
+
+test "the form shows each closed day from the shop's today until 60 days after it" with scenarios {
+  closed =
+    `"closed_days":["2035-08-01","2035-07-31","2035-06-02","2035-06-01","2035-05-31","2035-06-02"]`
+  with_shop([closed], "06-01T16:30", _ => {
+    expect on_form("<h2>", "</h2>") == ["Closed days"]
+    expect on_form("<li>", "</li>") == ["2035-06-01", "2035-06-02", "2035-07-31"]
+
+    start(["TZ=JST-9"])  // It's the next day there.
+    expect on_form("<li>", "</li>") == ["2035-06-02", "2035-07-31", "2035-08-01"]
   })
 }
