@@ -22,10 +22,27 @@ type Copies = Int where 1 <= it <= 20
 type Quarters = Int where 1 <= it <= 16
 data Wanted { stock: Stock, finishing: Finishing, copies: Copies, due_in: Quarters }
 
+// Every day has these spans, in minutes from its start. The closings come where the jobs are.
+type Hours = with_breaks | overnight | opens_late
+
+fn Hours.spans(self) -> List<(Int, Int)> {
+  match self {
+    :with_breaks => [(540, 570), (571, 600), (600, 615), (660, 720), (750, 1425)]
+    :overnight => [(0, 30), (480, 585), (1380, 1440)]
+    :opens_late => [(600, 660), (720, 1020)]
+  }
+}
+
 // What's added to shop.json.
 type Margin = Int where 0 <= it <= 60
 type Limit = Int where 1 <= it <= 60
-data Planning { margin: Margin? = none, limit: Limit? = none }
+
+data Planning {
+  margin: Margin? = none,
+  limit: Limit? = none,
+  hours: Hours? = none,
+  is_tomorrow_closed: Bool = false,
+}
 
 type Pause = Int where 1 <= it <= 60
 
@@ -43,7 +60,14 @@ type Steps = List<Step> where it.size <= 14
 
 data Job { number: Int, setup: Text, copies: Int, minutes: Int, due: Int, receipt: Text }
 
-data Batch { status: Text, jobs: List<Job>, changes_over: Bool, starts: Int, ends: Int }
+data Batch {
+  status: Text,
+  jobs: List<Job>,
+  changes_over: Bool,
+  starts: Int,
+  ends: Int,
+  pauses: Bool,
+}
 
 data Shop {
   now: Int = 9 * 60,
@@ -55,15 +79,48 @@ data Shop {
   planning: Planning = Planning {},
 }
 
+fn time_of_day(minute: Int) -> Text { "{(minute / 60).zero_pad(2)}:{(minute % 60).zero_pad(2)}" }
+
 fn clock_time(minute: Int) -> Text {
-  (day, hour) = (1 + minute / minutes_per_day, minute % minutes_per_day / 60)
-  "2027-03-{day.zero_pad(2)} {hour.zero_pad(2)}:{(minute % 60).zero_pad(2)}"
+  "2027-03-{(1 + minute / minutes_per_day).zero_pad(2)} {time_of_day(minute % minutes_per_day)}"
 }
 
 fn Job.email(self) -> Text { "customer{@number}@example.com" }
 
 // A batch that has overrun is about to end.
 fn Shop.on_press(self) -> Batch? { @running.map(it => Batch { ..it, ends: max(it.ends, @now) }) }
+
+fn Shop.is_open(self, minute: Int) -> Bool {
+  if @planning.is_tomorrow_closed and minute / minutes_per_day == 1 { return false }
+  hours = @planning.hours else return true
+  hours.spans().any(((from, until)) => from <= minute % minutes_per_day < until)
+}
+
+fn Shop.open_minutes(self, from: Int, until: Int) -> Int {
+  var count = 0
+  for minute in from..until {
+    if @is_open(minute) { count += 1 }
+  }
+
+  count
+}
+
+// Returns when the shop has been open for that many more minutes.
+fn Shop.after_working(self, from: Int, minutes: Int) -> Int {
+  var clock = from, left = minutes
+  while left > 0 {
+    if @is_open(clock) { left -= 1 }
+    clock += 1
+  }
+
+  clock
+}
+
+fn Shop.next_open_minute(self, from: Int) -> Int { @after_working(from, 1) - 1 }
+
+fn Shop.keeps_margin(self, job: Job, ends: Int) -> Bool {
+  @after_working(ends, @planning.margin else 0) <= job.due
+}
 
 fn Shop.free_at(self) -> Int { max(@running?.ends else 0, @now + 1) }
 
@@ -73,8 +130,10 @@ fn Shop.run(self, groups: [List<Job>]) -> List<Batch> {
   for jobs in groups {
     expect jobs.all(job => job.setup == jobs[0].setup)
     changes_over = loaded != jobs[0].setup
-    ends = clock + jobs.sum(job => job.minutes) + if changes_over { changeover_minutes } else { 0 }
-    batches.push(Batch { status: "waiting", jobs, changes_over, starts: clock, ends })
+    minutes = jobs.sum(job => job.minutes) + if changes_over { changeover_minutes } else { 0 }
+    (starts, ends) = (@next_open_minute(clock), @after_working(clock, minutes))
+    pauses = ends - starts > minutes
+    batches.push(Batch { status: "waiting", jobs, changes_over, starts, ends, pauses })
     (clock, loaded) = (ends, jobs[0].setup)
   }
 
@@ -91,8 +150,9 @@ fn Shop.expect_no_worse_than_plain(self, planned: [Batch]) {
   expect planned.count(it => it.changes_over) <= plain.count(it => it.changes_over)
   for alone in plain {
     job = alone.jobs[0]
-    latest = max(job.due - (@planning.margin else 0), alone.ends)
-    expect planned.any(batch => batch.jobs.has(job) and batch.ends <= latest)
+    expect planned.any(batch => {
+      batch.jobs.has(job) and (batch.ends <= alone.ends or @keeps_margin(job, batch.ends))
+    })
   }
 }
 
@@ -106,6 +166,7 @@ fn Batch.expect_shown_in(self, section: Str) {
   changeover = if @changes_over { "beginning with a changeover" } else { "with no changeover" }
   expect section.contains("<h2>{@jobs[0].setup} <small>{@status}</small>")
   expect section.contains("{clock_time(@starts)} to {clock_time(@ends)}, {changeover}")
+  expect section.contains("pauses") == @pauses
 
   rows = texts_between(section, `<td class="job">`, "</tr>")
   expect rows.size == @jobs.size
@@ -130,6 +191,7 @@ fn Shop.judge_page(self, page: Str) -> List<Batch> {
   }))
 
   @expect_no_worse_than_plain(planned)
+  expect planned.all(batch => batch.jobs.size == 1 or not batch.pauses)
   if @planning.limit is some(limit) {
     expect planned.all(batch => batch.jobs.size == 1 or batch.ends - batch.starts <= limit)
   }
@@ -137,6 +199,9 @@ fn Shop.judge_page(self, page: Str) -> List<Batch> {
   for at, batch in planned { batch.expect_shown_in(sections[at]) }
   expect page.contains("Waiting: {@waiting.size.with_noun("job", "jobs")} in {planned.size} batch")
   expect page.contains("with {planned.count(batch => batch.changes_over)} changeover")
+  expect texts_between(page, "The shop is closed. It opens on ", ".")
+      .map(it => Text(it.cut(' ').1 else ""))
+    == if @is_open(@now) { [] } else { [clock_time(@next_open_minute(@now))] }
   planned
 }
 
@@ -149,7 +214,10 @@ fn yes_or_no(is_so: Bool) -> Str {
 fn Shop.sheet_rows(self, planned: [Batch], day: Int) -> List<Text> {
   var batches = copy @finished
   if @on_press() is some(batch) { batches.push(batch) }
-  batches.extend(planned)
+  batches.extend(planned.filter(batch => {
+    (from, until) = (day * minutes_per_day, (day + 1) * minutes_per_day)
+    @open_minutes(max(batch.starts, from), min(batch.ends, until)) > 0
+  }))
 
   // A real end is a few seconds past its minute, and a planned one is on it.
   batches.retain(batch => {
@@ -223,6 +291,14 @@ fn Shop.restart_with(edit self, planning: Planning) {
   var file = Text(shop_file.trim_suffix("}"))
   if planning.margin is some(minutes) { file.add(",\"margin_minutes\":{minutes}") }
   if planning.limit is some(minutes) { file.add(",\"max_batch_minutes\":{minutes}") }
+  if planning.is_tomorrow_closed { file.add(`,"closed_days":["2027-03-02"]`) }
+  if planning.hours is some(hours) {
+    spans =
+      hours.spans().map(((from, until)) => "\"{time_of_day(from)}-{time_of_day(until)}\"").join(",")
+    days = ["mon", "tue", "wed", "thu", "fri", "sat", "sun"].map(day => "\"{day}\":[{spans}]")
+    file.add(",\"opening_hours\":\{{days.join(",")}}")
+  }
+
   write_file("shop.json", file + "}")
   start([])
   @planning = planning
@@ -245,7 +321,7 @@ fn Shop.take_step(edit self, step: Step, pat: TestClient, page: Str, planned: [B
     :start => {
       press_button(pat, page, "start", @running is none and not planned.is_empty())
       if @running is none and planned.first() is some(next) {
-        @running = Batch { ..next, status: "running", starts: @now }
+        @running = Batch { ..next, status: "running", starts: @now, pauses: false }
         @loaded = next.jobs[0].setup
         @waiting.retain(job => not next.jobs.has(job))
       }
@@ -276,7 +352,7 @@ fn play_day(first_jobs: [Wanted], planning: Planning?, steps: [Step]) {
     for at in 0..=steps.size {
       page = pat.get("/queue").body
       planned = shop.judge_page(page)
-      for day in 0..2 { shop.judge_sheet(planned, pat, day) }
+      for day in 0..3 { shop.judge_sheet(planned, pat, day) }
       shop.judge_mail(since)
       if steps.get(at) is some(step) { shop.take_step(step, pat, page, planned) }
     }
@@ -293,16 +369,19 @@ test "the page and the sheet are never worse than plain order" (
   play_day(first_jobs, planning, steps)
 }
 
-test "a whole queue is worked through, and past midnight" (first_jobs: [Wanted; 5], pause: Pause)
-    with scenarios {
+test "a whole queue is worked through, and past midnight" (
+  first_jobs: [Wanted; 5],
+  pause: Pause,
+  planning: Planning?,
+) with scenarios {
   set_time_limit(120s)
   var steps: List<Step> = [:work_late]
   for wanted in first_jobs { steps.push(:upload(wanted)) }
   for _ in first_jobs { steps.extend([:start, :pass(pause), :finish]) }
-  play_day([], none, steps)
+  play_day([], planning, steps)
 }
 
-// How long the press is idle before a batch, and how far the batch overruns.
+// How long the press is idle before a batch, and how far the batch overruns, in open minutes.
 type Delay = Int where 0 <= it <= 30
 data Delays { idle: Delay, over: Delay }
 
@@ -310,15 +389,17 @@ test "a job with the margin to spare in plain order is on time through that much
   jobs: [Wanted; 6],
   margin: Margin,
   limit: Limit?,
+  hours: Hours?,
   delays: [Delays; 6],
 ) with scenarios {
   set_time_limit(120s)
   with_server(() => {
     pat = operator()
     var shop = Shop {}
-    shop.restart_with(Planning { margin, limit })
+    shop.restart_with(Planning { margin, limit, hours })
     for wanted in jobs { shop.upload(wanted) }
-    safe = shop.plain_order().filter(it => it.ends + margin <= it.jobs[0].due).map(it => it.jobs[0])
+    safe =
+      shop.plain_order().filter(it => shop.keeps_margin(it.jobs[0], it.ends)).map(it => it.jobs[0])
 
     var unused: Int = margin
     for delay in delays {
@@ -326,12 +407,12 @@ test "a job with the margin to spare in plain order is on time through that much
       over = min(delay.over, unused - idle)
       unused -= idle + over
 
-      shop.pass(idle)
+      shop.pass(shop.after_working(shop.now + 1, idle) - 1 - shop.now)
       page = pat.get("/queue").body
       planned = shop.judge_page(page)
       next = planned.first() else break
       shop.take_step(:start, pat, page, planned)
-      shop.pass(next.ends - next.starts + over)
+      shop.pass(shop.after_working(next.ends, over) - 1 - shop.now)
       shop.take_step(:finish, pat, pat.get("/queue").body, [])
 
       // The clock is a few seconds past `now`.
