@@ -1,6 +1,7 @@
 #!/usr/bin/env python3
 """Runs the built server with the largest artwork and the longest queue that it allows."""
 import csv
+import datetime
 import http.client
 import io
 import json
@@ -13,10 +14,11 @@ from concurrent.futures import ThreadPoolExecutor
 PORT = int(os.environ["PORT"])
 MAX_ARTWORK = 500_000_000
 MAX_WAITING = 5_000
+DAYS = ["mon", "tue", "wed", "thu", "fri", "sat", "sun"]
 STOCKS = [f"stock-{n}" for n in range(40)]
 
 
-def start():
+def start(**more):
     settings = {
         "STAFF_NAME": "pat",
         "STAFF_PASSWORD": "ink and paper",
@@ -29,7 +31,10 @@ def start():
     }
     with open("server.log", "a") as log:
         server = subprocess.Popen(
-            [os.environ["PROGRAM"]], env=os.environ | settings, stdout=subprocess.PIPE, stderr=log
+            [os.environ["PROGRAM"]],
+            env=os.environ | settings | more,
+            stdout=subprocess.PIPE,
+            stderr=log,
         )
     assert server.stdout.readline().startswith(b"ready"), open("server.log").read()
     return server
@@ -45,12 +50,12 @@ def call(method, path, status, body=None, headers={}):
     return response.headers, content
 
 
-def upload(number, stock, status=303, artwork=b"art", due="9000-01-01T00:00"):
+def upload(number, stock, status=303, artwork=b"art", due="9000-01-01T00:00", quantity=100):
     fields = {
         "email": f"customer{number}@example.com",
         "stock": stock,
         "finishing": "folding",
-        "quantity": "100",
+        "quantity": str(quantity),
         "due": due,
     }
     part = '--edge\r\ncontent-disposition: form-data; name="{}"{}\r\n\r\n'
@@ -77,6 +82,11 @@ def as_staff(method, path, status):
     return content
 
 
+def sheet_rows(query=""):
+    sheet = as_staff("GET", f"/schedule.csv{query}", 200).decode("utf-8-sig")
+    return list(csv.DictReader(io.StringIO(sheet)))
+
+
 def run_next_batch():
     page = as_staff("GET", "/queue", 200).decode()
     batch = re.search(r"/batches/\w+", page)[0]
@@ -85,9 +95,9 @@ def run_next_batch():
     return page
 
 
-def fill_queue(stock_for):
+def fill_queue(stock_for, **order):
     with ThreadPoolExecutor(16) as pool:
-        list(pool.map(lambda number: upload(number, stock_for(number)), range(MAX_WAITING)))
+        list(pool.map(lambda number: upload(number, stock_for(number), **order), range(MAX_WAITING)))
     upload(0, STOCKS[0], status=409)
 
 
@@ -117,8 +127,7 @@ try:
     # The largest batch.
     fill_queue(lambda _: STOCKS[0])
     assert f"{MAX_WAITING} jobs in 1 batch" in run_next_batch().replace("5,000", "5000")
-    rows = csv.DictReader(io.StringIO(as_staff("GET", "/schedule.csv", 200).decode("utf-8-sig")))
-    assert len({row["job"] for row in rows}) == MAX_WAITING
+    assert len({row["job"] for row in sheet_rows()}) == MAX_WAITING
 
     # The slowest plan, in which each job passes about half of those before it.
     fill_queue(lambda number: STOCKS[number % len(STOCKS)])
@@ -135,6 +144,35 @@ try:
 
     # None of those jobs' mail has gone.
     assert 1 <= as_staff("GET", "/queue", 200).count(b"still being tried") <= 100
+
+    # The most spans and closed days, on a clock that changes. Each job takes one open minute.
+    server.terminate()
+    assert server.wait(40) == 0
+    today = datetime.datetime.now(datetime.timezone.utc).date()
+    spans = [f"{m // 60:02}:{m % 60:02}-{m // 60:02}:{m % 60 + 1:02}" for m in range(0, 1440, 2)]
+    write_settings(
+        opening_hours={day: spans for day in DAYS},
+        closed_days=[str(today + datetime.timedelta(2 * n)) for n in range(1_000)],
+    )
+    server = start(TZ="GMT0BST,M3.5.0/1,M10.5.0")
+    left -= 1
+    assert f"{left} jobs in {left} batches" in run_next_batch().replace(f"{left:,}", f"{left}")
+    assert len(sheet_rows(f"?day={today + datetime.timedelta(3)}")) > 100
+    assert call("GET", "/", 200)[1].count(b"<li>") in (30, 31)  # It may be tomorrow there.
+
+    # Huge jobs, at a minute a week. Each takes over 1,900 years.
+    server.terminate()
+    assert server.wait(40) == 0
+    open_day = today + datetime.timedelta(3)
+    write_settings(
+        copies_per_hour={STOCKS[0]: 600}, opening_hours={DAYS[open_day.weekday()]: ["09:00-09:01"]}
+    )
+    server = start(DATA="fresh-data")
+    staff = log_in()
+    fill_queue(lambda _: STOCKS[0], quantity=1_000_000, due="9999-12-31T12:00")
+    sections = as_staff("GET", "/queue", 200).split(b"<section ")[1:]
+    assert [b">late<" in section for section in sections] == [False] * 4 + [True] * (MAX_WAITING - 4)
+    assert [row["job"] for row in sheet_rows(f"?day={open_day}")] == ["1"]
 
     server.terminate()
     assert server.wait(40) == 0
