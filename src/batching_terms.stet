@@ -106,7 +106,7 @@ spec fn is_timed_batch(press: Press, batches: [Batch], at: Int) -> Bool {
 
 spec fn is_short_enough(press: Press, batch: Batch) -> Bool {
   if batch.jobs.size >= 2 {
-    not press.calendar.closes_within(batch.starts, batch.ends)
+    press.calendar.is_unbroken(batch.starts, batch.ends)
       and if press.max_batch_minutes is some(limit) { batch.ends - batch.starts <= limit }
   }
 }

@@ -5,8 +5,10 @@ part of batching
 // Starting the first batch leaves the rest of the plan as it was, with the same times.
 pub proof fn plan_survives_a_start(press: Press, queue: [Job]) {
   require are_distinct(queue)
-  claim if plan(press, queue).first() is some(first) {
-    plan(press.after(first), apart_from(queue, first.jobs)) == plan(press, queue)[1..]
+  claim if plan(press, queue) returns planned
+      and planned.first() is some(first)
+      and plan(press.after(first), apart_from(queue, first.jobs)) returns replanned {
+    replanned == planned[1..]
   }
 
   permutation_distinct(plain_order(queue), queue, job => job.id)

@@ -132,13 +132,18 @@ fn to_show(state: State, shop: Shop, planned: batching.Batch) -> Batch {
   claim shows_batch(shop, result, planned)
   claim every line in result.lines { state.jobs.row(line.job_id) == line.job }
 
+  starts = shop.calendar.start_of(planned.starts)
+  ends = shop.calendar.end_of(planned.ends)
+  proof calendar.numbers_rise(shop.calendar, last_minute + 1, starts)
+  proof calendar.numbers_rise(shop.calendar, last_minute, ends - 1)
+
   Batch {
     id: batch_id(planned),
     status: :waiting,
     setup: planned.setup,
     changes_over: planned.changes_over,
-    starts: moment_of(shop.calendar.start_of(planned.starts)),
-    ends: moment_of(shop.calendar.end_of(planned.ends)),
+    starts: moment_of(starts),
+    ends: moment_of(ends),
     will_pause: shop.calendar.closes_within(planned.starts, planned.ends),
     lines: planned.jobs.map(job => line(state, job.id, job.minutes)),
   }

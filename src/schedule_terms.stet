@@ -23,12 +23,35 @@ spec fn is_minute_from(minute: Int, moment: Moment) -> Bool {
 // `open` is the number of open minutes before the first whole minute from `moment`.
 spec fn is_open_time(shop: Shop, open: Int, moment: Moment) -> Bool {
   if moment.micros() <= last_minute * micros_per_minute {
-    open == shop.calendar.open_before(moment.micros().ceil_div(micros_per_minute))
+    open == shop.calendar.open_minutes(0, moment.micros().ceil_div(micros_per_minute))
   }
 }
 
-spec fn is_at_minute(moment: Moment, minute: Int) -> Bool {
-  if 0 <= minute <= last_minute { moment.micros() == minute * micros_per_minute }
+spec fn minute_at(moment: Moment) -> Int { moment.micros().floor_div(micros_per_minute) }
+
+spec fn is_whole_minute(moment: Moment) -> Bool {
+  moment.micros() == minute_at(moment) * micros_per_minute
+}
+
+// `moment` is the start of an open minute, and `open` others came before it.
+spec fn is_start(shop: Shop, moment: Moment, open: Int) -> Bool {
+  minute = minute_at(moment)
+  if minute > last_minute {
+    return shop.calendar.open_minutes(0, last_minute + 1) <= open
+  }
+
+  is_whole_minute(moment)
+    and shop.calendar.is_open(minute)
+    and shop.calendar.open_minutes(0, minute) == open
+}
+
+// `moment` is the end of an open minute, and that makes `open` of them.
+spec fn is_end(shop: Shop, moment: Moment, open: Int) -> Bool {
+  minute = minute_at(moment)
+  if minute > last_minute { return shop.calendar.open_minutes(0, last_minute) < open }
+  is_whole_minute(moment)
+    and shop.calendar.is_open(minute - 1)
+    and shop.calendar.open_minutes(0, minute) == open
 }
 
 spec fn is_as_ordered(shop: Shop, job: batching.Job, order: Order) -> Bool {
@@ -43,8 +66,9 @@ spec fn shows_batch(shop: Shop, shown: Batch, planned: batching.Batch) -> Bool {
   shown.status is :waiting
     and shown.setup == planned.setup
     and shown.changes_over == planned.changes_over
-    and is_at_minute(shown.starts, shop.calendar.start_of(planned.starts))
-    and is_at_minute(shown.ends, shop.calendar.end_of(planned.ends))
+    and is_start(shop, shown.starts, planned.starts)
+    and is_end(shop, shown.ends, planned.ends)
+    and shown.will_pause == not shop.calendar.is_unbroken(planned.starts, planned.ends)
     and shown.lines.size == planned.jobs.size
     and every at, job in planned.jobs {
       shown.lines[at].job_id == job.id and shown.lines[at].minutes == job.minutes
