@@ -4,7 +4,7 @@ part of batching
 // Plain due-time order
 
 // Each job that arrives goes behind all those that are due no later than it is.
-spec fn plain_order(queue: [Job]) -> [Job] {
+pub spec fn plain_order(queue: [Job]) -> [Job] {
   claim is_permutation(result, queue)
   claim is_by_due_time(result)
 
@@ -52,7 +52,7 @@ spec fn changeover_time(press: Press, loaded: Setup?, wanted: Setup) -> Int {
   if loaded == wanted { 0 } else { press.changeover_minutes }
 }
 
-spec fn end_of(press: Press, jobs: [Job]) -> Int {
+pub spec fn end_of(press: Press, jobs: [Job]) -> Int {
   last = jobs.last() else return press.free_at
   earlier = jobs[..jobs.size - 1]
   end_of(press, earlier)
