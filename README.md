@@ -3,7 +3,7 @@
 An HTTP service for a small print shop. Customers upload jobs through a web form. The operator's
 queue page groups them into batches of one stock and finishing, which saves changeovers without
 pushing a job past its due time. Customers are mailed when their batch is finished, and staff can
-download a day's schedule as CSV. NOTES.md has the open questions and the finer rules.
+download a day's schedule as CSV. NOTES.md has the finer rules.
 
 ## Running it
 
@@ -32,6 +32,23 @@ longer delays, or for every later upload, so those can still make a job late.
 several jobs is planned to take, counting its changeover. A longer job is a batch by itself. The
 supplied shop.json has a margin of 30 and a limit of 120.
 
+`opening_hours` and `closed_days` say when the press is worked, on the shop's clock. The supplied
+shop.json has 09:00 to 17:00 on weekdays, and with neither setting the shop never closes.
+
+    "opening_hours": {"mon": ["09:00-12:30", "13:00-17:00"], "sat": ["10:00-14:00"]},
+    "closed_days": ["2035-12-25"]
+
+- The days are `mon` to `sun`. One that's left out or has no spans is closed, and the week needs at
+  least one span. Without `opening_hours`, every day is open all day.
+- A span ends after it begins, and at 24:00 at the latest. Spans come in any order, and may touch
+  but not overlap. For a night shift, write one until 24:00 and the next day's from 00:00.
+- `closed_days` has up to 1,000 dates, each closed all day. Past and repeated ones do no harm.
+
+Plans use only open minutes, and the margin, the limit, overruns and idle time all count those. Only
+a batch of one job may pause at a closing. Changes of the clocks are followed up to the year 9999,
+by the zone's rules as they were when the server started. Staff can still start and finish batches
+while the shop is closed, but no plan counts on it.
+
 | Variable | Meaning |
 |-|-|
 | `STAFF_NAME`, `STAFF_PASSWORD` | Adds this member of staff, the first time that the name is seen. They change their password at /password |
@@ -49,9 +66,9 @@ For a forgotten password, remove the account and add one under a new name, as wi
 
 | Route | Who | What it does |
 |-|-|-|
-| `GET /`, `POST /jobs` | Anyone | The form, and its upload, which redirects to the receipt |
+| `GET /`, `POST /jobs` | Anyone | The form, with the shop's hours and coming closed days, and its upload, which redirects to the receipt |
 | `GET /jobs/:id` | Whoever has the link | The receipt, with the job's status |
-| `GET /queue` | Staff | The running batch, the waiting ones, and any mail that has failed and is still unsent |
+| `GET /queue` | Staff | The running batch, the waiting ones, when a closed shop opens, and any mail that has failed and is still unsent |
 | `POST /batches/:id/start`, `POST /batches/:id/finish` | Staff | Marks a batch |
 | `GET /jobs/:id/artwork`, `POST /jobs/:id/remove` | Staff | Downloads the artwork, or removes a waiting job |
 | `GET /schedule.csv?day=2035-06-01` | Staff | A day's schedule. The default is today's |
@@ -62,17 +79,25 @@ The proofs take the libraries' word for what the store, the file store and the m
 
 ### Proved, and where each proof stops
 
-**One plan** (src/batching.stet), for any jobs and any state of the press. Plain order is by due
-time and then by arrival, and is defined apart from the planner.
+**The calendar** (src/calendar.stet). Its quick answers for how many open minutes come before a
+time, when a given one begins or ends, and whether the shop closes among some of them, are the same
+as from going through the minutes one by one.
+
+Which minutes are open is only tested: reading the two settings, and applying the spans, the closed
+days and the changes of the clocks. All that's proved below takes the calendar's word for that.
+
+**One plan** (src/batching.stet), in open minutes, for any jobs and any state of the press. Plain
+order is by real due time and then by arrival, and is defined apart from the planner.
 - A job's batch ends at least the margin before it's due, or else no later than the job would in
   plain order.
-- No batch of several jobs takes longer than the limit, counting its changeover.
+- No batch of several jobs takes longer than the limit, counting its changeover, or goes past a
+  closing.
 - Every job is in exactly one batch, whose jobs all have the same stock and finishing.
 - There are no more changeovers than in plain order.
 - Each batch's times add up from its jobs' run minutes and its changeover.
 
-That the planner saves any changeovers, or fills a batch up to the limit, is only tested. It doesn't
-always find the fewest changeovers.
+That the planner saves any changeovers, or fills a batch up to the limit or the closing, is only
+tested. It doesn't always find the fewest changeovers.
 
 **From one plan to the next** (src/replanning.stet).
 - Starting the first batch leaves the rest of the plan as it was.
@@ -81,21 +106,29 @@ always find the fewest changeovers.
 - One that plain order had at least the margin early isn't finished late either, if the overruns
   and idle time until then add up to no more than the margin.
 
-These are about the planner, in whole minutes. They don't cover a new upload or new settings, and
-longer delays can make a job late. After one of those, the next plan is proved against plain order
-as it then is.
+These are about the planner, in whole open minutes. They don't cover a new upload or new settings,
+and longer delays can make a job late. After one of those, the next plan is proved against plain
+order as it then is. Nor do they cover a batch that ends by closing time, but isn't marked finished
+until later.
 
-**The schedule** (src/schedule.stet).
+**The schedule** (src/schedule.stet, src/schedule_hours.stet).
 - The planner is given just the stored jobs that are waiting, in order of their numbers, each with
   its own setup, due time and run minutes. Those are the quantity at the stock's rate, rounded up.
 - It's given the stored setup of the press, and the running batch's expected end or the present
-  time, whichever is later. It's given the shop's changeover, margin and limit.
+  time, whichever is later. It's given the shop's changeover, margin, limit and calendar.
 - The schedule has the planner's batches and times, so each waiting job is in it exactly once.
+- Each waiting batch starts as an open minute begins and ends as one ends, and has exactly the open
+  minutes that its jobs and its changeover need. It's to pause just if the shop closes in between,
+  and then it has only one job.
+- If the shop is open long enough before a job is due for plain order to finish it, its batch ends
+  by its real due time. That's for a due time in whole minutes, and only tests show that the form
+  gives no other.
 - The only batch that can be started is the schedule's first.
 
 Nothing is claimed of times after the year 11476. Writing the schedule out as a page or a
 spreadsheet, marking a job late and choosing a day's batches are only tested. So are that a start
-is accepted, and that the routes pass on the right time and settings.
+is accepted, that the routes pass on the right time and settings, and what the pages say of the
+shop's hours.
 
 **The stored data** (src/state.stet), for every route and background job.
 - A started job is listed once by its own batch, and by no other. A batch lists only such jobs.
@@ -152,11 +185,14 @@ isn't saved.
 
 ### Also tested
 - The queue page, the spreadsheet and the mail, against a model of plain order, over drawn uploads,
-  removals, starts, finishes, crashes, margins, limits and moves of the clock
+  removals, starts, finishes, crashes, margins, limits, hours and moves of the clock
   (src/working_day.tests).
+- The calendar, against the shop's clock read minute by minute, over drawn spans and closed days and
+  through changes of the clocks (src/calendar.tests).
 - That the running server keeps a job on time through drawn delays within the margin.
 - That accepted jobs, their artwork, queued mail and a removal of staff outlast crashes and disk
   faults.
 - That a resent form leads to its job, over drawn starts, finishes, crashes, new rates and moves of
   the clock, and that any stock that the form offers can be ordered.
-- Requests that overlap, expiry, and the largest artwork and queue.
+- Requests that overlap, expiry, and the largest artwork and queue, also with the most spans and
+  closed days, and with one open minute a week.
