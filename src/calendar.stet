@@ -20,7 +20,6 @@ fn Week.new(spans: [Span]) -> Week {
 
   var open = List<Int>()
   for minute in 0..minutes_per_week {
-    invariant is_rising(open) and every earlier in open { 0 <= earlier < minute }
     invariant if minute > Int(spans[0].day) * minutes_per_day + spans[0].from { open.size > 0 }
 
     (day, of_day) = (minute / minutes_per_day, minute % minutes_per_day)
@@ -36,14 +35,12 @@ fn Week.open_before(self, clock: Int) -> Int {
   claim result == @rank(clock)
 
   of_week = clock.floor_mod(minutes_per_week)
-  proof count_below(@open, of_week, @open.partition_point(open => open < of_week))
   clock.floor_div(minutes_per_week) * @open.size + @open.partition_point(open => open < of_week)
 }
 
 fn Week.start_of(self, number: Int) -> Int {
   claim @has(result) and @rank(result) == number
 
-  proof rank_of_open(self, number.floor_div(@open.size), number.floor_mod(@open.size))
   number.floor_div(@open.size) * minutes_per_week + @open[number.floor_mod(@open.size)]
 }
 

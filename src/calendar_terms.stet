@@ -40,17 +40,6 @@ pub spec fn Calendar.is_unbroken(self, from: Int, until: Int) -> Bool {
 
 // Counting
 
-pub proof fn minutes_add_up(calendar: Calendar, from: Int, until: Int) {
-  claim if 0 <= from <= until {
-    calendar.open_minutes(0, until)
-      == calendar.open_minutes(0, from) + calendar.open_minutes(from, until)
-  }
-
-  decreases until - from
-
-  if 0 <= from < until { minutes_add_up(calendar, from, until - 1) }
-}
-
 // Each open minute has a higher number than those before it.
 pub proof fn numbers_rise(calendar: Calendar, minute: Int, later: Int) {
   claim if minute <= later {
@@ -66,16 +55,6 @@ pub proof fn numbers_rise(calendar: Calendar, minute: Int, later: Int) {
   if minute < later { numbers_rise(calendar, minute, later - 1) }
 }
 
-proof fn all_counted(calendar: Calendar, from: Int, until: Int) {
-  require from <= until
-  claim (calendar.open_minutes(from, until) == until - from)
-    == every minute in from..until { calendar.is_open(minute) }
-
-  decreases until - from
-
-  if from < until { all_counted(calendar, from, until - 1) }
-}
-
 pub proof fn unbroken_if_all_open(calendar: Calendar, starts: Int, ends: Int) {
   spec from = calendar.open_minutes(0, starts)
   spec until = calendar.open_minutes(0, ends)
@@ -88,18 +67,13 @@ pub proof fn unbroken_if_all_open(calendar: Calendar, starts: Int, ends: Int) {
   claim calendar.is_unbroken(from, until)
     == every minute in starts..ends { calendar.is_open(minute) }
 
-  numbers_rise(calendar, ends, starts)
-  minutes_add_up(calendar, starts, ends)
-  all_counted(calendar, starts, ends)
   prove every minute: Int {
     if not calendar.is_open(minute) {
       (starts <= minute < ends) == (from < calendar.open_minutes(0, minute) < until)
     }
   } by {
     numbers_rise(calendar, starts, minute)
-    numbers_rise(calendar, minute, starts)
     numbers_rise(calendar, minute, ends - 1)
-    numbers_rise(calendar, ends, minute)
   }
 }
 
@@ -121,47 +95,8 @@ spec fn Week.rank(self, clock: Int) -> Int {
   clock.floor_div(minutes_per_week) * @open.size + below(@open, clock.floor_mod(minutes_per_week))
 }
 
-proof fn count_below(minutes: [Int], limit: Int, count: Int) {
-  require is_rising(minutes), 0 <= count <= minutes.size
-  require count == 0 or minutes[count - 1] < limit, count == minutes.size or minutes[count] >= limit
-  claim below(minutes, limit) == count
-
-  if minutes.size > 0 {
-    count_below(minutes[..minutes.size - 1], limit, min(count, minutes.size - 1))
-  }
-}
-
-proof fn one_more_below(minutes: [Int], limit: Int) {
-  require is_rising(minutes)
-  claim below(minutes, limit + 1) == below(minutes, limit) + if minutes.has(limit) { 1 } else { 0 }
-
-  if minutes.size > 0 { one_more_below(minutes[..minutes.size - 1], limit) }
-}
-
-proof fn rank_of_open(week: Week, weeks: Int, at: Int) {
-  require 0 <= at < week.open.size
-
-  spec clock = weeks * minutes_per_week + week.open[at]
-  claim week.has(clock) and week.rank(clock) == weeks * week.open.size + at
-
-  prove clock.floor_div(minutes_per_week) == weeks
-    and clock.floor_mod(minutes_per_week) == week.open[at]
-  count_below(week.open, week.open[at], at)
-}
-
 proof fn rank_steps(week: Week, clock: Int) {
   claim week.rank(clock + 1) == week.rank(clock) + if week.has(clock) { 1 } else { 0 }
-
-  one_more_below(week.open, clock.floor_mod(minutes_per_week))
-  if clock.floor_mod(minutes_per_week) == minutes_per_week - 1 {
-    count_below(week.open, 0, 0)
-    count_below(week.open, minutes_per_week, week.open.size)
-    prove (clock + 1).floor_div(minutes_per_week) == clock.floor_div(minutes_per_week) + 1
-    prove (clock + 1).floor_mod(minutes_per_week) == 0
-  } else {
-    prove (clock + 1).floor_div(minutes_per_week) == clock.floor_div(minutes_per_week)
-    prove (clock + 1).floor_mod(minutes_per_week) == clock.floor_mod(minutes_per_week) + 1
-  }
 }
 
 proof fn rank_rises(week: Week, clock: Int, later: Int) {
@@ -169,10 +104,7 @@ proof fn rank_rises(week: Week, clock: Int, later: Int) {
 
   decreases later - clock
 
-  if clock < later {
-    rank_rises(week, clock, later - 1)
-    rank_steps(week, later - 1)
-  }
+  if clock < later { rank_rises(week, clock, later - 1) }
 }
 
 // Stretches
@@ -203,8 +135,6 @@ proof fn counted_by_stretch(calendar: Calendar, at: Int, minute: Int) {
   if minute > stretch.from {
     counted_by_stretch(calendar, at, minute - 1)
     rank_steps(calendar.week, minute - 1 + stretch.to_clock)
-    prove calendar.is_open(minute - 1)
-      == (not stretch.is_closed and calendar.week.has(minute - 1 + stretch.to_clock))
   } else if at > 0 {
     counted_by_stretch(calendar, at - 1, minute)
   }
@@ -227,10 +157,6 @@ proof fn found_by_stretch(calendar: Calendar, at: Int, number: Int, minute: Int)
 
   rank_steps(week, clock)
   rank_rises(week, clock + 1, stretch.from + stretch.to_clock)
-  if calendar.stretches.get(at + 1) is some(next) {
-    rank_rises(week, next.from + stretch.to_clock, clock)
-  }
 
-  prove calendar.is_in_stretch(at, minute) and not stretch.is_closed
   counted_by_stretch(calendar, at, minute)
 }

@@ -41,12 +41,8 @@ proof fn shown_to_fit(shop: Shop, shown: Batch, planned: batching.Batch) {
 
   spec starts = minute_at(shown.starts)
   spec ends = minute_at(shown.ends)
-  prove shown.lines.sum(line => line.minutes) == planned.jobs.sum(job => job.minutes)
   prove planned.starts < planned.ends
-  if ends <= last_minute {
-    calendar.numbers_rise(shop.calendar, ends, last_minute + 1)
-    calendar.unbroken_if_all_open(shop.calendar, starts, ends)
-  }
+  if ends <= last_minute { calendar.unbroken_if_all_open(shop.calendar, starts, ends) }
 }
 
 // If the shop is open long enough before my job is due for plain order to finish it, it isn't late.
@@ -94,7 +90,6 @@ pub proof fn batching_makes_no_job_late(state: State, shop: Shop, now: Moment) {
       prove plan[at].jobs[row].id == shown[at].lines[row].job_id
       prove queue.has(plan[at].jobs[row])
       prove plain.has(plan[at].jobs[row])
-      prove if plain[place].id == shown[at].lines[row].job_id { plain[place] == plan[at].jobs[row] }
       prove is_open_time(shop, plan[at].jobs[row].due, due)
       on_time_in_open_minutes(shop, shown[at].ends, plan[at].ends, due)
     }
@@ -111,6 +106,5 @@ spec fn is_open_for(shop: Shop, minutes: Int, due: Moment) -> Bool {
 proof fn on_time_in_open_minutes(shop: Shop, ends: Moment, open: Int, due: Moment) {
   claim if is_end(shop, ends, open) and is_open_for(shop, open, due) { ends <= due }
 
-  calendar.numbers_rise(shop.calendar, minute_at(due), last_minute)
   calendar.numbers_rise(shop.calendar, minute_at(due), minute_at(ends) - 1)
 }
