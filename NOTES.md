@@ -1,13 +1,13 @@
 # Notes
 
 ## Open questions
-None.
+- Should a job be ordered again if its stock has been dropped since, or its artwork is over a limit that has been lowered? The ticket doesn't say. Rule 4 is taken to cover repeats, so they're refused as an upload would be, with 400 and 413. The 413 tells whoever has the link that the artwork is over the limit.
 
 ## Rules that must always hold
 1. Batching never makes my job finish after its due time, if it would have been on time in plain due-time order, worked in opening hours. That stays so if another job is removed, or a batch ends early. It's judged on the queue as it stands, since no plan can allow for every later upload, or for delays beyond the margin.
 2. Every waiting job is in exactly one batch of the schedule, every started job is in exactly one started batch, and no job is printed twice.
 3. The batched schedule never has more changeovers than plain due-time order.
-4. An upload whose artwork is too large, or whose stock is unknown, is refused, and nothing of it is stored.
+4. An upload or a repeat whose artwork is too large, or whose stock is unknown, is refused, and nothing of it is stored.
 5. A job that the shop has accepted keeps its artwork for as long as the job exists.
 6. I'm mailed when my job's batch is finished, and not before.
 7. Only staff see the queue, my address and my artwork, or work the press.
@@ -15,6 +15,8 @@ None.
 9. No batch of several jobs is planned to take more open minutes than the limit, counting its changeover.
 10. Someone who has been removed can't see or do anything that's for staff.
 11. Every waiting batch is planned exactly the open minutes that it needs, and no batch of several jobs is planned across a closing.
+12. My repeat has exactly the artwork, stock, finishing and address of the job that I ordered again.
+13. Ordering again never changes the earlier job's order, or whether it's waiting, on the press or done.
 
 ## Other rules
 - The form also asks for an email address. Nobody confirms it or the order, and customers have no accounts.
@@ -22,9 +24,13 @@ None.
 - A quantity is 1 to 1,000,000. Artwork may be any kind of file, but not an empty one.
 - A due time has to be in the future, but is accepted even if it can't be met. The queue then marks the job late.
 - A due time is on the shop's clock unless it has an offset, and its seconds are dropped. In a change of the clocks, it takes its earlier reading.
-- One IP address may try 120 uploads an hour, and then gets 429. With 5,000 jobs waiting, an upload gets 409.
+- One IP address may try 120 uploads and repeats an hour between them, and then gets 429. With 5,000 jobs waiting, either gets 409.
 - A form that's sent again unchanged, with the same hidden `form_id`, leads to the first job and makes no other, even after its due time. Once that job has been deleted, it's a new form.
 - A resent form is read by the current settings. If its stock has been dropped or its artwork is now too large, it's refused, though its first job stands. In a new time zone it has another due time, and makes a second job.
+- Every receipt has an "Order this again" form, and says to keep its link for that. The form asks only for a quantity, which starts as that job's, and a due time, which starts empty. Both are checked as on the order form, and other fields are ignored.
+- A repeat is a job of its own, with the next number, today's rate and the earlier job's file name. It keeps its artwork when the earlier job is deleted.
+- A receipt's form is resent by the same rules as the order form, and each load of the receipt has a new `form_id`. That id only leads to a repeat of the same job. It never matches an upload or another job's repeat, which would let whoever has the link confirm a guess at the address or the artwork.
+- Once a job has been deleted, its form gets 404, whatever is in it, and even if it has already made a repeat.
 - A job is finished when its whole batch is. So a batch is cut in two, with no changeover between, where its first jobs can't wait for its last.
 - A job's batch is planned to end at least the margin before the job is due, or else no later than the job would end in plain order. So a job that's late anyway is never delayed.
 - Plain order is by real due time, even between jobs that are due in the same closing, and the margin doesn't change it. A job is only marked late if its batch ends after its real due time.
