@@ -27,7 +27,7 @@
 - One IP address may try 120 uploads and repeats an hour between them, and then gets 429. With 5,000 jobs waiting, either gets 409.
 - A form that's sent again unchanged, with the same hidden `form_id`, leads to the first job and makes no other, even after its due time. Once that job has been deleted, it's a new form.
 - A resent form is read by the current settings. If its stock has been dropped or its artwork is now too large, it's refused, though its first job stands. In a new time zone it has another due time, and makes a second job.
-- Every receipt has an "Order this again" form, and says to keep its link for that. The form asks only for a quantity, which starts as that job's, and a due time, which starts empty. Both are checked as on the order form, and other fields are ignored.
+- Every receipt has an "Order this again" form, and says to keep its link for that. The form asks only for a quantity, which starts as that job's, and a due time, which starts empty. Both are checked as on the order form, and other fields and files are ignored. A body of over 64 KiB gets 413.
 - A repeat is a job of its own, with the next number, today's rate and the earlier job's file name. It keeps its artwork when the earlier job is deleted.
 - A receipt's form is resent by the same rules as the order form, and each load of the receipt has a new `form_id`. That id only leads to a repeat of the same job. It never matches an upload or another job's repeat, which would let whoever has the link confirm a guess at the address or the artwork.
 - Once a job has been deleted, its form gets 404, whatever is in it, and even if it has already made a repeat.

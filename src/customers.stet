@@ -4,14 +4,14 @@ import error
 import multipart
 import sha256
 import server/attachments
-import server/http { Anyone, Response }
+import server/http { Anyone, Request, Response }
 import server/rate
 import server/rules
 import server/saved_state
 import server/verbs { Verbs }
 import ./customer_pages
 import ./layout
-import ./order_form
+import ./order_form { RepeatForm }
 import ./queue
 import ./schedule
 import ./shop { Shop }
@@ -23,6 +23,7 @@ const room_for_fields = 65_536
 pub fn add_routes(edit router: http.Router<Text>) {
   router.read("GET /", show_form)
   router.read("GET /jobs/:id", show_receipt)
+  router.write("POST /jobs/:id/again", order_again)
 
   max_body = shop.current().max_artwork_bytes + room_for_fields
   upload_limits = http.Options { max_body, memory: 4 * max_body + (64 << 20), cpu: 5s }
@@ -51,6 +52,7 @@ pub fn receipt_reply(state: State, settings: Shop, id: Str) -> Response {
   layout.respond("Job {job.number}", receipt)
 }
 
+// Repeats count as uploads.
 type Uploads {}
 Uploads is http.Limit { rate = rate.Rate { name: "uploads", n: 120, per: 1h } }
 
@@ -107,7 +109,7 @@ fn upload(_: Anyone<Uploads>, form: multipart.Form) -> Response {
   if order.due <= Clock.now() {
     artwork_sha256 = codec.hex(sha256.sha256(artwork.content))
     earlier = queue.earlier_job(database.state(), form_id, order, artwork_sha256)
-      else fail error.with_field(error.bad_request("has already gone by"), "due")
+      else fail order_form.due_has_gone_by()
     return http.redirect("/jobs/{earlier}")
   }
 
@@ -128,4 +130,26 @@ fn upload(_: Anyone<Uploads>, form: multipart.Form) -> Response {
   )
 
   http.redirect("/jobs/{id}")
+}
+
+fn order_again(
+  _: Anyone<Uploads>,
+  request: Request,
+  id: Str,
+  plain_form: http.Later<RepeatForm>,
+  multipart_form: http.Later<multipart.Form>,
+) -> Response {
+  // A job that isn't there gets 404, even if the form can't be read.
+  _ = error.found(database.state().jobs.get(id))
+
+  // An http.Form would refuse a file, which is to be ignored like any other extra field.
+  is_multipart = request.media_type() == "multipart/form-data"
+  form = if is_multipart { RepeatForm.of(multipart_form.read().fields) } else { plain_form.read() }
+
+  settings = shop.current()
+  repeat_id = database.change(rules.no_caller(), (state, tx) => {
+    queue.repeat_job(edit state, edit tx, settings, id, form)
+  })
+
+  http.redirect("/jobs/{repeat_id}")
 }

@@ -19,8 +19,9 @@ import ./shop
 import ./staff
 import ./state { database, State }
 
-// The upload route, which has claims of its own, is the only way to add a job.
+// These two routes, which have claims of their own, are the only ways to add a job.
 claim never uses queue.add_job except [customers.upload]
+claim never uses queue.repeat_job except [customers.order_again]
 
 // A batch can only be made by the function that holds it to the plan.
 claim never uses state.StartedBatch.new except [queue.start_batch]

@@ -3,7 +3,7 @@ import server/access_test { Customer }
 import server/request_search
 import server/scenarios { anonymous }
 import server/two_worlds
-import ./scenes { Upload, operator, shown_batches, with_server }
+import ./scenes { Repeat, Upload, operator, shown_batches, with_server }
 
 // Customers have no accounts, so the only people who sign in are staff, who share everything.
 fn set_up_shop(name: Str) -> Customer {
@@ -13,6 +13,7 @@ fn set_up_shop(name: Str) -> Customer {
       .header("location")
     _ = anonymous().get(receipt)
     _ = pat.get("{receipt}/artwork")
+    if finishing == "folding" { _ = Repeat { receipt }.send() }
     if finishing == "binding" { _ = pat.post("{receipt}/remove", "", :form) }
   }
 
@@ -36,6 +37,10 @@ test "a guest who has the link can't tell whose job it is, or what's printed" wi
 
     // The guest's own upload is the same as the secret one in only one of the worlds.
     expect guest.get(Upload {}.send().header("location")).contains("Job 2")
+
+    repeat = Repeat { receipt }
+    expect guest.get(guest.post("{receipt}/again", repeat.body(), :form).header("location"))
+      .contains("Job 3")
 
     batch = shown_batches(pat.get("/queue"))[0]
     for step in ["start", "finish"] {

@@ -1,8 +1,9 @@
-// Reads and checks the form that a customer uploads.
+// Reads and checks the form that a customer uploads, and the one that orders a job again.
 import error
 import multipart
 import smtp
 import zone
+import server/http
 import ./printing { CopiesPerHour, Finishing, Quantity, Setup, Stock }
 import ./shop { Shop }
 import ./state { FormId, Order }
@@ -16,25 +17,17 @@ pub fn read_order(shop: Shop, fields: multipart.Fields) -> Order {
       and shop.copies_per_hour.get(result.setup.stock) == result.copies_per_hour
   }
 
-  (stock, copies_per_hour) = known_stock(shop, required(fields, "stock"))
+  (stock, copies_per_hour) = known_stock(shop, required("stock", fields.get("stock")))
   finishing = error.check_field(
     "finishing",
-    Finishing.from_name(required(fields, "finishing")),
+    Finishing.from_name(required("finishing", fields.get("finishing"))),
     "must be lamination, folding or binding",
   )
-  quantity = error.check_field(
-    "quantity",
-    read_quantity(required(fields, "quantity")),
-    "must be a whole number from 1 to 1,000,000",
-  )
-  due = error.check_field(
-    "due",
-    read_due(required(fields, "due"), shop.zone),
-    "must be a date and time, written as YYYY-MM-DDTHH:MM",
-  )
+  quantity = checked_quantity(fields.get("quantity"))
+  due = checked_due(shop, fields.get("due"))
   address = error.check_field(
     "email",
-    smtp.Address.parse_international(required(fields, "email")),
+    smtp.Address.parse_international(required("email", fields.get("email"))),
     "must be an email address",
   )
 
@@ -45,6 +38,25 @@ pub fn read_order(shop: Shop, fields: multipart.Fields) -> Order {
     due,
     copies_per_hour,
   }
+}
+
+// The fields are text, so that they're checked just as the order form's are.
+pub data RepeatForm is http.Form { quantity: Text?, due: Text? }
+
+pub fn RepeatForm.of(fields: multipart.Fields) -> RepeatForm {
+  RepeatForm { quantity: fields.get("quantity"), due: fields.get("due") }
+}
+
+// As in read_order, the due time may have gone by.
+pub fn read_repeat(shop: Shop, original: Order, form: RepeatForm) -> Order {
+  (_, copies_per_hour) = known_stock(shop, original.setup.stock)
+  quantity = checked_quantity(form.quantity)
+  due = checked_due(shop, form.due)
+  Order { ..original, quantity, due, copies_per_hour }
+}
+
+pub fn due_has_gone_by() -> error.Error {
+  error.with_field(error.bad_request("has already gone by"), "due")
 }
 
 // Each copy of the form that's served has its own id. A script needn't send one.
@@ -66,15 +78,29 @@ pub fn check_artwork_size(shop: Shop, size: Size) {
   }
 }
 
-fn required(fields: multipart.Fields, name: Str) -> Text {
-  error.check_field(name, fields.get(name), "is needed").trim()
-}
+fn required(name: Str, field: Str?) -> Text { error.check_field(name, field, "is needed").trim() }
 
 fn known_stock(shop: Shop, name: Str) -> (Stock, CopiesPerHour) {
   stock = error.check_field("stock", Stock.of(name), "isn't one that the shop has")
   (
     stock,
     error.check_field("stock", shop.copies_per_hour.get(stock), "isn't one that the shop has"),
+  )
+}
+
+fn checked_quantity(field: Str?) -> Quantity {
+  error.check_field(
+    "quantity",
+    read_quantity(required("quantity", field)),
+    "must be a whole number from 1 to 1,000,000",
+  )
+}
+
+fn checked_due(shop: Shop, field: Str?) -> Moment {
+  error.check_field(
+    "due",
+    read_due(required("due", field), shop.zone),
+    "must be a date and time, written as YYYY-MM-DDTHH:MM",
   )
 }
 

@@ -12,6 +12,7 @@ pub const routes_for_others: List<Text> = [
   "GET /",
   "POST /jobs",
   "GET /jobs/:id",
+  "POST /jobs/:id/again",
   "GET /login",
   "POST /login",
   "POST /logout",

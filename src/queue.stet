@@ -3,6 +3,7 @@ import error
 import server/attachments
 import server/saved_state { Tx }
 import ./done_mail
+import ./order_form { RepeatForm }
 import ./schedule
 import ./shop { Shop }
 import ./state { FormId, Job, JobRun, Order, StartedBatch, State }
@@ -44,21 +45,41 @@ pub fn add_job(
 
   if earlier_job(state, form_id, order, artwork.sha256) is some(earlier) { return earlier }
 
+  number = take_number(edit state)
+  id = tx.new_id()
+  state.jobs.insert(id, Job { number, order, artwork, artwork_name, form_id })
+  id
+}
+
+// Orders a job again, under today's settings, and returns the repeat's id. The two jobs share one
+// file, which the store keeps until both have gone.
+pub fn repeat_job(edit state: State, edit tx: Tx, shop: Shop, id: Str, form: RepeatForm) -> Text {
+  original = error.found(state.jobs.get(id))
+  order = order_form.read_repeat(shop, original.order, form)
+  order_form.check_artwork_size(shop, original.artwork.blob.size)
+  if order.due <= tx.now { fail order_form.due_has_gone_by() }
+
+  number = take_number(edit state)
+  repeat_id = tx.new_id()
+  state.jobs.insert(repeat_id, Job {
+    number,
+    order,
+    artwork: original.artwork,
+    artwork_name: original.artwork_name,
+    form_id: none,
+  })
+
+  repeat_id
+}
+
+// Returns the next job's number, if the queue has room for it.
+fn take_number(edit state: State) -> Int {
   if state.jobs.count_by(it => it.is_waiting, true) >= max_waiting_jobs {
     fail error.conflict("The queue is full. Please try again later.")
   }
 
-  id = tx.new_id()
   state.last_job_number += 1
-  state.jobs.insert(id, Job {
-    number: state.last_job_number,
-    order,
-    artwork,
-    artwork_name,
-    form_id,
-  })
-
-  id
+  state.last_job_number
 }
 
 // Returns the id of the job that the same form has already made.

@@ -63,6 +63,19 @@ pub fn post_form(parts: [multipart.Part]) -> Reply {
     .call_with_bytes("POST", "/jobs", form.body)
 }
 
+// The form on the receipt whose path is `receipt`.
+pub data Repeat { receipt: Text, quantity: Text = "15", due: Text = "2027-03-08T12:00" }
+
+pub fn Repeat.body(self) -> Text {
+  "quantity={@quantity.percent_encode()}&due={@due.percent_encode()}"
+}
+
+pub fn Repeat.send(self) -> Reply { @send_body(@body()) }
+
+pub fn Repeat.send_body(self, body: Str) -> Reply {
+  anonymous().post("{@receipt}/again", body, :form)
+}
+
 // Jobs 1 and 3 are 30 minutes of gloss, and job 2, which is due between them, is an hour of matte.
 pub fn send_mixed_jobs() {
   forms = [

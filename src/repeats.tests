@@ -1,0 +1,258 @@
+// Ordering a job again, on the real server with the supplied rates and hours.
+import multipart
+import tasks
+import time
+import server/scenarios {
+  Reply, TestClient, anonymous, becomes_true, checkpoint, count_files_containing, move_clock,
+  power_loss, start, stored_rows, wait, write_file,
+}
+import ./scenes { Repeat, Upload, operator, shown_batches, with_server }
+
+const usual_shop = `{"copies_per_hour":{"gloss-170":3000,"matte-250":1800,"card-350":600},"changeover_minutes":15,"max_artwork_bytes":1000,"opening_hours":{"mon":["09:00-17:00"],"tue":["09:00-17:00"],"wed":["09:00-17:00"],"thu":["09:00-17:00"],"fri":["09:00-17:00"]}}`
+
+const menu = Upload {
+  stock: "gloss-170",
+  quantity: "3000",
+  due: "2035-06-08T17:00",
+  file_name: "menu.pdf",
+  artwork: "soup of the day",
+}
+
+fn restart_with(shop_file: Str) {
+  write_file("shop.json", shop_file)
+  start([])
+}
+
+// It's Friday 2035-06-01, and the menu is job 1. A plan begins at a whole minute, so the clock is
+// just short of 10:00. The scene is given a repeat of job 1.
+fn with_menu(scene: fn(TestClient, Repeat)) {
+  with_server(() => {
+    restart_with(usual_shop)
+    friday = time.parse("2035-06-01T09:59:30Z") else panic("the time is valid")
+    move_clock(friday - Moment.from_ms(checkpoint().at))
+    receipt = menu.send().header("location")
+    scene(operator(), Repeat { receipt, quantity: "1500", due: "2035-06-15T12:00" })
+  })
+}
+
+fn mark_first_batch(pat: TestClient, steps: [Str]) {
+  batch = shown_batches(pat.get("/queue"))[0]
+  for step in steps { expect batch.mark(pat, step).status() == 303 }
+}
+
+// Returns the path of the receipt that the reply leads to.
+fn expect_job(reply: Reply, number: Int) -> Text {
+  expect reply.status() == 303
+  receipt = reply.header("location")
+  expect anonymous().get(receipt).contains("<h1>Job {number}</h1>")
+  receipt
+}
+
+fn expect_refused(reply: Reply, status: Int, why: Str) {
+  expect reply.status() == status and reply.contains("Go back to try again") and reply.contains(why)
+}
+
+fn expect_shown(page: Reply, texts: [Str]) {
+  for text in texts { expect page.contains(text) }
+}
+
+fn expect_in_sheet(pat: TestClient, cells: Str) {
+  expect pat.get("/schedule.csv?day=2035-06-01").body.replace("\"", "").contains(cells)
+}
+
+test "a finished job is ordered again, as a job of its own" with scenarios {
+  with_menu((pat, repeat) => {
+    first_mail = checkpoint()
+    mark_first_batch(pat, ["start", "finish"])
+    expect becomes_true(1s, () => first_mail.outgoing_calls("MAIL").size == 1)
+
+    since = checkpoint()
+    receipt = expect_job(repeat.send(), 2)
+    expect_shown(anonymous().get(receipt), [
+      "in the queue", "gloss-170", "folding", "1,500", "2035-06-15 12:00",
+    ])
+
+    expect_shown(anonymous().get(repeat.receipt), ["job is done", "3,000", "2035-06-08 17:00"])
+    download = pat.get("{receipt}/artwork")
+    expect download.body == menu.artwork
+    expect download.header("content-disposition").contains("job-2-menu.pdf")
+
+    mark_first_batch(pat, ["start"])
+    wait(5s)
+    expect since.outgoing_calls("MAIL").is_empty()
+    mark_first_batch(pat, ["finish"])
+    wait(5s)
+    expect since.outgoing_calls("MAIL").size == 1
+    expect since.outgoing_calls("MAIL ann@example.com")[0].contains("job 2")
+  })
+}
+
+test "a repeat is batched with its waiting job" with scenarios {
+  with_menu((pat, repeat) => {
+    _ = expect_job(repeat.send(), 2)
+    page = pat.get("/queue")
+    expect shown_batches(page).map(batch => batch.jobs) == ["1 2"]
+    expect page.contains("2035-06-01 10:00 to 2035-06-01 11:45")
+  })
+}
+
+test "a repeat doesn't join its job on the press" with scenarios {
+  with_menu((pat, repeat) => {
+    mark_first_batch(pat, ["start"])
+    expect anonymous().get(expect_job(repeat.send(), 2)).contains("in the queue")
+    expect anonymous().get(repeat.receipt).contains("on the press")
+
+    page = pat.get("/queue")
+    expect shown_batches(page).map(batch => batch.jobs) == ["1", "2"]
+    expect page.contains("to 2035-06-01 11:15, beginning with a changeover")
+    expect page.contains("2035-06-01 11:15 to 2035-06-01 11:45, with no changeover")
+  })
+}
+
+test "a bad repeat is refused, says why, and uses no number" with scenarios {
+  with_menu((pat, repeat) => {
+    for quantity in ["0", "1000001", "1,500", ""] {
+      expect_refused(Repeat { ..repeat, quantity }.send(), 400, "quantity: ")
+    }
+
+    for due in ["2035-05-31T10:00", "2035-06-01T09:59:59", "2035-06-15", ""] {
+      expect_refused(Repeat { ..repeat, due }.send(), 400, "due: ")
+    }
+
+    expect_refused(repeat.send_body("due={repeat.due}"), 400, "quantity: is needed")
+    expect_refused(repeat.send_body("quantity=1500"), 400, "due: is needed")
+    expect_refused(repeat.send_body("{repeat.body()}&quantity=1"), 400, "quantity")
+
+    made_up = Repeat { ..repeat, receipt: "/jobs/made-up" }
+    for body in [repeat.body(), "", "quantity=1&quantity=2"] {
+      expect_refused(made_up.send_body(body), 404, "")
+    }
+
+    expect stored_rows("jobs").size == 1
+    receipt = expect_job(repeat.send(), 2)
+    expect pat.post("{receipt}/remove", "", :form).status() == 303
+    expect Repeat { ..repeat, receipt }.send().status() == 404
+  })
+}
+
+test "a repeat's quantity and due time are read as an upload's are" with scenarios {
+  with_menu((_, repeat) => {
+    for (quantity, due) in [
+      (" 1 ", " 2035-06-01T10:00 "),
+      ("1000000", "2035-06-15T12:00:59+02:00"),
+      ("+07", "9999-12-31T23:59"),
+    ] {
+      details = [Upload { ..menu, quantity, due }.send(), Repeat { ..repeat, quantity, due }.send()]
+        .map(
+          reply => Text(anonymous().get(reply.header("location")).body.cut_text("<dl>").1 else "")
+        )
+        .map(rest => Text(rest.cut_text("</dl>").0))
+      expect details[0].contains("gloss-170") and details[1] == details[0]
+    }
+  })
+}
+
+test "a repeat is planned at today's rate, and keeps it if the stock is then dropped"
+    with scenarios {
+  with_menu((pat, repeat) => {
+    mark_first_batch(pat, ["start", "finish"])
+    restart_with(usual_shop.replace(`"gloss-170":3000`, `"gloss-170":1500`))
+    _ = expect_job(repeat.send(), 2)
+    expect_in_sheet(pat, ",1,ann@example.com,menu.pdf,3000,60,")
+    expect_in_sheet(pat, ",2,ann@example.com,menu.pdf,1500,60,")
+
+    restart_with(usual_shop.replace(`"gloss-170":3000,`, ""))
+    expect_in_sheet(pat, ",2,ann@example.com,menu.pdf,1500,60,")
+  })
+}
+
+test "a repeat is refused if its stock has been dropped, or its artwork is now too large"
+    with scenarios {
+  with_menu((_, repeat) => {
+    restart_with(usual_shop.replace(`"gloss-170":3000,`, ""))
+    expect_refused(repeat.send(), 400, "stock: isn't one that the shop has")
+    restart_with(usual_shop.replace(":1000", ":{menu.artwork.size - 1}"))
+    expect_refused(repeat.send(), 413, "artwork: is over")
+
+    restart_with(usual_shop.replace(":1000", ":{menu.artwork.size}"))
+    _ = expect_job(repeat.send(), 2)
+  })
+}
+
+test "fields that try to change a repeat's other details are ignored" with scenarios {
+  with_menu((pat, repeat) => {
+    others = "email=bob@example.com&stock=card-350&finishing=binding"
+    receipt = expect_job(repeat.send_body("{repeat.body()}&{others}"), 2)
+    expect_shown(anonymous().get(receipt), ["gloss-170", "folding"])
+    expect_in_sheet(pat, ",2,ann@example.com,menu.pdf,")
+
+    form = multipart.encode([
+      :file("artwork", "other.pdf", "application/pdf", "other artwork"),
+      :field("quantity", repeat.quantity),
+      :field("due", repeat.due),
+    ])
+
+    reply = anonymous()
+      .with_header("content-type", form.content_type)
+      .call_with_bytes("POST", "{repeat.receipt}/again", form.body)
+    expect pat.get("{expect_job(reply, 3)}/artwork").body == menu.artwork
+  })
+}
+
+test "repeats and uploads share an address's tries" with scenarios {
+  with_menu((_, repeat) => {
+    start([])  // A restart forgets the menu's own upload.
+    for _ in 0..119 {
+      expect Upload { ..menu, quantity: "0" }.send().status() == 400
+    }
+
+    _ = expect_job(repeat.send(), 2)
+    expect menu.send().status() == 429
+    expect_refused(repeat.send(), 429, "")
+    expect stored_rows("jobs").size == 2
+  })
+}
+
+test "the artwork is kept until the last job that has it is removed" with scenarios {
+  with_menu((pat, repeat) => {
+    receipts = [repeat.receipt, expect_job(repeat.send(), 2)]
+    gone = each(0, 1)
+    expect pat.post("{receipts[gone]}/remove", "", :form).status() == 303
+    wait(1m)
+    power_loss()
+    start([])
+    wait(1m)
+    expect pat.get("{receipts[1 - gone]}/artwork").body == menu.artwork
+
+    expect pat.post("{receipts[1 - gone]}/remove", "", :form).status() == 303
+    expect becomes_true(1m, () => count_files_containing(menu.artwork) == 0)
+  })
+}
+
+test "a repeat keeps its artwork when the earlier job expires" with scenarios {
+  with_menu((pat, repeat) => {
+    restart_with(usual_shop.replace(":1000", `:1000,"keep_finished_days":1`))
+    mark_first_batch(pat, ["start", "finish"])
+    receipt = expect_job(repeat.send(), 2)
+    move_clock(26h)
+    wait(1m)
+    expect repeat.send().status() == 404
+    expect pat.get("{receipt}/artwork").body == menu.artwork
+  })
+}
+
+test "a repeat that races its job's removal has the artwork, or gets 404" with scenarios {
+  with_menu((pat, repeat) => {
+    replies = simulate(only: [], () => tasks.map_index(2, i => {
+      if i == 0 { repeat.send() } else { pat.post("{repeat.receipt}/remove", "", :form) }
+    }))
+
+    expect replies[1].status() == 303
+    wait(1m)
+    if replies[0].status() == 404 {
+      expect stored_rows("jobs").is_empty() and count_files_containing(menu.artwork) == 0
+    } else {
+      expect pat.get("{expect_job(replies[0], 2)}/artwork").body == menu.artwork
+    }
+  })
+}
