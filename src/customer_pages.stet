@@ -19,13 +19,19 @@ pub fn order_form(shop: Shop, form_id: Str, now: Moment) -> Html {
     <label>Paper stock <select name="stock">{stocks}</select></label>
     <label>Finishing <select name="finishing">{finishings}</select></label>
     <label>Quantity <input type="number" name="quantity" min="1" max="1000000" required></label>
-    <label>Due, by the shop's clock (it's {shop.zone.format("%H:%M %Z", now)} now)
-      <input type="datetime-local" name="due" required></label>
+    {due_field(shop, now)}
     <label>Your email address <input type="email" name="email" required></label>
     <button>Send the job</button>
     </form>
     {if shop.opening_hours is some(spans) { week(spans) } else { "" }}
     {coming_closed_days(shop, now)}
+    """
+}
+
+fn due_field(shop: Shop, now: Moment) -> Html {
+  """
+    <label>Due, by the shop's clock (it's {shop.zone.format("%H:%M %Z", now)} now)
+      <input type="datetime-local" name="due" required></label>
     """
 }
 
@@ -54,7 +60,7 @@ fn coming_closed_days(shop: Shop, now: Moment) -> Html {
 fn choice(name: Str) -> Html { "<option value='{name}'>{name}</option>" }
 
 // Anyone who has the link sees this, so it leaves out the customer's address and their artwork.
-pub fn receipt(shop: Shop, job: Job, status: Status) -> Html {
+pub fn receipt(shop: Shop, id: Str, job: Job, status: Status, now: Moment) -> Html {
   order = job.order
   progress = match status {
     :waiting => "Your job is in the queue. We'll mail you when it's done."
@@ -72,6 +78,15 @@ pub fn receipt(shop: Shop, job: Job, status: Status) -> Html {
     <dt>Due</dt><dd>{shop.clock_time(order.due)}</dd>
     </dl>
     </section>
+    <form class="fields" method="post" action="/jobs/{id}/again">
+    <h2>Order this again</h2>
+    <p>Keep this page's link to order the same artwork, paper and finishing again.</p>
+    <label>Quantity
+      <input type="number" name="quantity" value="{order.quantity}" min="1" max="1000000" required>
+    </label>
+    {due_field(shop, now)}
+    <button>Order it again</button>
+    </form>
     <p><a href="/">Send another job</a></p>
     """
 }

@@ -42,13 +42,13 @@ fn show_receipt(_: Anyone, id: Str) -> Response {
     last receipt_reply returned reply and identical(reply, result)
   }
 
-  receipt_reply(database.state(), shop.current(), id)
+  receipt_reply(database.state(), shop.current(), id, Clock.now())
 }
 
 // privacy.stet proves that this gives nothing away, so keep all of the route's logic here.
-pub fn receipt_reply(state: State, settings: Shop, id: Str) -> Response {
+pub fn receipt_reply(state: State, settings: Shop, id: Str, now: Moment) -> Response {
   job = error.found(state.jobs.get(id))
-  receipt = customer_pages.receipt(settings, job, schedule.status_of(state, job))
+  receipt = customer_pages.receipt(settings, id, job, schedule.status_of(state, job), now)
   layout.respond("Job {job.number}", receipt)
 }
 

@@ -111,7 +111,8 @@ test "staff see the mail that has failed until it's sent, and customers don't" w
     set_peer("smtp", :status(550))
     second = print_job_for("bo@example.com", pat)
     expect becomes_true(10s, () => unsent_rows(pat) == ["2, bo@example.com, given up"])
-    expect anonymous().get(second).body == first_receipt.replace("Job 1", "Job 2")
+    expect anonymous().get(second).body
+      == first_receipt.replace("Job 1", "Job 2").replace(first, second)
     expect not anonymous().get("/queue").contains("bo@example.com")
   })
 }

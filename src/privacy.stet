@@ -23,8 +23,12 @@ pub const routes_for_others: List<Text> = [
 
 type Outcome = replied(Response) | refused(error.Error)
 
-fn ask_for_receipt(state: State, settings: Shop, id: Str) -> Outcome {
-  :replied(customers.receipt_reply(state, settings, id) catch refusal { return :refused(refusal) })
+fn ask_for_receipt(state: State, settings: Shop, id: Str, now: Moment) -> Outcome {
+  reply = customers.receipt_reply(state, settings, id, now) catch refusal {
+    return :refused(refusal)
+  }
+
+  :replied(reply)
 }
 
 // Changing any job's address, artwork or file name makes no difference to any receipt, even its
@@ -33,6 +37,7 @@ pub fn receipts_keep_secrets(
   edit state: State,
   settings: Shop,
   asked_id: Str,
+  now: Moment,
   job_id: Str,
   other_email: Text,
   other_artwork: attachments.File,
@@ -41,9 +46,9 @@ pub fn receipts_keep_secrets(
   claim result
 
   var job = state.jobs.get(job_id) else return proof_only(true)
-  before = ask_for_receipt(state, settings, asked_id)
+  before = ask_for_receipt(state, settings, asked_id, now)
   (job.order.email, job.artwork, job.artwork_name) = (other_email, other_artwork, other_name)
   state.jobs.put(job_id, job)
-  after = ask_for_receipt(state, settings, asked_id)
+  after = ask_for_receipt(state, settings, asked_id, now)
   proof_only(identical(before, after))
 }

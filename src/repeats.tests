@@ -6,7 +6,7 @@ import server/scenarios {
   Reply, TestClient, anonymous, becomes_true, checkpoint, count_files_containing, move_clock,
   power_loss, start, stored_rows, wait, write_file,
 }
-import ./scenes { Repeat, Upload, operator, shown_batches, with_server }
+import ./scenes { Repeat, Upload, load_repeat, operator, shown_batches, with_server }
 
 const usual_shop = `{"copies_per_hour":{"gloss-170":3000,"matte-250":1800,"card-350":600},"changeover_minutes":15,"max_artwork_bytes":1000,"opening_hours":{"mon":["09:00-17:00"],"tue":["09:00-17:00"],"wed":["09:00-17:00"],"thu":["09:00-17:00"],"fri":["09:00-17:00"]}}`
 
@@ -24,15 +24,19 @@ fn restart_with(shop_file: Str) {
 }
 
 // It's Friday 2035-06-01, and the menu is job 1. A plan begins at a whole minute, so the clock is
-// just short of 10:00. The scene is given a repeat of job 1.
+// just short of 10:00. The scene is given the form on job 1's receipt, filled in.
 fn with_menu(scene: fn(TestClient, Repeat)) {
   with_server(() => {
     restart_with(usual_shop)
     friday = time.parse("2035-06-01T09:59:30Z") else panic("the time is valid")
     move_clock(friday - Moment.from_ms(checkpoint().at))
     receipt = menu.send().header("location")
-    scene(operator(), Repeat { receipt, quantity: "1500", due: "2035-06-15T12:00" })
+    scene(operator(), filled_in(receipt))
   })
+}
+
+fn filled_in(receipt: Str) -> Repeat {
+  Repeat { ..load_repeat(receipt), quantity: "1500", due: "2035-06-15T12:00" }
 }
 
 fn mark_first_batch(pat: TestClient, steps: [Str]) {
@@ -58,6 +62,28 @@ fn expect_shown(page: Reply, texts: [Str]) {
 
 fn expect_in_sheet(pat: TestClient, cells: Str) {
   expect pat.get("/schedule.csv?day=2035-06-01").body.replace("\"", "").contains(cells)
+}
+
+test "a receipt has the form whether its job is waiting, on the press or done" with scenarios {
+  with_menu((pat, repeat) => {
+    mark_first_batch(pat, ["start", "finish"][..each(0..=2)])
+    page = anonymous().get(repeat.receipt)
+    expect_shown(page, ["<h2>Order this again</h2>", "Keep this page's link", "09:59 UTC now"])
+    expect page.body.count("<input") == 2 and page.body.count(" required>") == 2
+
+    form = load_repeat(repeat.receipt)
+    expect form.quantity == "3000" and form.due == ""
+  })
+}
+
+test "a repeat can be ordered again" with scenarios {
+  with_menu((pat, repeat) => {
+    form = load_repeat(expect_job(repeat.send(), 2))
+    expect form.quantity == "1500" and form.due == ""
+    receipt = expect_job(Repeat { ..form, due: repeat.due }.send(), 3)
+    expect_in_sheet(pat, ",3,ann@example.com,menu.pdf,1500,30,")
+    expect pat.get("{receipt}/artwork").body == menu.artwork
+  })
 }
 
 test "a finished job is ordered again, as a job of its own" with scenarios {
@@ -130,8 +156,9 @@ test "a bad repeat is refused, says why, and uses no number" with scenarios {
 
     expect stored_rows("jobs").size == 1
     receipt = expect_job(repeat.send(), 2)
+    form = filled_in(receipt)
     expect pat.post("{receipt}/remove", "", :form).status() == 303
-    expect Repeat { ..repeat, receipt }.send().status() == 404
+    expect form.send().status() == 404
   })
 }
 

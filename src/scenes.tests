@@ -66,6 +66,18 @@ pub fn post_form(parts: [multipart.Part]) -> Reply {
 // The form on the receipt whose path is `receipt`.
 pub data Repeat { receipt: Text, quantity: Text = "15", due: Text = "2027-03-08T12:00" }
 
+// Loads a receipt, and returns its form as it starts.
+pub fn load_repeat(receipt: Str) -> Repeat {
+  page = anonymous().get(receipt).body
+  expect page.contains("method=\"post\" action=\"{receipt}/again\">")
+  Repeat { receipt, quantity: value_of("quantity", page), due: value_of("due", page) }
+}
+
+fn value_of(name: Str, page: Str) -> Text {
+  input = (page.cut_text("name=\"{name}\"").1 else panic("the page has no {name}")).cut('>').0
+  (input.cut_text(`value="`).1 else "").cut('"').0
+}
+
 pub fn Repeat.body(self) -> Text {
   "quantity={@quantity.percent_encode()}&due={@due.percent_encode()}"
 }

@@ -3,6 +3,7 @@
   main { max-width: 60rem; margin: 0 auto; padding: 1rem; }
   section, .fields { background: white; border: 1px solid #d5d9e0; border-radius: 8px; padding: 1rem; margin: 1rem 0; }
   .fields { display: grid; gap: 0.8rem; max-width: 26rem; }
+  .fields p { margin: 0; }
   .hours { max-width: 26rem; }
   label { display: grid; }
   input, select, button { font: inherit; padding: 0.3rem 0.6rem; }
