@@ -60,7 +60,7 @@ fn coming_closed_days(shop: Shop, now: Moment) -> Html {
 fn choice(name: Str) -> Html { "<option value='{name}'>{name}</option>" }
 
 // Anyone who has the link sees this, so it leaves out the customer's address and their artwork.
-pub fn receipt(shop: Shop, id: Str, job: Job, status: Status, now: Moment) -> Html {
+pub fn receipt(shop: Shop, id: Str, job: Job, status: Status, form_id: Str, now: Moment) -> Html {
   order = job.order
   progress = match status {
     :waiting => "Your job is in the queue. We'll mail you when it's done."
@@ -79,6 +79,7 @@ pub fn receipt(shop: Shop, id: Str, job: Job, status: Status, now: Moment) -> Ht
     </dl>
     </section>
     <form class="fields" method="post" action="/jobs/{id}/again">
+    <input type="hidden" name="form_id" value="{form_id}">
     <h2>Order this again</h2>
     <p>Keep this page's link to order the same artwork, paper and finishing again.</p>
     <label>Quantity

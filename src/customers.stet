@@ -30,10 +30,12 @@ pub fn add_routes(edit router: http.Router<Text>) {
   router.with(upload_limits, group => group.write("POST /jobs", upload))
 }
 
+fn new_form_id() -> Text { codec.hex(Random.bytes(16)) }
+
 fn show_form(_: Anyone) -> Response {
   claim never uses saved_state.Store
 
-  form = customer_pages.order_form(shop.current(), codec.hex(Random.bytes(16)), Clock.now())
+  form = customer_pages.order_form(shop.current(), new_form_id(), Clock.now())
   layout.respond("Send a print job", form)
 }
 
@@ -42,13 +44,13 @@ fn show_receipt(_: Anyone, id: Str) -> Response {
     last receipt_reply returned reply and identical(reply, result)
   }
 
-  receipt_reply(database.state(), shop.current(), id, Clock.now())
+  receipt_reply(database.state(), shop.current(), id, new_form_id(), Clock.now())
 }
 
 // privacy.stet proves that this gives nothing away, so keep all of the route's logic here.
-pub fn receipt_reply(state: State, settings: Shop, id: Str, now: Moment) -> Response {
+pub fn receipt_reply(state: State, settings: Shop, id: Str, form_id: Str, now: Moment) -> Response {
   job = error.found(state.jobs.get(id))
-  receipt = customer_pages.receipt(settings, id, job, schedule.status_of(state, job), now)
+  receipt = customer_pages.receipt(settings, id, job, schedule.status_of(state, job), form_id, now)
   layout.respond("Job {job.number}", receipt)
 }
 
@@ -103,7 +105,7 @@ fn upload(_: Anyone<Uploads>, form: multipart.Form) -> Response {
     form.file("artwork") else fail error.with_field(error.bad_request("is needed"), "artwork")
   order_form.check_artwork_size(settings, artwork.content.size)
   artwork_name: Text = artwork.header.client_file_name.last_bytes(200)
-  form_id = order_form.read_form_id(form.fields)
+  form_id = order_form.read_form_id(form.fields.get("form_id"))
 
   // It's too late for a new job, but the form may have been accepted when it was first sent.
   if order.due <= Clock.now() {

@@ -3,7 +3,9 @@ import server/scenarios {
   TestClient, anonymous, becomes_true, checkpoint, consistently, last_as_reply, move_clock,
   power_loss, set_peer, start, wait,
 }
-import ./scenes { ShownBatch, Upload, operator, send_mixed_jobs, shown_batches, with_server }
+import ./scenes {
+  ShownBatch, Upload, operator, send_mixed_jobs, shown_batches, value_of, with_server,
+}
 
 // It has Ann's job and Cy's, and Bo's is left waiting.
 fn start_first_batch() -> ShownBatch {
@@ -91,13 +93,19 @@ fn print_job_for(email: Str, pat: TestClient) -> Text {
   receipt
 }
 
+// Each load of a receipt has a new form_id.
+fn without_form_id(receipt: Str) -> Text {
+  page = anonymous().get(receipt).body
+  page.replace(value_of("form_id", page), "")
+}
+
 test "staff see the mail that has failed until it's sent, and customers don't" with scenarios {
   with_server(() => {
     pat = operator()
     set_peer("smtp", :down)
     first = print_job_for("ann@example.com", pat)
     expect becomes_true(10s, () => unsent_rows(pat) == ["1, ann@example.com, still being tried"])
-    first_receipt = anonymous().get(first).body
+    first_receipt = without_form_id(first)
 
     start([])
     expect unsent_rows(pat) == ["1, ann@example.com, still being tried"]
@@ -106,13 +114,12 @@ test "staff see the mail that has failed until it's sent, and customers don't" w
     set_peer("smtp", :ok)
     expect becomes_true(1m, () => unsent_rows(pat).is_empty())
     expect since.outgoing_calls("MAIL ann@example.com").size == 1
-    expect anonymous().get(first).body == first_receipt
+    expect without_form_id(first) == first_receipt
 
     set_peer("smtp", :status(550))
     second = print_job_for("bo@example.com", pat)
     expect becomes_true(10s, () => unsent_rows(pat) == ["2, bo@example.com, given up"])
-    expect anonymous().get(second).body
-      == first_receipt.replace("Job 1", "Job 2").replace(first, second)
+    expect without_form_id(second) == first_receipt.replace("Job 1", "Job 2").replace(first, second)
     expect not anonymous().get("/queue").contains("bo@example.com")
   })
 }

@@ -38,9 +38,13 @@ test "a guest who has the link can't tell whose job it is, or what's printed" wi
     // The guest's own upload is the same as the secret one in only one of the worlds.
     expect guest.get(Upload {}.send().header("location")).contains("Job 2")
 
-    repeat = Repeat { receipt }
+    repeat = Repeat { receipt, form_id: "chosen" }
     expect guest.get(guest.post("{receipt}/again", repeat.body(), :form).header("location"))
       .contains("Job 3")
+
+    // Nor does a guess that has all that the guest chose for the repeat lead to it.
+    guess = Upload { quantity: repeat.quantity, due: repeat.due, form_id: repeat.form_id }
+    expect guest.get(guess.send().header("location")).contains("Job 4")
 
     batch = shown_batches(pat.get("/queue"))[0]
     for step in ["start", "finish"] {

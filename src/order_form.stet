@@ -41,10 +41,14 @@ pub fn read_order(shop: Shop, fields: multipart.Fields) -> Order {
 }
 
 // The fields are text, so that they're checked just as the order form's are.
-pub data RepeatForm is http.Form { quantity: Text?, due: Text? }
+pub data RepeatForm is http.Form { quantity: Text?, due: Text?, form_id: Text? }
 
 pub fn RepeatForm.of(fields: multipart.Fields) -> RepeatForm {
-  RepeatForm { quantity: fields.get("quantity"), due: fields.get("due") }
+  RepeatForm {
+    quantity: fields.get("quantity"),
+    due: fields.get("due"),
+    form_id: fields.get("form_id"),
+  }
 }
 
 // As in read_order, the due time may have gone by.
@@ -59,9 +63,9 @@ pub fn due_has_gone_by() -> error.Error {
   error.with_field(error.bad_request("has already gone by"), "due")
 }
 
-// Each copy of the form that's served has its own id. A script needn't send one.
-pub fn read_form_id(fields: multipart.Fields) -> FormId? {
-  text = try fields.get("form_id")
+// Each copy of a form that's served has its own id. A script needn't send one.
+pub fn read_form_id(field: Str?) -> FormId? {
+  text = try field
   if text.is_empty() { return none }
   error.check_field("form_id", FormId.of(text), "must have at most 100 bytes")
 }

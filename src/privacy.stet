@@ -23,8 +23,8 @@ pub const routes_for_others: List<Text> = [
 
 type Outcome = replied(Response) | refused(error.Error)
 
-fn ask_for_receipt(state: State, settings: Shop, id: Str, now: Moment) -> Outcome {
-  reply = customers.receipt_reply(state, settings, id, now) catch refusal {
+fn ask_for_receipt(state: State, settings: Shop, id: Str, form_id: Str, now: Moment) -> Outcome {
+  reply = customers.receipt_reply(state, settings, id, form_id, now) catch refusal {
     return :refused(refusal)
   }
 
@@ -37,6 +37,7 @@ pub fn receipts_keep_secrets(
   edit state: State,
   settings: Shop,
   asked_id: Str,
+  form_id: Str,
   now: Moment,
   job_id: Str,
   other_email: Text,
@@ -46,9 +47,9 @@ pub fn receipts_keep_secrets(
   claim result
 
   var job = state.jobs.get(job_id) else return proof_only(true)
-  before = ask_for_receipt(state, settings, asked_id, now)
+  before = ask_for_receipt(state, settings, asked_id, form_id, now)
   (job.order.email, job.artwork, job.artwork_name) = (other_email, other_artwork, other_name)
   state.jobs.put(job_id, job)
-  after = ask_for_receipt(state, settings, asked_id, now)
+  after = ask_for_receipt(state, settings, asked_id, form_id, now)
   proof_only(identical(before, after))
 }

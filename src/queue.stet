@@ -57,6 +57,9 @@ pub fn repeat_job(edit state: State, edit tx: Tx, shop: Shop, id: Str, form: Rep
   original = error.found(state.jobs.get(id))
   order = order_form.read_repeat(shop, original.order, form)
   order_form.check_artwork_size(shop, original.artwork.blob.size)
+  form_id = order_form.read_form_id(form.form_id)
+
+  if earlier_repeat(state, id, form_id, order) is some(earlier) { return earlier }
   if order.due <= tx.now { fail order_form.due_has_gone_by() }
 
   number = take_number(edit state)
@@ -66,10 +69,22 @@ pub fn repeat_job(edit state: State, edit tx: Tx, shop: Shop, id: Str, form: Rep
     order,
     artwork: original.artwork,
     artwork_name: original.artwork_name,
-    form_id: none,
+    form_id,
+    repeat_of: id,
   })
 
   repeat_id
+}
+
+// Returns the id of the repeat that the same form, on the same job's receipt, has already made.
+fn earlier_repeat(state: State, id: Str, form_id: FormId?, order: Order) -> Text? {
+  for row in state.jobs.all_with_key(it => it.form_id, try form_id) {
+    earlier = row.value()
+    is_same_order = earlier.order.quantity == order.quantity and earlier.order.due == order.due
+    if is_same_order and earlier.repeat_of == id { return row.key() }
+  }
+
+  none
 }
 
 // Returns the next job's number, if the queue has room for it.
@@ -82,7 +97,8 @@ fn take_number(edit state: State) -> Int {
   state.last_job_number
 }
 
-// Returns the id of the job that the same form has already made.
+// Returns the id of the job that the same upload has already made. It's never a repeat, since
+// whoever has a link can choose a repeat's form_id, and could then test guesses at its address.
 pub fn earlier_job(state: State, form_id: FormId?, order: Order, artwork_sha256: Str) -> Text? {
   claim if result is some(id) {
     state.jobs.row(id) is some(job) and came_from(job, form_id, order, artwork_sha256)
@@ -92,6 +108,7 @@ pub fn earlier_job(state: State, form_id: FormId?, order: Order, artwork_sha256:
 
   for row in state.jobs.all_with_key(it => it.form_id, try form_id) {
     earlier = row.value()
+    if earlier.repeat_of is not none { continue }
 
     // The rate is the shop's and not the form's, and may have changed in between.
     is_same_order = order == Order { ..earlier.order, copies_per_hour: order.copies_per_hour }
@@ -104,6 +121,7 @@ pub fn earlier_job(state: State, form_id: FormId?, order: Order, artwork_sha256:
 spec fn came_from(job: Job, form_id: FormId?, order: Order, artwork_sha256: Str) -> Bool {
   form_id is not none
     and job.form_id == form_id
+    and job.repeat_of is none
     and job.artwork.sha256 == artwork_sha256
     and order == Order { ..job.order, copies_per_hour: order.copies_per_hour }
 }

@@ -69,20 +69,34 @@ test "a receipt has the form whether its job is waiting, on the press or done" w
     mark_first_batch(pat, ["start", "finish"][..each(0..=2)])
     page = anonymous().get(repeat.receipt)
     expect_shown(page, ["<h2>Order this again</h2>", "Keep this page's link", "09:59 UTC now"])
-    expect page.body.count("<input") == 2 and page.body.count(" required>") == 2
+    expect page.body.count("<input") == 3 and page.body.count(" required>") == 2
+    expect page.body.contains(`<input type="hidden" name="form_id"`)
+    expect page.header("cache-control") == "private"  // No cache hands one form_id to two people.
 
     form = load_repeat(repeat.receipt)
     expect form.quantity == "3000" and form.due == ""
   })
 }
 
-test "a repeat can be ordered again" with scenarios {
+test "a form that's sent twice makes one job, but an edited or a fresh one makes another"
+    with scenarios {
   with_menu((pat, repeat) => {
-    form = load_repeat(expect_job(repeat.send(), 2))
+    second = expect_job(repeat.send(), 2)
+    _ = expect_job(repeat.send(), 2)
+    _ = expect_job(Repeat { ..repeat, quantity: "1600" }.send(), 3)
+    _ = expect_job(filled_in(repeat.receipt).send(), 4)
+
+    // A repeat can be ordered again.
+    form = load_repeat(second)
     expect form.quantity == "1500" and form.due == ""
-    receipt = expect_job(Repeat { ..form, due: repeat.due }.send(), 3)
-    expect_in_sheet(pat, ",3,ann@example.com,menu.pdf,1500,30,")
+    receipt = expect_job(Repeat { ..form, due: repeat.due }.send(), 5)
+    expect_in_sheet(pat, ",5,ann@example.com,menu.pdf,1500,30,")
     expect pat.get("{receipt}/artwork").body == menu.artwork
+
+    _ = expect_job(Repeat { ..repeat, due: "2035-06-15T12:01" }.send(), 6)
+    for number in [7, 8] {
+      _ = expect_job(Repeat { ..repeat, form_id: "" }.send(), number)
+    }
   })
 }
 
@@ -145,6 +159,7 @@ test "a bad repeat is refused, says why, and uses no number" with scenarios {
       expect_refused(Repeat { ..repeat, due }.send(), 400, "due: ")
     }
 
+    expect_refused(Repeat { ..repeat, form_id: "f".repeat(101) }.send(), 400, "form_id: ")
     expect_refused(repeat.send_body("due={repeat.due}"), 400, "quantity: is needed")
     expect_refused(repeat.send_body("quantity=1500"), 400, "due: is needed")
     expect_refused(repeat.send_body("{repeat.body()}&quantity=1"), 400, "quantity")
@@ -217,6 +232,7 @@ test "fields that try to change a repeat's other details are ignored" with scena
       :file("artwork", "other.pdf", "application/pdf", "other artwork"),
       :field("quantity", repeat.quantity),
       :field("due", repeat.due),
+      :field("form_id", "multipart"),
     ])
 
     reply = anonymous()
@@ -281,5 +297,62 @@ test "a repeat that races its job's removal has the artwork, or gets 404" with s
     } else {
       expect pat.get("{expect_job(replies[0], 2)}/artwork").body == menu.artwork
     }
+  })
+}
+
+test "a repeat that's sent twice at once makes one job" with scenarios {
+  with_menu((_, repeat) => {
+    replies = simulate(only: [], () => tasks.map_index(2, _ => repeat.send()))
+    for reply in replies { _ = expect_job(reply, 2) }
+    expect stored_rows("jobs").size == 2
+  })
+}
+
+test "a resent repeat leads to its job, at a new rate and after its due time" with scenarios {
+  with_menu((_, repeat) => {
+    _ = expect_job(repeat.send(), 2)
+    restart_with(usual_shop.replace(`"gloss-170":3000`, `"gloss-170":1500`))
+    move_clock(24h * 15)
+    _ = expect_job(repeat.send(), 2)
+    expect_refused(filled_in(repeat.receipt).send(), 400, "due: has already gone by")
+  })
+}
+
+test "a resent repeat is new once its own job is removed, and gets 404 once the earlier one is"
+    with scenarios {
+  with_menu((pat, repeat) => {
+    expect pat.post("{expect_job(repeat.send(), 2)}/remove", "", :form).status() == 303
+    _ = expect_job(repeat.send(), 3)
+    expect pat.post("{repeat.receipt}/remove", "", :form).status() == 303
+    expect repeat.send().status() == 404
+  })
+}
+
+test "a repeat's form_id matches no upload, and no repeat of another job" with scenarios {
+  with_menu((pat, repeat) => {
+    _ = expect_job(repeat.send(), 2)
+
+    // This guess at the address and the artwork is right, but the reply doesn't show that.
+    guess = Upload { ..menu, quantity: repeat.quantity, due: repeat.due, form_id: repeat.form_id }
+    twin = expect_job(Upload { ..guess, file_name: "twin.pdf" }.send(), 3)
+    _ = expect_job(Repeat { ..repeat, receipt: twin }.send(), 4)
+    expect_in_sheet(pat, ",4,ann@example.com,twin.pdf,")
+
+    _ = expect_job(repeat.send(), 2)
+    _ = expect_job(guess.send(), 3)
+  })
+}
+
+test "whatever fails, an accepted repeat is kept, and a retry doesn't add it twice" with scenarios {
+  set_time_limit(120s)
+  with_menu((_, repeat) => {
+    reply = simulate(() => repeat.send())
+    if reply.end is :status(303) { _ = expect_job(reply, 2) }
+    receipt = expect_job(repeat.send(), 2)
+
+    power_loss()
+    start([])
+    expect stored_rows("jobs").size == 2
+    expect operator().get("{receipt}/artwork").body == menu.artwork
   })
 }

@@ -64,22 +64,33 @@ pub fn post_form(parts: [multipart.Part]) -> Reply {
 }
 
 // The form on the receipt whose path is `receipt`.
-pub data Repeat { receipt: Text, quantity: Text = "15", due: Text = "2027-03-08T12:00" }
+pub data Repeat {
+  receipt: Text,
+  quantity: Text = "15",
+  due: Text = "2027-03-08T12:00",
+  form_id: Text = "",
+}
 
 // Loads a receipt, and returns its form as it starts.
 pub fn load_repeat(receipt: Str) -> Repeat {
   page = anonymous().get(receipt).body
   expect page.contains("method=\"post\" action=\"{receipt}/again\">")
-  Repeat { receipt, quantity: value_of("quantity", page), due: value_of("due", page) }
+  Repeat {
+    receipt,
+    quantity: value_of("quantity", page),
+    due: value_of("due", page),
+    form_id: value_of("form_id", page),
+  }
 }
 
-fn value_of(name: Str, page: Str) -> Text {
+// Returns the value that a page's input starts with.
+pub fn value_of(name: Str, page: Str) -> Text {
   input = (page.cut_text("name=\"{name}\"").1 else panic("the page has no {name}")).cut('>').0
   (input.cut_text(`value="`).1 else "").cut('"').0
 }
 
 pub fn Repeat.body(self) -> Text {
-  "quantity={@quantity.percent_encode()}&due={@due.percent_encode()}"
+  "quantity={@quantity.percent_encode()}&due={@due.percent_encode()}&form_id={@form_id}"
 }
 
 pub fn Repeat.send(self) -> Reply { @send_body(@body()) }

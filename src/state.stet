@@ -20,7 +20,8 @@ pub data Job {
   artwork: attachments.File,
   artwork_name: Text,
   form_id: FormId?,
-  batch_id: Text? = none,  // none while it's waiting
+  batch_id: Text? = none,   // none while it's waiting
+  repeat_of: Text? = none,  // the job that was ordered again, which may have been deleted since
 }
 
 pub type FormId = Text where 1 <= it.size <= 100
