@@ -6,7 +6,7 @@
 import server/scenarios {
   Checkpoint, TestClient, becomes_true, checkpoint, kill, move_clock, start, write_file,
 }
-import ./scenes { Upload, operator, shop_file, with_server }
+import ./scenes { Repeat, Upload, load_repeat, operator, shop_file, with_server }
 
 const minutes_per_day = 24 * 60
 const changeover_minutes = 10
@@ -21,6 +21,8 @@ type Finishing = folding | binding
 type Copies = Int where 1 <= it <= 20
 type Quarters = Int where 1 <= it <= 16
 data Wanted { stock: Stock, finishing: Finishing, copies: Copies, due_in: Quarters }
+
+data WantedAgain { choice: u8, copies: Copies, due_in: Quarters }
 
 // Every day has these spans, in minutes from its start. The closings come where the jobs are.
 type Hours = with_breaks | overnight | opens_late
@@ -48,6 +50,7 @@ type Pause = Int where 1 <= it <= 60
 
 type Step =
   | upload(Wanted)
+  | order_again(WantedAgain)
   | remove(u8)
   | start
   | finish
@@ -58,7 +61,15 @@ type Step =
 
 type Steps = List<Step> where it.size <= 14
 
-data Job { number: Int, setup: Text, copies: Int, minutes: Int, due: Int, receipt: Text }
+data Job {
+  number: Int,
+  email: Text,
+  setup: Text,
+  copies: Int,
+  minutes: Int,
+  due: Int,
+  receipt: Text,
+}
 
 data Batch {
   status: Text,
@@ -71,7 +82,7 @@ data Batch {
 
 data Shop {
   now: Int = 9 * 60,
-  uploads: Int = 0,
+  last_number: Int = 0,
   waiting: List<Job> = [],  // in order of arrival
   running: Batch? = none,
   finished: List<Batch> = [],
@@ -84,8 +95,6 @@ fn time_of_day(minute: Int) -> Text { "{(minute / 60).zero_pad(2)}:{(minute % 60
 fn clock_time(minute: Int) -> Text {
   "2027-03-{(1 + minute / minutes_per_day).zero_pad(2)} {time_of_day(minute % minutes_per_day)}"
 }
-
-fn Job.email(self) -> Text { "customer{@number}@example.com" }
 
 // A batch that has overrun is about to end.
 fn Shop.on_press(self) -> Batch? { @running.map(it => Batch { ..it, ends: max(it.ends, @now) }) }
@@ -171,7 +180,7 @@ fn Batch.expect_shown_in(self, section: Str) {
   rows = texts_between(section, `<td class="job">`, "</tr>")
   expect rows.size == @jobs.size
   for at, job in @jobs {
-    expect rows[at].starts_with("{job.number}</td><td>{job.email()}</td>")
+    expect rows[at].starts_with("{job.number}</td><td>{job.email}</td>")
     expect rows[at].contains("{job.receipt}/artwork")
     expect rows[at].contains("<td>{job.copies}</td><td>{job.minutes}</td>")
     expect rows[at].contains(clock_time(job.due))
@@ -232,7 +241,7 @@ fn Shop.sheet_rows(self, planned: [Batch], day: Int) -> List<Text> {
       rows.push(
         "{position + 1},{batch.status},{job.setup.replace(" ", "")},"
           + "{yes_or_no(batch.changes_over and at == 0)},"
-          + "{clock_time(batch.starts)},{clock_time(batch.ends)},{job.number},{job.email()},"
+          + "{clock_time(batch.starts)},{clock_time(batch.ends)},{job.number},{job.email},"
           + "flyer.pdf,{job.copies},{job.minutes},{clock_time(job.due)},"
           + yes_or_no(batch.ends > job.due)
       )
@@ -254,15 +263,19 @@ fn Shop.judge_mail(self, since: Checkpoint) {
   done = @finished.flat_map(batch => batch.jobs)
   expect becomes_true(1s, () => since.outgoing_calls("MAIL").size >= done.size)
   expect since.outgoing_calls("MAIL").size == done.size
-  for job in done { expect since.outgoing_calls("MAIL {job.email()}").size == 1 }
+  for job in done {
+    mails = since.outgoing_calls("MAIL {job.email}")
+    expect mails.count(mail => mail.contains("job {job.number} is done")) == 1
+  }
 }
 
 // The steps
 
 fn Shop.upload(edit self, wanted: Wanted) {
-  @uploads += 1
+  @last_number += 1
   var job = Job {
-    number: @uploads,
+    number: @last_number,
+    email: "customer{@last_number}@example.com",
     setup: "{wanted.stock.name}, {wanted.finishing.name}",
     copies: wanted.copies,
     minutes: wanted.copies * wanted.stock.minutes_per_copy,
@@ -271,7 +284,7 @@ fn Shop.upload(edit self, wanted: Wanted) {
   }
 
   form = Upload {
-    email: job.email(),
+    email: job.email,
     stock: wanted.stock.name,
     finishing: wanted.finishing.name,
     quantity: "{job.copies}",
@@ -280,6 +293,34 @@ fn Shop.upload(edit self, wanted: Wanted) {
 
   job.receipt = form.send().header("location")
   @waiting.push(job)
+}
+
+// Any job can be chosen, whether it's waiting, on the press or done. The form is sent twice.
+fn Shop.order_again(edit self, wanted: WantedAgain) {
+  var jobs = @finished.flat_map(batch => batch.jobs) + @waiting
+  if @running is some(batch) { jobs.extend(batch.jobs) }
+  if jobs.is_empty() { return }
+  original = jobs[Int(wanted.choice) % jobs.size]
+
+  due = @now + 15 * wanted.due_in
+  form = Repeat {
+    ..load_repeat(original.receipt),
+    quantity: "{wanted.copies}",
+    due: clock_time(due).replace(" ", "T"),
+  }
+
+  receipt = form.send().header("location")
+  expect form.send().header("location") == receipt
+
+  @last_number += 1
+  @waiting.push(Job {
+    ..original,
+    number: @last_number,
+    copies: wanted.copies,
+    minutes: wanted.copies * (original.minutes / original.copies),
+    due,
+    receipt,
+  })
 }
 
 fn Shop.pass(edit self, minutes: Int) {
@@ -314,6 +355,7 @@ fn press_button(pat: TestClient, page: Str, step: Str, is_offered: Bool) {
 fn Shop.take_step(edit self, step: Step, pat: TestClient, page: Str, planned: [Batch]) {
   match step {
     :upload(wanted) => @upload(wanted)
+    :order_again(wanted) => @order_again(wanted)
     :remove(choice) => if not @waiting.is_empty() {
       job = @waiting.remove(Int(choice) % @waiting.size)
       expect pat.post("{job.receipt}/remove", "", :form).status() == 303

@@ -69,6 +69,15 @@ def upload(number, stock, status=303, artwork=b"art", due="9000-01-01T00:00", qu
     return call("POST", "/jobs", status, body, headers)[0]["location"]
 
 
+def order_again(receipt, status=303, number=0, form_id=""):
+    headers = {
+        "content-type": "application/x-www-form-urlencoded",
+        "x-forwarded-for": f"198.19.{number // 256}.{number % 256}",
+    }
+    body = f"quantity={number + 1}&due=9000-01-01T00:00&form_id={form_id}"
+    return call("POST", f"{receipt}/again", status, body, headers)[0]["location"]
+
+
 def log_in():
     form = {"content-type": "application/x-www-form-urlencoded"}
     headers, _ = call("POST", "/login", 303, "name=pat&password=ink+and+paper", form)
@@ -122,7 +131,12 @@ try:
     server = start()
     staff = log_in()
     assert as_staff("GET", f"{receipt}/artwork", 200) == artwork
+
+    # It's ordered again, and the repeat keeps the artwork when the first job goes.
+    repeat = order_again(receipt)
     as_staff("POST", f"{receipt}/remove", 303)
+    assert as_staff("GET", f"{repeat}/artwork", 200) == artwork
+    as_staff("POST", f"{repeat}/remove", 303)
 
     # The largest batch.
     fill_queue(lambda _: STOCKS[0])
@@ -173,6 +187,23 @@ try:
     sections = as_staff("GET", "/queue", 200).split(b"<section ")[1:]
     assert [b">late<" in section for section in sections] == [False] * 4 + [True] * (MAX_WAITING - 4)
     assert [row["job"] for row in sheet_rows(f"?day={open_day}")] == ["1"]
+
+    # Repeats fill the same queue. They have one form_id, so each is compared with all the others.
+    server.terminate()
+    assert server.wait(40) == 0
+    server = start(DATA="data-for-repeats")
+    staff = log_in()
+    receipt = upload(0, STOCKS[0], artwork=artwork[:1_000_000])
+    began = time.monotonic()
+    with ThreadPoolExecutor(16) as pool:
+        repeats = list(pool.map(lambda n: order_again(receipt, 303, n, "f"), range(MAX_WAITING - 1)))
+    print(f"{len(repeats)} repeats: {time.monotonic() - began:.2f} s")
+    assert len(set(repeats)) == MAX_WAITING - 1
+    order_again(receipt, status=409)
+    upload(0, STOCKS[0], status=409)
+    assert order_again(receipt, form_id="f") == repeats[0]
+    as_staff("POST", f"{repeats[0]}/remove", 303)
+    order_again(receipt)
 
     server.terminate()
     assert server.wait(40) == 0
