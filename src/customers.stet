@@ -141,6 +141,11 @@ fn order_again(
   plain_form: http.Later<RepeatForm>,
   multipart_form: http.Later<multipart.Form>,
 ) -> Response {
+  // All that it changes is to repeat the path's job, under the shop's own settings.
+  claim before queue.repeat_job(_, _, given, original_id, _) {
+    original_id == id and any shop.current returned own { identical(given, own) }
+  }
+
   // A job that isn't there gets 404, even if the form can't be read.
   _ = error.found(database.state().jobs.get(id))
 

@@ -53,6 +53,17 @@ pub fn RepeatForm.of(fields: multipart.Fields) -> RepeatForm {
 
 // As in read_order, the due time may have gone by.
 pub fn read_repeat(shop: Shop, original: Order, form: RepeatForm) -> Order {
+  // The quantity and the due time are the form's, and the rate is today's.
+  claim if succeeds {
+    checked_quantity(form.quantity) returns result.quantity
+      and checked_due(shop, form.due) returns result.due
+      and shop.copies_per_hour.get(original.setup.stock) == result.copies_per_hour
+  }
+
+  claim if succeeds {
+    result.setup == original.setup and result.email == original.email
+  }
+
   (_, copies_per_hour) = known_stock(shop, original.setup.stock)
   quantity = checked_quantity(form.quantity)
   due = checked_due(shop, form.due)

@@ -54,6 +54,55 @@ pub fn add_job(
 // Orders a job again, under today's settings, and returns the repeat's id. The two jobs share one
 // file, which the store keeps until both have gone.
 pub fn repeat_job(edit state: State, edit tx: Tx, shop: Shop, id: Str, form: RepeatForm) -> Text {
+  // The earlier job, every other job and the batches stay as they were.
+  claim every other: Text {
+    if (old state).jobs.has(other) { state.jobs.row(other) == (old state).jobs.row(other) }
+  }
+
+  claim identical(state.batches, (old state).batches) and state.loaded == (old state).loaded
+  claim if succeeds { state.jobs.differs_only_at((old state).jobs, result) }
+  claim if fails { identical(state, old state) }
+
+  // The result is the form's repeat of that job, and today's settings allow its stock and artwork.
+  claim if succeeds {
+    (old state).jobs.row(id) is some(original)
+      and order_form.read_repeat(shop, original.order, form) returns order
+      and order_form.read_form_id(form.form_id) returns form_id
+      and state.jobs.row(result) is some(job)
+      and is_repeat_for(job, id, form_id, order)
+      and shop.copies_per_hour.has(original.order.setup.stock)
+      and original.artwork.blob.size <= shop.max_artwork_bytes
+  }
+
+  // A new one is waiting, has the next number, and has the earlier job's details.
+  claim if succeeds and not (old state).jobs.has(result) {
+    (old state).jobs.row(id) is some(original)
+      and state.jobs.row(result) is some(job)
+      and job.artwork == original.artwork
+      and job.artwork_name == original.artwork_name
+      and job.order.setup == original.order.setup
+      and job.order.email == original.order.email
+      and shop.copies_per_hour.get(job.order.setup.stock) == job.order.copies_per_hour
+      and job.batch_id is none
+      and job.number == state.last_job_number
+      and state.last_job_number == (old state).last_job_number + 1
+  }
+
+  // A good form leads to the repeat that it has already made, if there is one. Otherwise it makes
+  // one, just if it's due in the future and the queue has room.
+  claim if (old state).jobs.row(id) is some(original)
+      and 0 < original.artwork.blob.size <= shop.max_artwork_bytes
+      and order_form.read_repeat(shop, original.order, form) returns order
+      and order_form.read_form_id(form.form_id) returns form_id {
+    if has_repeat_for(old state, id, form_id, order) {
+      succeeds and (old state).jobs.has(result)
+    } else {
+      has_room = (old state).jobs.count_by(it => it.is_waiting, true) < 5_000
+      succeeds == (order.due > (old tx).now and has_room)
+        and if succeeds { not (old state).jobs.has(result) }
+    }
+  }
+
   original = error.found(state.jobs.get(id))
   order = order_form.read_repeat(shop, original.order, form)
   order_form.check_artwork_size(shop, original.artwork.blob.size)
@@ -78,6 +127,14 @@ pub fn repeat_job(edit state: State, edit tx: Tx, shop: Shop, id: Str, form: Rep
 
 // Returns the id of the repeat that the same form, on the same job's receipt, has already made.
 fn earlier_repeat(state: State, id: Str, form_id: FormId?, order: Order) -> Text? {
+  claim if result is some(found) {
+    form_id is not none
+      and state.jobs.row(found) is some(job)
+      and is_repeat_for(job, id, form_id, order)
+  } else {
+    not has_repeat_for(state, id, form_id, order)
+  }
+
   for row in state.jobs.all_with_key(it => it.form_id, try form_id) {
     earlier = row.value()
     is_same_order = earlier.order.quantity == order.quantity and earlier.order.due == order.due
@@ -85,6 +142,19 @@ fn earlier_repeat(state: State, id: Str, form_id: FormId?, order: Order) -> Text
   }
 
   none
+}
+
+spec fn is_repeat_for(job: Job, id: Str, form_id: FormId?, order: Order) -> Bool {
+  job.repeat_of == id
+    and job.form_id == form_id
+    and job.order.quantity == order.quantity
+    and job.order.due == order.due
+}
+
+spec fn has_repeat_for(state: State, id: Str, form_id: FormId?, order: Order) -> Bool {
+  form_id is not none and any other: Text {
+    state.jobs.row(other) is some(job) and is_repeat_for(job, id, form_id, order)
+  }
 }
 
 // Returns the next job's number, if the queue has room for it.

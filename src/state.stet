@@ -24,6 +24,13 @@ pub data Job {
   repeat_of: Text? = none,  // the job that was ordered again, which may have been deleted since
 }
 
+fn Job.is_repeat_of(self, original: Job) -> Bool {
+  @artwork == original.artwork
+    and @artwork_name == original.artwork_name
+    and @order.setup == original.order.setup
+    and @order.email == original.order.email
+}
+
 pub type FormId = Text where 1 <= it.size <= 100
 
 pub data JobIndexes { is_waiting: store.Index<Bool>, form_id: store.Index<Text> }
@@ -98,6 +105,18 @@ pub State is saved_state.Stored {
 
     tx.guard_rule("a job keeps its order and its artwork", keeps_order)
 
+    repeats_match = jobs.all_changes(before.jobs, (_, old_job, new_job) => {
+      match (old_job, new_job) {
+        (none, some(job)) => {
+          original_id = job.repeat_of else return true
+          before.jobs.get(original_id) is some(original) and job.is_repeat_of(original)
+        }
+        _ => true
+      }
+    })
+
+    tx.guard_rule("a repeat has its earlier job's artwork, setup and address", repeats_match)
+
     printed_once = jobs.all_changes(before.jobs, (_, old_job, new_job) => match (old_job, new_job) {
       (some(was), some(job)) => was.batch_id is none or job.batch_id == was.batch_id
       (some(was), none) => not (was.batch_id is some(id) and batches.has(id))
@@ -149,6 +168,7 @@ pub State is saved_state.Stored {
     if not tx.skips_proof {
       proved require if before.is_valid() { after.is_valid() }
       proved require if before.is_valid() { keeps_order }
+      proved require if before.is_valid() { repeats_match }
       proved require if before.is_valid() { printed_once }
       proved require if before.is_valid() { lists_own_jobs }
       proved require if before.is_valid() { stays_as_started }

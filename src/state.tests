@@ -48,6 +48,24 @@ test "a job keeps its order and its artwork" {
   expect not may_edit_job("waiting", job => job.artwork = attachments.fake_file("b"))
 }
 
+fn may_repeat(id: Str, make_edit: fn(edit Job)) -> Bool {
+  is_allowed(state => {
+    var job = Job { ..(state.jobs.get("waiting") else panic("it's stored")), repeat_of: id }
+    make_edit(edit job)
+    state.jobs.put("repeat", job)
+  })
+}
+
+test "a repeat has its earlier job's artwork, setup and address" {
+  expect may_repeat(each("waiting", "running", "finished"), job => job.order.quantity = 2)
+  expect not may_repeat("unknown", _ => {})
+  expect not may_repeat("finished", job => job.artwork = attachments.fake_file("b"))
+  expect not may_repeat("finished", job => job.artwork_name = "b")
+  expect not may_repeat("finished", job => job.order.setup.stock = "matte")
+  expect not may_repeat("finished", job => job.order.setup.finishing = :binding)
+  expect not may_repeat("finished", job => job.order.email = "d@e.f")
+}
+
 test "a job that has been started stays in its batch" {
   expect not may_edit_job("running", job => job.batch_id = none)
   expect not may_edit_job("finished", job => job.batch_id = "running")
