@@ -1,8 +1,12 @@
-// Proves that a receipt gives away nobody's address or artwork. Nothing calls this code.
+// Proves that a receipt or a repeat gives away nobody's address or artwork. Nothing calls this
+// code.
 import error
 import server/attachments
 import server/http { Response }
+import server/saved_state { Tx }
 import ./customers
+import ./order_form { RepeatForm }
+import ./queue
 import ./shop { Shop }
 import ./state { State }
 
@@ -51,5 +55,53 @@ pub fn receipts_keep_secrets(
   (job.order.email, job.artwork, job.artwork_name) = (other_email, other_artwork, other_name)
   state.jobs.put(job_id, job)
   after = ask_for_receipt(state, settings, asked_id, form_id, now)
+  proof_only(identical(before, after))
+}
+
+type RepeatOutcome = made(Text) | found_earlier | refused(error.Error)
+
+fn ask_for_repeat(
+  state: State,
+  tx: Tx,
+  settings: Shop,
+  id: Str,
+  form: RepeatForm,
+) -> RepeatOutcome {
+  var after = copy state, own_tx = copy tx
+
+  // allow(lost-edit): it's a dry run, so that both runs begin alike.
+  repeat_id = queue.repeat_job(edit after, edit own_tx, settings, id, form) catch refusal {
+    return :refused(refusal)
+  }
+
+  if state.jobs.has(repeat_id) { :found_earlier } else { :made(repeat_id) }
+}
+
+// Nor does it make a difference to whether a repeat makes a job, or to why it's refused. All that
+// shows is whether the artwork is within the shop's limit. Stored artwork is never empty.
+pub fn repeats_keep_secrets(
+  edit state: State,
+  tx: Tx,
+  settings: Shop,
+  asked_id: Str,
+  form: RepeatForm,
+  job_id: Str,
+  other_email: Text,
+  other_artwork: attachments.File,
+  other_name: Text,
+) -> ProofOnly<Bool> fails nothing {
+  claim result
+
+  var job = state.jobs.get(job_id) else return proof_only(true)
+  (size, other_size) = (job.artwork.blob.size, other_artwork.blob.size)
+  limit = settings.max_artwork_bytes
+  if size == 0 or other_size == 0 or (size > limit) != (other_size > limit) {
+    return proof_only(true)
+  }
+
+  before = ask_for_repeat(state, tx, settings, asked_id, form)
+  (job.order.email, job.artwork, job.artwork_name) = (other_email, other_artwork, other_name)
+  state.jobs.put(job_id, job)
+  after = ask_for_repeat(state, tx, settings, asked_id, form)
   proof_only(identical(before, after))
 }
