@@ -2,8 +2,8 @@
 
 An HTTP service for a small print shop. Customers upload jobs through a web form. The operator's
 queue page groups them into batches of one stock and finishing, which saves changeovers without
-pushing a job past its due time. Customers are mailed when their batch is finished, and staff can
-download a day's schedule as CSV. NOTES.md has the finer rules.
+pushing a job past its due time. Customers are mailed when their batch is finished, and can order a
+job again from its receipt. Staff can download a day's schedule as CSV. NOTES.md has the finer rules.
 
 ## Running it
 
@@ -21,7 +21,8 @@ Customers use http://127.0.0.1:8080/, and staff use http://127.0.0.1:8080/queue.
 shop.json is read at startup. It has `copies_per_hour` for each stock, `changeover_minutes` and
 `max_artwork_bytes` (at most 500 MB). A stock's name can't begin or end with a space, or have a
 control character. If you add `keep_finished_days`, finished jobs and their artwork are deleted
-after that long. Otherwise they're kept forever.
+after that long, and can't be ordered again. Otherwise they're kept forever. A job and its repeats
+share one artwork file, which is kept until the last of them is deleted.
 
 `margin_minutes` (0 to 10,080, and 0 if it's left out) is the time to spare that batching leaves
 before each job is due. A job that plain due-time order would finish at least that early stays on
@@ -59,7 +60,7 @@ while the shop is closed, but no plan counts on it.
 | `TZ` | The shop's time zone. The default is the machine's |
 | `SHOP`, `DATA` | The settings file (shop.json) and the data folder (data) |
 | `HOST`, `PORT`, `HOSTS` | Where to listen (127.0.0.1 and 8080), and the names that the server answers to |
-| `STET_BEHIND_PROXY` | `https` or `http`, behind a proxy. Without it, all customers there share one limit on uploads |
+| `STET_BEHIND_PROXY` | `https` or `http`, behind a proxy. Without it, all customers there share one limit on uploads and repeats |
 
 For a forgotten password, remove the account and add one under a new name, as with
 `STAFF_REMOVE=pat STAFF_NAME=pat2 STAFF_PASSWORD='toner and glue'`. The old name can't be used again.
@@ -67,7 +68,8 @@ For a forgotten password, remove the account and add one under a new name, as wi
 | Route | Who | What it does |
 |-|-|-|
 | `GET /`, `POST /jobs` | Anyone | The form, with the shop's hours and coming closed days, and its upload, which redirects to the receipt |
-| `GET /jobs/:id` | Whoever has the link | The receipt, with the job's status |
+| `GET /jobs/:id` | Whoever has the link | The receipt, with the job's status and a form to order it again |
+| `POST /jobs/:id/again` | Whoever has the link | Orders the job again with a new `quantity` and `due`, and redirects to the new job's receipt |
 | `GET /queue` | Staff | The running batch, the waiting ones, when a closed shop opens, and any mail that has failed and is still unsent |
 | `POST /batches/:id/start`, `POST /batches/:id/finish` | Staff | Marks a batch |
 | `GET /jobs/:id/artwork`, `POST /jobs/:id/remove` | Staff | Downloads the artwork, or removes a waiting job |
@@ -133,21 +135,35 @@ shop's hours.
 **The stored data** (src/state.stet), for every route and background job.
 - A started job is listed once by its own batch, and by no other. A batch lists only such jobs.
 - A job's order and artwork never change, and a started job stays in its batch.
+- A repeat is stored with its earlier job's artwork, file name, stock, finishing and address.
 - A batch only changes by being finished, once. It's only removed after that, with its jobs.
 - One batch runs at a time.
 
 The proof starts from an empty store. Data that an older version wrote isn't examined.
 
 **Uploads** (src/customers.stet).
-- No file or job is stored unless the form's stock is in the shop's settings, and its artwork is
+- No upload's file or job is stored unless the form's stock is in the shop's settings, and its artwork is
   within their limit and isn't empty. The order that's stored is the one that was checked.
 - An upload or a removal touches no job but its own.
-- No second job is added with the same `form_id`, order and artwork as one that's stored.
+- No upload adds a job with the same `form_id`, order and artwork as an uploaded one that's stored.
 
 Reading the settings file and the form's other fields is only tested. So are that a good upload is
 accepted, that its job gets the file that was saved, and that a refused one leaves nothing on the
 disk. So is that the route hands on the form's own `form_id` and artwork when it looks for an
 earlier job, and replies with that job's receipt.
+
+**Repeats** (src/queue.stet).
+- A new repeat is waiting, and has the next number, today's rate, the quantity and due time that
+  were read from its form, and the earlier job's artwork, file name, stock, finishing and address.
+- Ordering again changes no stored job and no batch, and a refusal changes nothing.
+- It's refused unless the job exists, and today's settings allow its stock and its artwork.
+- Given those and good fields, a form leads to the stored repeat of that job that has its `form_id`,
+  quantity and due time. If there's none, it makes a job just if it's due in the future and fewer
+  than 5,000 are waiting.
+
+Reading the form's fields is only tested. So are the receipt's form, each refusal's status and words,
+the shared limit on tries, that the route replies with the repeat's receipt, and that a shared file
+outlasts the earlier job.
 
 **Mail** (src/queue.stet, src/done_mail.stet).
 - Finishing a running batch queues one mail for each of its jobs, in the same change. Finishing it
@@ -160,13 +176,16 @@ reaches the right customer. Its words, and its way through the queue to the rela
 So is the queue page's list of unsent mail.
 
 **Privacy** (src/privacy.stet).
-- Every route asks for a member of staff, apart from the form, the upload, the receipt, the health
-  check and those for signing in, signing out and changing a password.
+- Every route asks for a member of staff, apart from the form, the upload, the receipt, the repeat,
+  the health check and those for signing in, signing out and changing a password.
 - Only the queue page asks for the list of unsent mail.
 - No receipt, and no refusal of one, depends on any job's address, artwork or file name. The form's
   page reads no stored data.
-- An earlier job is only found by giving its `form_id`, order and artwork. So someone who has all
-  the rest can confirm a guess at its address, by sending the form again.
+- Whether a repeat makes a job, and why it's refused, don't depend on those either, except for
+  whether the artwork is within the shop's limit.
+- An upload only finds an earlier job by giving its `form_id`, order and artwork, and never finds a
+  repeat. So someone who has all the rest of an upload can confirm a guess at its address, by
+  sending the form again.
 
 That the other replies give nothing away is only tested, by comparing all that a guest is sent in
 two worlds. Signing in is only tested. Nothing checks how long a reply takes.
@@ -185,7 +204,7 @@ isn't saved.
 
 ### Also tested
 - The queue page, the spreadsheet and the mail, against a model of plain order, over drawn uploads,
-  removals, starts, finishes, crashes, margins, limits, hours and moves of the clock
+  repeats, removals, starts, finishes, crashes, margins, limits, hours and moves of the clock
   (src/working_day.tests).
 - The calendar, against the shop's clock read minute by minute, over drawn spans and closed days and
   through changes of the clocks (src/calendar.tests).
