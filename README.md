@@ -77,19 +77,22 @@ For a forgotten password, remove the account and add one under a new name, as wi
 
 ## What's checked
 
-The proofs take the libraries' word for what the store, the file store and the mail queue do.
-
 ### Proved, and where each proof stops
 
-**The calendar** (src/calendar.stet). Its quick answers for how many open minutes come before a
-time, when a given one begins or ends, and whether the shop closes among some of them, are the same
-as from going through the minutes one by one.
+Two gaps are shared by the rules below.
+- The proofs take the libraries' word for what the store, the file store and the mail queue do.
+- A rule about an action, such as ordering again or showing a receipt, is proved of the function
+  that does it. That its route gives that function the right job, form, time and settings, and does
+  or shows nothing more, is mostly only tested. The rules under "The stored data" don't have this gap.
+
+**The calendar** (src/calendar.stet). It counts open minutes, finds when each begins and ends, and
+spots closings, with the same answers as from going through the minutes one by one.
 
 Which minutes are open is only tested: reading the two settings, and applying the spans, the closed
 days and the changes of the clocks. All that's proved below takes the calendar's word for that.
 
-**One plan** (src/batching.stet), in open minutes, for any jobs and any state of the press. Plain
-order is by real due time and then by arrival, and is defined apart from the planner.
+**One plan** (src/batching.stet), in open minutes, for any jobs and any state of the press. "Plain
+order" is running the jobs one at a time, earliest due first, with ties in order of arrival.
 - A job's batch ends at least the margin before it's due, or else no later than the job would in
   plain order.
 - No batch of several jobs takes longer than the limit, counting its changeover, or goes past a
@@ -102,35 +105,33 @@ That the planner saves any changeovers, or fills a batch up to the limit or the 
 tested. It doesn't always find the fewest changeovers.
 
 **From one plan to the next** (src/replanning.stet).
-- Starting the first batch leaves the rest of the plan as it was.
-- As a queue is worked through, a job that plain order had on time at the outset isn't finished
-  late if nothing is delayed, whichever other jobs are removed and however early a batch ends.
-- One that plain order had at least the margin early isn't finished late either, if the overruns
-  and idle time until then add up to no more than the margin.
+- Starting the first batch at its planned time leaves the rest of the plan as it was.
+- If plain order had a job on time at the outset, and nothing is delayed, the job is on time.
+  Removing other jobs, or ending a batch early, doesn't change that.
+- If plain order had a job at least the margin early, it stays on time through overruns and idle
+  time that add up to no more than the margin.
 
-These are about the planner, in whole open minutes. They don't cover a new upload or new settings,
-and longer delays can make a job late. After one of those, the next plan is proved against plain
-order as it then is. Nor do they cover a batch that ends by closing time, but isn't marked finished
-until later.
+These are proved of the planner, in a model of the working day that counts whole open minutes. A new
+upload or repeat, new settings or a longer delay can still make a job late. The next plan is then
+only compared with plain order from that time on. A job can also be late if its batch ends by
+closing time, but isn't marked finished until later.
 
 **The schedule** (src/schedule.stet, src/schedule_hours.stet).
-- The planner is given just the stored jobs that are waiting, in order of their numbers, each with
-  its own setup, due time and run minutes. Those are the quantity at the stock's rate, rounded up.
-- It's given the stored setup of the press, and the running batch's expected end or the present
-  time, whichever is later. It's given the shop's changeover, margin, limit and calendar.
+- The planner is given just the waiting jobs, in order of their numbers, each with its own stock,
+  finishing and due time. A job's run minutes are its quantity at the stock's rate, rounded up.
+- It plans from the present time or the running batch's expected end, whichever is later. It uses
+  the stock and finishing that the press last had, and the shop's changeover, margin, limit and hours.
 - The schedule has the planner's batches and times, so each waiting job is in it exactly once.
-- Each waiting batch starts as an open minute begins and ends as one ends, and has exactly the open
-  minutes that its jobs and its changeover need. It's to pause just if the shop closes in between,
-  and then it has only one job.
-- If the shop is open long enough before a job is due for plain order to finish it, its batch ends
-  by its real due time. That's for a due time in whole minutes, and only tests show that the form
-  gives no other.
+- Each waiting batch starts and ends in opening hours, and has exactly the open minutes that its
+  jobs and its changeover need.
+- A waiting batch is marked to pause if, and only if, the shop closes during it. It then has one job.
+- If plain order, worked in opening hours, would finish a job on time, its batch is planned to end
+  on time. That needs a due time with no seconds, and only tests show that the forms drop them.
 - The only batch that can be started is the schedule's first.
 
 Nothing is claimed of times after the year 11476. Writing the schedule out as a page or a
-spreadsheet, marking a job late and choosing a day's batches are only tested. So are that a start
-is accepted, that the routes pass on the right time and settings, and what the pages say of the
-shop's hours.
+spreadsheet, marking a job late and choosing a day's batches are only tested. So are that the first
+batch can be started, and what the pages say of the shop's hours.
 
 **The stored data** (src/state.stet), for every route and background job.
 - A started job is listed once by its own batch, and by no other. A batch lists only such jobs.
@@ -139,63 +140,69 @@ shop's hours.
 - A batch only changes by being finished, once. It's only removed after that, with its jobs.
 - One batch runs at a time.
 
-The proof starts from an empty store. Data that an older version wrote isn't examined.
+These rules allow a waiting job to be deleted. That it only happens when staff remove the job is only
+tested. The proof starts from an empty store, so data that an older version wrote isn't examined.
 
-**Uploads** (src/customers.stet).
-- No upload's file or job is stored unless the form's stock is in the shop's settings, and its artwork is
-  within their limit and isn't empty. The order that's stored is the one that was checked.
+**Uploads** (src/customers.stet, src/queue.stet).
+- Nothing of an upload is stored unless the shop has its stock, and its artwork is within the limit
+  and isn't empty. The order that's stored is the one that was checked.
 - An upload or a removal touches no job but its own.
-- No upload adds a job with the same `form_id`, order and artwork as an uploaded one that's stored.
+- An upload that's sent again, with the same `form_id`, order and artwork, makes no second job while
+  the first is stored.
 
 Reading the settings file and the form's other fields is only tested. So are that a good upload is
-accepted, that its job gets the file that was saved, and that a refused one leaves nothing on the
-disk. So is that the route hands on the form's own `form_id` and artwork when it looks for an
-earlier job, and replies with that job's receipt.
+accepted, that its job gets the file that was saved, that a refused one leaves nothing on the disk,
+and that the reply leads to the right receipt.
 
 **Repeats** (src/queue.stet).
 - A new repeat is waiting, and has the next number, today's rate, the quantity and due time that
   were read from its form, and the earlier job's artwork, file name, stock, finishing and address.
 - Ordering again changes no stored job and no batch, and a refusal changes nothing.
-- It's refused unless the job exists, and today's settings allow its stock and its artwork.
-- Given those and good fields, a form leads to the stored repeat of that job that has its `form_id`,
-  quantity and due time. If there's none, it makes a job just if it's due in the future and fewer
-  than 5,000 are waiting.
+- It's refused unless the job exists, and today's settings allow its stock and its artwork. If they do:
+  - A good form that's sent again, with the same `form_id`, quantity and due time, leads to the
+    repeat that it has already made, while that's stored.
+  - Any other good form makes a job if, and only if, it's due in the future and fewer than 5,000
+    jobs are waiting.
 
-Reading the form's fields is only tested. So are the receipt's form, each refusal's status and words,
-the shared limit on tries, that the route replies with the repeat's receipt, and that a shared file
-outlasts the earlier job.
+Reading the form's fields, and judging whether they're good, is only tested. So are the receipt's
+form, each refusal's status and words, the shared limit on tries, that the reply leads to the
+repeat's receipt, and that a shared file outlasts the earlier job.
 
 **Mail** (src/queue.stet, src/done_mail.stet).
 - Finishing a running batch queues one mail for each of its jobs, in the same change. Finishing it
-  again queues none. Nothing else can finish a batch or queue a mail.
+  again queues none, and a batch can't be finished in any other way.
 - The mail that's written for a job has that job's address, and a queued mail is sent to no address
   but its own.
 
 That the mail that's queued is the one that was written is only tested, so nothing proves that it
-reaches the right customer. Its words, and its way through the queue to the relay, are only tested too.
-So is the queue page's list of unsent mail.
+reaches the right customer. It's also only tested that no mail is queued at any other time. So are
+the mail's words, its way to the relay, and the queue page's list of unsent mail.
 
 **Privacy** (src/privacy.stet).
 - Every route asks for a member of staff, apart from the form, the upload, the receipt, the repeat,
   the health check and those for signing in, signing out and changing a password.
 - Only the queue page asks for the list of unsent mail.
-- No receipt, and no refusal of one, depends on any job's address, artwork or file name. The form's
-  page reads no stored data.
-- Whether a repeat makes a job, and why it's refused, don't depend on those either, except for
-  whether the artwork is within the shop's limit.
+- A receipt doesn't depend on any job's address, artwork or file name. That its hidden `form_id`
+  gives nothing away is only tested.
+- The order form's page reads no stored data.
+- Whether a repeat makes a job, and why it's refused, don't depend on any address, artwork or file
+  name, except for whether the artwork is within the shop's limit.
 - An upload only finds an earlier job by giving its `form_id`, order and artwork, and never finds a
   repeat. So someone who has all the rest of an upload can confirm a guess at its address, by
   sending the form again.
 
-That the other replies give nothing away is only tested, by comparing all that a guest is sent in
-two worlds. Signing in is only tested. Nothing checks how long a reply takes.
+That other replies and refusals give nothing away is only tested, by running the shop twice with
+different secrets and comparing all that a guest is sent. It's also only tested that the routes for
+customers can't work the press or remove a job, and that signing in works. Nothing checks how long a
+reply takes.
 
 **Removing staff** (src/main.stet).
-- The data isn't opened until `STAFF_REMOVE` has been checked, and no request is answered until the
-  step that removes that name has ended. No route can remove an account.
+- `STAFF_REMOVE` is checked before the data is opened, and the removal is run before any request is
+  answered.
+- No route can remove an account.
 
-What that check refuses is only tested. So is that the step removes the right account for good, and
-ends its sessions.
+What that check refuses is only tested. So is that the right account is removed for good, and that
+its sessions end.
 
 ### Checked as the server runs
 
