@@ -12,9 +12,10 @@
   the limit, artwork that resembles the form's boundary, and an upload that took 70 s.
 - **Callers.** Strangers and other sites on the staff's routes, one 50 MB form sent 40 times at once,
   the shared 120 tries, and a removed name spelled in five ways.
-- **Data.** 40 kills during uploads, repeats and removals lost no accepted job or artwork. The last
-  release's data opened, and its jobs were ordered again. The data folder may be a link. Artwork
-  that was cut short, altered or missing was never sent as if whole.
+- **Data.** Restarts after 24 kills during uploads, repeats and removals had every accepted job and its
+  artwork, and 15 more kills left no stray file. Data from the build before repeats opened, and its
+  jobs were ordered again. The data folder may be a link. Artwork that was cut short, altered or
+  missing was never sent as if whole.
 - **Mail.** A TLS relay that refused, deferred or dropped 12 bad addresses, in 12 ways. The good mail
   behind them went within 3 s.
 - **Size.** With 5,000 waiting jobs that all differ, the queue page took 0.6 s. A spreadsheet of
