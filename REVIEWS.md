@@ -46,3 +46,55 @@ just after a batch starts can be late, and a form that's resent in a new time zo
 - NOTES.md says that a mail whose address the relay won't take is given up at once. That's so for a
   plain 550, 5.1.1 or 5.1.3. After 504 5.5.2 or 554 5.7.1 it's listed as still being tried.
 - A due time of `17:00:60` becomes 17:01. In Tokyo's zone, `9999-12-31T24:00` is shown as 15:00.
+
+## 2027-01-07, at 2488a42
+
+**No bug found.** This review looked where the one above didn't, and that one's questions still stand.
+
+### What I tried, on the built server
+- **Staff and customers at once.** Six of each uploaded, repeated, removed, started and finished for
+  25 s. Each of the 3,343 jobs that weren't removed was printed once, had its own artwork, and got one
+  mail at its own address.
+- **Accounts and browsers.** Changing a password, signing out, old sessions, odd names and passwords,
+  and stale cookies. A browser's headers, direct and behind a proxy. Forged `X-Forwarded-For` headers
+  and neighboring IPv6 addresses didn't get around the 120 tries.
+- **Forms.** Ones that were cut short, chunked or had a field twice, and odd days for the spreadsheet.
+  500 MB of line ends, dashes or near-boundaries took under 2 s, and came back the same. So did a
+  download that was resumed, and one whose job was removed meanwhile.
+- **Storage.** Writes that fail for lack of room got 507, and lost no accepted job. A second server on
+  the same data didn't start, nor did one whose journal was damaged after a clean stop.
+- **Mail.** Addresses and stocks that aren't ASCII, a wrong `SMTP_LOGIN` and a relay without TLS that
+  were then mended, a relay that hangs on some addresses, and SIGTERM in the middle of sending.
+- **Time.** Plans in 556 of the machine's zones agreed with a separate model, over most of a year.
+  I also worked a queue on the real clock, through a closing, midnight, a kill and an overrun.
+- **Size.** With 5,000 jobs in orders that are slow to plan, and stock names of 100 bytes, the queue
+  page, the spreadsheet and a start each took under 1 s.
+
+There was still no browser, so the pages were only read as text.
+
+### For the owner to decide
+1. **Should a busy queue be batched harder, when that would get every job out on time?** NOTES.md says
+   that such a queue "saves fewer changeovers than it could". That can cost due times as well.
+   - Use the supplied settings, with the press free at 09:00 on a Friday. Order a 5-minute job in each
+     of the nine pairs of stock and finishing, and go round three times. All 27 are due at 14:00.
+   - Nine batches would end at 13:30, and leave every job its margin.
+   - The plan has 18 changeovers and ends at 15:45, with jobs 22 to 27 late. Staff can't start the
+     batches in any other order. No rule is broken, since plain order has those jobs late too.
+2. **Should `STAFF_REMOVE` go ahead when the new account can't be added?** I followed README.md's steps
+   for a forgotten password, with `STAFF_PASSWORD=toner`, which is too short. The server logged a
+   warning, removed pat for good, and went on taking orders with nobody able to sign in. A restart
+   with a longer password mended it.
+3. **Should a job whose artwork has been lost be ordered again?** With the artwork's folder empty, as
+   when its disk isn't mounted, the server started with no warning. Staff got 503 for a job's artwork,
+   but a repeat of that job was accepted.
+4. **Should a mail that the relay can't carry be caught on the form?** zoë@example.com is accepted, and
+   the receipt promises a mail. If the relay lacks SMTPUTF8, it's given up at once. The queue page
+   lists it, but no mail that has been given up can be sent again.
+
+### Noticed
+- If the journal is cut short after a kill, the store takes it for an unfinished write. With half of it
+  gone, the server started with 43 of 100 jobs, and logged only that it had dropped 177 bytes. The
+  server also logs that it knows of no backup, and README.md doesn't say how to make one.
+- After 600 wrong passwords for pat from many addresses, the right one got 429 at a new address, and
+  worked 10 s later. That's the library's limit. Sessions, and an address that had signed in, still worked.
+- If a file's whole name is a space, its link on the queue page has nothing to click.
