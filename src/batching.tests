@@ -155,11 +155,12 @@ fn run_press(press: Press, groups: [List<Job>]) -> (Map<Text, Int>, Int) {
   (finishes, changeovers)
 }
 
+fn one_by_one(jobs: [Job]) -> List<List<Job>> { jobs.map(it => List.filled(1, it)) }
+
 test "the rules hold when a plan is run" (drawn: List<Drawn>, on: DrawnPress) {
   press = on.to_press()
   queue = List.filled_by(drawn.size, at => drawn[at].to_job(at))
-  one_by_one: List<List<Job>> = queue.sorted_by(it => it.due).map(it => List.filled(1, it))
-  (plain_finishes, plain_changeovers) = run_press(press, one_by_one)
+  (plain_finishes, plain_changeovers) = run_press(press, one_by_one(queue.sorted_by(it => it.due)))
   batches = plan(press, queue)
   (finishes, changeovers) = run_press(press, batches.map(it => it.jobs))
 
@@ -180,6 +181,60 @@ test "the rules hold when a plan is run" (drawn: List<Drawn>, on: DrawnPress) {
 
     starts = batch.ends
   }
+}
+
+// The first batch as NOTES.md describes it, found by running the press for each job that may join.
+fn batch_by_the_rules(press: Press, shift: Shift?, plain: [Job]) -> List<Job> {
+  (in_plain, _) = run_press(press, one_by_one(plain))
+  var batch = List<Job>()
+  loop {
+    left = plain.filter(it => not batch.has(it))
+    setup: Setup? = if batch.is_empty() { press.loaded } else { batch[0].setup }
+    at = left.find_where(it => it.setup == setup) else left.size
+    passed = left[..at]
+    may_join = left.get(at) is some(next) and {
+      (finishes, _) = run_press(press, [batch + [next]] + one_by_one(passed))
+      ends = finishes[next.id]
+      passed.all(it => finishes[it.id] <= max(it.due - press.margin_minutes, in_plain[it.id]))
+        and batch.all(it => ends <= it.due - press.margin_minutes)
+        and (batch.is_empty() or fits(press, shift, ends))
+    }
+
+    if not may_join and not batch.is_empty() { return batch }
+    batch.push(left[if may_join { at } else { 0 }])
+  }
+}
+
+// A batch from when the press is free until `ends` is within the limit, and within one shift.
+fn fits(press: Press, shift: Shift?, ends: Int) -> Bool {
+  not (press.max_batch_minutes is some(limit) and ends - press.free_at > limit)
+    and not (shift is some(minutes) and press.free_at / minutes != (ends - 1) / minutes)
+}
+
+fn expect_batches_by_the_rules(on: DrawnPress, queue: [Job]) {
+  var press = on.to_press(), left = queue.sorted_by(it => it.due)
+  for batch in plan(press, queue) {
+    expect batch.jobs.map(it => it.id) == batch_by_the_rules(press, on.shift, left).map(it => it.id)
+    left.retain(it => not batch.jobs.has(it))
+    press = Press { ..press, free_at: batch.ends, loaded: batch.setup }
+  }
+}
+
+test "a job goes ahead of its turn exactly when the rules let it" (
+  drawn: [Drawn; 20],
+  is_all_folded: Bool,
+  on: DrawnPress,
+) {
+  expect_batches_by_the_rules(on, List.filled_by(drawn.size, at => {
+    Drawn { ..drawn[at], is_bound: drawn[at].is_bound and not is_all_folded }.to_job(at)
+  }))
+}
+
+// In every order of three stocks, the first jobs have time to spare and the last are late.
+test "so it does on a busy day" {
+  queue = List.filled_by(7, at => job("{each(Paper.all).name}{at}", 5, 60))
+  on = DrawnPress { last: none, pause: each(0, 4, 5, 10), margin: 10, limit: none, shift: none }
+  expect_batches_by_the_rules(on, queue)
 }
 
 // The server plans again after each batch starts, so the rules only hold over a day if that changes
