@@ -38,7 +38,7 @@
 - A span is written as HH:MM-HH:MM, with two digits in each part. A repeated date counts toward the 1,000 closed days.
 - Runs and changeovers use only open minutes. A batch starts as its first one begins, and ends as its last one ends. A batch of one job may pause at a closing, and goes on at the next opening with no new changeover.
 - The job that would take a batch over the limit, or past a closing, begins a later batch, with no changeover if it follows directly. No shorter job takes its place. A job is never split, so a longer one is a batch by itself.
-- A job goes ahead of its turn only if each job that it passes would still keep its margin with no more batching. So a long queue with little time to spare saves fewer changeovers than it could.
+- A job goes ahead of its turn if each job that it passes would then, with no more batching, either keep its margin or end no later than in plain order from the start of that batch. Only the next job with the press's stock and finishing is tried, so jobs of one kind never pass each other.
 - Jobs that are due in the same minute are in plain order by their arrival.
 - The press keeps the last batch's setup, even overnight. Its very first batch costs a changeover.
 - The schedule is planned afresh at each look, from the first open minute after the present time and the running batch's expected end. A batch that has overrun is taken to be about to end.

@@ -29,6 +29,12 @@ before each job is due. A job that plain due-time order would finish at least th
 time through overruns and idle time that add up to no more than the margin. No plan can allow for
 longer delays, or for every later upload, so those can still make a job late.
 
+A job goes ahead of its turn, to save a changeover, if each job that it passes would then keep its
+margin or end no later than in plain order from the start of that batch. That's judged one job at a
+time, with no more batching, so it won't save every job that some order could. With the supplied
+settings, four five-minute jobs on alternating stocks, all due in 70 minutes, run one at a time and
+the last is late. Two batches would finish them all, but would cost the second job its margin.
+
 `max_batch_minutes` (1 to 10,080, and no limit if it's left out) is the longest that a batch of
 several jobs is planned to take, counting its changeover. A longer job is a batch by itself. The
 supplied shop.json has a margin of 30 and a limit of 120.
@@ -101,8 +107,9 @@ order" is running the jobs one at a time, earliest due first, with ties in order
 - There are no more changeovers than in plain order.
 - Each batch's times add up from its jobs' run minutes and its changeover.
 
-That the planner saves any changeovers, or fills a batch up to the limit or the closing, is only
-tested. It doesn't always find the fewest changeovers.
+That a job goes ahead of its turn exactly when the rule says, and that a batch is filled up to the
+limit or the closing, is only tested, against a slow model of those rules. The planner doesn't always
+find the fewest changeovers, or the fewest late jobs.
 
 **From one plan to the next** (src/replanning.stet).
 - Starting the first batch at its planned time leaves the rest of the plan as it was.

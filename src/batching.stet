@@ -2,7 +2,8 @@
 // its calendar numbers them.
 //
 // The jobs are taken in due-time order. One that has the press's setup goes ahead of its turn, if
-// every job that it passes still keeps its margin in plain order. Neighbors share a batch.
+// every job that it passes would then keep its margin, or end no later than in plain order from the
+// start of the batch. Neighbors share a batch.
 part batching_terms, batching_lemmas, replanning
 
 import ./calendar { Calendar }
@@ -104,7 +105,10 @@ fn first_batch(press: Press, edit jobs: [Job]) -> Batch {
     <= changeovers(press, old jobs) - if result.changes_over { 1 } else { 0 }
 
   spec plain = old jobs
-  first = next_without_changeover(press, jobs) else 0
+  spec outset = Outset { press, plain }
+  var search = Search(press.free_at)
+  found = search.next_without_changeover(press, jobs, proof_only(outset))
+  first = found else 0
   move_to_front(edit jobs, first)
   changes_over = press.loaded != jobs[0].setup
   var deadline = press.deadline(jobs[0])
@@ -116,7 +120,8 @@ fn first_batch(press: Press, edit jobs: [Job]) -> Batch {
     ends: press.free_at + jobs[0].minutes + if changes_over { press.changeover_minutes } else { 0 },
   }
 
-  proof going_first(press, plain, first, press.after(batch))
+  if found is none { search = Search(batch.ends) }
+  proof going_first(press, plain, press, plain, first, press.after(batch))
   proof taking_one(plain, [], first)
 
   // A job joins the batch if every job there can wait for it, and it fits within the limit and
@@ -127,10 +132,11 @@ fn first_batch(press: Press, edit jobs: [Job]) -> Batch {
     invariant if are_distinct(plain) { jobs[batch.jobs.size..] == apart_from(plain, batch.jobs) }
     invariant every job in batch.jobs { deadline + press.margin_minutes <= job.due }
     invariant stay_soon_enough(press, plain, press.after(batch), jobs[batch.jobs.size..])
+    invariant search.can_go_on(outset, press.after(batch), jobs[batch.jobs.size..])
 
     taken = batch.jobs.size
     busy = press.after(batch)
-    at = next_without_changeover(busy, jobs[taken..]) else break
+    at = search.next_without_changeover(busy, jobs[taken..], proof_only(outset)) else break
     job = jobs[taken + at]
     ends = batch.ends + job.minutes
     if ends > deadline { break }
@@ -141,7 +147,7 @@ fn first_batch(press: Press, edit jobs: [Job]) -> Batch {
     batch.ends = ends
     deadline = min(deadline, press.deadline(job))
     batch.jobs.push(job)
-    proof going_first(busy, jobs[taken..], at, press.after(batch))
+    proof going_first(press, plain, busy, jobs[taken..], at, press.after(batch))
     move_to_front(edit jobs[taken..], at)
   }
 
@@ -155,28 +161,62 @@ fn move_to_front(edit jobs: [Job], at: Size) {
   jobs[..at + 1].rotate_right(1)
 }
 
-// Finds the first job that has the press's setup, unless a job before it can't wait for it.
+// A batch's search for its jobs, which goes through plain order once.
+data Search {
+  passed: Size,        // how many jobs it has passed, which are now first among those left
+  ends: Int,           // when those would be done, after the batch and with no more batching
+  plain_ends: Int,     // when plain order from the start of the batch would have got as far
+  time_to_spare: Int,  // how much longer they can all wait
+}
+
+fn Search.new(free_at: Int) -> Search {
+  Search { passed: 0, ends: free_at, plain_ends: free_at, time_to_spare: Int.max_value() }
+}
+
+// Finds the next job that has the press's setup, unless a job before it can't wait for it. The
+// search can only go on once that job has joined the batch, and is no longer among those `left`.
 //
-// Those jobs are timed in plain order, with no credit for changeovers that later batches may save.
-// A removal or an early finish changes those batches, and a job that counted on them could be late.
-fn next_without_changeover(press: Press, plain: [Job]) -> Size? {
-  claim if result is some(at) { at < plain.size and can_go_first(press, plain, at) }
+// Jobs that are passed get credit for the changeovers that this batch saves, and none for later
+// ones. A removal or an early finish changes later batches, and a job that counted on them could be
+// late.
+fn Search.next_without_changeover(
+  edit self,
+  press: Press,
+  left: [Job],
+  outset: ProofOnly<Outset>,
+) -> Size? {
+  proved require @can_go_on(outset, press, left)
+  claim if result is some(at) { can_go_first(outset.press, outset.plain, press, left, at) }
 
-  var ends = press.free_at, time_to_spare = Int.max_value()
-  for at, job in plain {
-    invariant ends == end_of(press, plain[..at])
-    invariant every i in 0..at {
-      end_of(press, plain[..i + 1]) + time_to_spare + press.margin_minutes <= plain[i].due
+  claim if result is some(at) {
+    every later: Press {
+      if has_run(press, left[at], later) { @can_go_on(outset, later, left.without(at)) }
     }
+  }
 
+  from = @passed
+  for at in from..left.size {
+    invariant @passed == from and @has_passed(outset, press, left, at)
+    invariant loaded_after(outset.press, outset.plain[..outset.plain.size - left.size + at])
+      == if at == from { press.loaded } else { left[at - 1].setup }
+
+    job = left[at]
     if press.loaded == job.setup {
-      return if job.minutes <= time_to_spare { at } else { none }
+      if job.minutes > @time_to_spare { return none }
+      @passed = at
+      @ends += job.minutes
+      @plain_ends += job.minutes + if at > from { press.changeover_minutes } else { 0 }
+      @time_to_spare -= job.minutes
+      return at
     }
 
-    if at == 0 or plain[at - 1].setup != job.setup { ends += press.changeover_minutes }
-    ends += job.minutes
-    if ends >= press.deadline(job) { return none }
-    time_to_spare = min(time_to_spare, press.deadline(job) - ends)
+    // In plain order, the job at `from` follows one that has the press's setup.
+    changes_over = at == 0 or left[at - 1].setup != job.setup
+    @ends += job.minutes + if changes_over { press.changeover_minutes } else { 0 }
+    @plain_ends += job.minutes
+      + if changes_over or at == from { press.changeover_minutes } else { 0 }
+    @time_to_spare = min(@time_to_spare, max(press.deadline(job), @plain_ends) - @ends)
+    if @time_to_spare <= 0 { return none }
   }
 
   none

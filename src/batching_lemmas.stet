@@ -53,17 +53,25 @@ spec fn has_run(press: Press, job: Job, later: Press) -> Bool {
     and later.margin_minutes == press.margin_minutes
 }
 
-proof fn going_first(press: Press, plain: [Job], place: Int, later: Press) {
-  require 0 <= place < plain.size, has_run(press, plain[place], later)
-  require place == 0 or can_go_first(press, plain, place)
+proof fn going_first(
+  press: Press,
+  plain: [Job],
+  now: Press,
+  left: [Job],
+  place: Int,
+  later: Press,
+) {
+  require 0 <= place < left.size, has_run(now, left[place], later)
+  require stay_soon_enough(press, plain, now, left)
+  require place == 0 or can_go_first(press, plain, now, left, place)
 
-  spec left = plain.without(place)
-  claim is_soon_enough(press, plain, plain[place], later.free_at)
-  claim stay_soon_enough(press, plain, later, left)
-  claim changeovers(later, left)
-    <= changeovers(press, plain) - if press.loaded == plain[place].setup { 0 } else { 1 }
+  spec rest = left.without(place)
+  claim is_soon_enough(press, plain, left[place], later.free_at)
+  claim stay_soon_enough(press, plain, later, rest)
+  claim changeovers(later, rest)
+    <= changeovers(now, left) - if now.loaded == left[place].setup { 0 } else { 1 }
 
-  prove every count in 0..plain.size { shifts(press, plain, place, later, count) }
+  prove every count in 0..left.size { shifts(now, left, place, later, count) }
 }
 
 // What it does to the first `count` of the other jobs. Those that it passes wait for it, and those
@@ -93,6 +101,34 @@ proof fn soon_enough_again(press: Press, plain: [Job], later: Press, left: [Job]
       if is_soon_enough(later, left, job, ends) { is_soon_enough(press, plain, job, ends) }
     }
   }
+}
+
+// A batch's search for its jobs
+
+// The press and the plain order at the start of the batch.
+spec data Outset { press: Press, plain: List<Job> }
+
+// The search's times are right for the first `count` jobs that are `left`, and the jobs behind
+// those are as they were at the outset.
+spec fn Search.has_passed(self, outset: Outset, now: Press, left: [Job], count: Int) -> Bool {
+  seen = outset.plain.size - left.size + count
+  0 <= count <= left.size <= outset.plain.size
+    and now.changeover_minutes == outset.press.changeover_minutes
+    and now.margin_minutes == outset.press.margin_minutes
+    and left[count..] == outset.plain[seen..]
+    and @ends == end_of(now, left[..count])
+    and @plain_ends == end_of(outset.press, outset.plain[..seen])
+    and every at in 0..count {
+      latest = end_of(now, left[..at + 1]) + @time_to_spare
+      left[at].setup != now.loaded and is_soon_enough(outset.press, outset.plain, left[at], latest)
+    }
+}
+
+// It stopped where plain order has the press's setup too.
+spec fn Search.can_go_on(self, outset: Outset, now: Press, left: [Job]) -> Bool {
+  seen = outset.plain.size - left.size + @passed
+  @has_passed(outset, now, left, @passed)
+    and loaded_after(outset.press, outset.plain[..seen]) == now.loaded
 }
 
 // Jobs that leave the queue

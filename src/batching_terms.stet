@@ -80,10 +80,11 @@ spec fn stay_soon_enough(press: Press, plain: [Job], later: Press, left: [Job]) 
   }
 }
 
-// The job at `place` needs no changeover, and those before it keep their margin if it goes first.
-spec fn can_go_first(press: Press, plain: [Job], place: Int) -> Bool {
-  0 <= place < plain.size and press.loaded == plain[place].setup and every at in 0..place {
-    end_of(press, plain[..at + 1]) + plain[place].minutes + press.margin_minutes <= plain[at].due
+// The job at `place` in `left` needs no changeover, and those before it are still soon enough if it
+// goes first from when the press is as `now`.
+spec fn can_go_first(press: Press, plain: [Job], now: Press, left: [Job], place: Int) -> Bool {
+  0 <= place < left.size and now.loaded == left[place].setup and every at in 0..place {
+    is_soon_enough(press, plain, left[at], end_of(now, left[..at + 1]) + left[place].minutes)
   }
 }
 
