@@ -1,5 +1,6 @@
 import server/scenarios {
-  Reply, TestClient, anonymous, as_user, checkpoint, power_loss, start, stored_rows,
+  Reply, TestClient, anonymous, as_user, checkpoint, close, kill, listen_at, power_loss,
+  program_is_running, start, stored_rows,
 }
 import ./scenes { Upload, operator, send_mixed_jobs, shown_batches, try_password, with_server }
 
@@ -114,5 +115,51 @@ test "the server doesn't start if it's to remove STAFF_NAME, however that's spel
 
     start(["STAFF_NAME=sam", "STAFF_REMOVE="])
     expect sam.get("/queue").status() == 200 and sams_login().status() == 303
+  })
+}
+
+fn login(name: Str, password: Str) -> Reply {
+  anonymous().post("/login", "name={name}&password={password.percent_encode()}", :form)
+}
+
+// Returns the message that the server ends with, or none if it starts.
+fn refusal_of_start(removed: Str, name: Str, password: Str) -> Text? {
+  since = checkpoint()
+  start(["STAFF_REMOVE={removed}", "STAFF_NAME={name}", "STAFF_PASSWORD={password}"])
+  if program_is_running() { return none }
+  expect since.exit_codes().last() == 2
+  since.log_lines().last()
+}
+
+fn start_as_usual() { expect refusal_of_start("", "", "") is none }
+
+test "nobody is removed if their replacement can't be added" with scenarios {
+  with_server(() => {
+    pat = operator()
+    expect refusal_of_start("pat", "pat2", "toner") is some(why) and why.contains("STAFF_PASSWORD")
+    start_as_usual()
+    expect pat.get("/queue").status() == 200 and try_password("ink and paper").status() == 303
+
+    expect refusal_of_start("pat", "pat2", "toner and glue") is none
+    expect pat.get("/queue").status() == 401 and login("pat2", "toner and glue").status() == 303
+
+    expect refusal_of_start("pat2", "pat", "paper and string") is some(reason)
+      and reason.contains("STAFF_NAME")
+    start_as_usual()
+    expect login("pat2", "toner and glue").status() == 303
+  })
+}
+
+test "nobody is removed if the server's port is taken" with scenarios {
+  with_server(() => {
+    pat = operator()
+    kill()
+    listen_at("another program", scenarios.port)
+    start(["STAFF_REMOVE=pat", "STAFF_NAME=pat2"])
+    expect not program_is_running()
+
+    close("another program")
+    start_as_usual()
+    expect pat.get("/queue").status() == 200
   })
 }
