@@ -163,3 +163,54 @@ test "nobody is removed if the server's port is taken" with scenarios {
     expect pat.get("/queue").status() == 200
   })
 }
+
+// What STAFF_NAME may be, in a shop where pat and sam are staff and kim was removed.
+table Name  | text: Str | is_staff: Bool | is_free: Bool {
+  unset     | ""        | false          | false
+  staff     | "sam"     | true           | false
+  respelled | " SAM "   | true           | false
+  new       | "jo"      | false          | true
+  removed   | "Kim"     | false          | false
+  blank     | "  "      | false          | false
+  padded    | " jo "    | false          | false
+  with_tab  | "j\to"    | false          | false
+}
+
+const good_password = "toner and glue"
+
+test "a start leaves the new name on the staff, or else is refused and changes nothing"
+    with scenarios {
+  with_server(() => {
+    start(["STAFF_NAME=kim"])
+    start(["STAFF_NAME=sam", "STAFF_REMOVE=kim"])
+    (pat, rows) = (operator(), stored_rows())
+
+    (removed, name) = (each("", "pat", "kim"), each(Name.all))
+    password = each(good_password, "", "toner", "password", "toner and\nglue")
+    is_added = name.is_free and password == good_password
+    refusal = refusal_of_start(removed, name.text, password)
+    expect (refusal is none) == (removed == "" or name is :unset or name.is_staff or is_added)
+
+    if refusal is some(why) {
+      expect why.contains("STAFF_NAME") != why.contains("STAFF_PASSWORD")
+      expect if why.contains("STAFF_NAME") { not name.is_free } else { password != good_password }
+      expect stored_rows() == rows
+      start_as_usual()
+    }
+
+    expect pat.get("/queue").status()
+      == if removed == "pat" and refusal is none { 401 } else { 200 }
+    expect sams_login().status() == 303
+    expect login("jo", good_password).status() == if is_added { 303 } else { 401 }
+  })
+}
+
+test "the wrong setting is named even if the shop has never had any staff" with scenarios {
+  with_server(() => {
+    start(["DATA=empty", "STAFF_NAME="])
+    expect refusal_of_start("pat", "j\to", good_password) is some(why)
+      and why.contains("STAFF_NAME")
+    expect refusal_of_start("pat", "jo", "toner") is some(reason)
+      and reason.contains("STAFF_PASSWORD")
+  })
+}
