@@ -70,6 +70,8 @@ while the shop is closed, but no plan counts on it.
 
 For a forgotten password, remove the account and add one under a new name, as with
 `STAFF_REMOVE=pat STAFF_NAME=pat2 STAFF_PASSWORD='toner and glue'`. The old name can't be used again.
+If the new account can't be added, as with a password of under 8 characters, nobody is removed. The
+server then doesn't start, and says which setting is wrong.
 
 | Route | Who | What it does |
 |-|-|-|
@@ -206,10 +208,13 @@ reply takes.
 **Removing staff** (src/main.stet).
 - `STAFF_REMOVE` is checked before the data is opened, and the removal is run before any request is
   answered.
+- Nobody is removed until a port has been reserved, and `STAFF_NAME`, if it's set, has been found
+  among the accounts.
 - No route can remove an account.
 
-What that check refuses is only tested. So is that the right account is removed for good, and that
-its sessions end.
+What that check refuses is only tested. So are which setting a refusal names, that nothing else
+refuses the start after a removal, that the right account is removed for good, and that its sessions
+end.
 
 ### Checked as the server runs
 

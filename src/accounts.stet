@@ -66,6 +66,37 @@ fn change_password(caller: SignedIn<Text>, request: Request) -> Response {
   )
 }
 
+// If STAFF_NAME can't be added, this only logs a warning, unless the shop has no staff.
+pub fn add_staff() {
+  members.add_admin_from_env("STAFF_NAME", "STAFF_PASSWORD", database, staff_role)
+}
+
+// Fails, with the setting that's wrong, if STAFF_NAME is set and doesn't end up on the staff.
+pub fn add_staff_or_refuse() {
+  claim if succeeds {
+    last settings.text(setting) returned wanted
+      and setting == "STAFF_NAME"
+      and if wanted is some(name) {
+        any members.Members.by_name(_, sought) returned some(_) { sought == name }
+      }
+  }
+
+  name = settings.text("STAFF_NAME") else return
+  add_staff() catch failure {
+    // That's the code for a bad setting, which the library may not name.
+    if failure.exit_code() != 2 { fail failure }
+  }
+
+  if database.members().by_name(name) is not none { return }
+
+  // The library doesn't say why. This fails if it was the password.
+  _ = account.hash_env_password("STAFF_PASSWORD", account.PasswordRules {})
+  fail settings.invalid(
+    "STAFF_NAME",
+    "it can't be added. Choose a plain name that's never been used",
+  )
+}
+
 pub fn load_name_to_remove() -> Text? {
   name = try settings.text("STAFF_REMOVE")
   if settings.text("STAFF_NAME") is some(kept) and name_key(kept) == name_key(name) {

@@ -155,8 +155,9 @@ test "nobody is removed if the server's port is taken" with scenarios {
     pat = operator()
     kill()
     listen_at("another program", scenarios.port)
+    since = checkpoint()
     start(["STAFF_REMOVE=pat", "STAFF_NAME=pat2"])
-    expect not program_is_running()
+    expect since.exit_codes() == [1]
 
     close("another program")
     start_as_usual()

@@ -4,6 +4,7 @@ import settings
 import system
 import server/attachments
 import server/auth
+import server/config
 import server/http
 import server/jobs
 import server/mail
@@ -93,6 +94,11 @@ fn main() {
       }
   }
 
+  // Nobody is removed until the server has its port, and any STAFF_NAME is on the staff.
+  claim before accounts.remove_staff(_) {
+    config.reserve_port returned _ and accounts.add_staff_or_refuse returned _
+  }
+
   system.private_file_modes()
   host = settings.host("HOST") else "127.0.0.1"
   port = settings.port("PORT") else 8080
@@ -105,8 +111,15 @@ fn main() {
   with settings.Given = settings.give(shop.load()),
       saved_state.Store = database.open(store_options) {
     prepare_for_uploads()
-    members.add_admin_from_env("STAFF_NAME", "STAFF_PASSWORD", database, accounts.staff_role)
-    if name_to_remove is some(name) { accounts.remove_staff(name) }
+    if name_to_remove is some(name) {
+      // A removal can't be undone, so whatever could refuse the start comes first.
+      config.reserve_port(host, port)
+      accounts.add_staff_or_refuse()
+      accounts.remove_staff(name)
+    } else {
+      accounts.add_staff()
+    }
+
     http.serve(
       host,
       port,
