@@ -4,9 +4,9 @@ import tasks
 import time
 import server/scenarios {
   Reply, TestClient, anonymous, becomes_true, checkpoint, count_files_containing, move_clock,
-  power_loss, start, stored_rows, wait, write_file,
+  power_loss, send_sigterm, start, stored_rows, wait, write_file,
 }
-import ./scenes { Repeat, Upload, load_repeat, operator, shown_batches, with_server }
+import ./scenes { Repeat, Upload, load_repeat, lose_artwork, operator, shown_batches, with_server }
 
 const usual_shop = `{"copies_per_hour":{"gloss-170":3000,"matte-250":1800,"card-350":600},"changeover_minutes":15,"max_artwork_bytes":1000,"opening_hours":{"mon":["09:00-17:00"],"tue":["09:00-17:00"],"wed":["09:00-17:00"],"thu":["09:00-17:00"],"fri":["09:00-17:00"]}}`
 
@@ -218,6 +218,36 @@ test "a repeat is refused if its stock has been dropped, or its artwork is now t
 
     restart_with(usual_shop.replace(":1000", ":{menu.artwork.size}"))
     _ = expect_job(repeat.send(), 2)
+  })
+}
+
+test "a repeat is refused while its artwork's file is missing" with scenarios {
+  with_menu((pat, repeat) => {
+    send_sigterm()
+    file = lose_artwork(menu.artwork)
+    start([])
+
+    rows = stored_rows()
+    reply = repeat.send()
+    expect reply.status() == 503 and reply.contains("can't find the artwork")
+    expect reply.body.contains(`<a href="/">`)
+    expect stored_rows() == rows
+    expect shown_batches(pat.get("/queue")).map(batch => batch.jobs) == ["1"]
+    expect_refused(Repeat { ..repeat, quantity: "0" }.send(), 400, "quantity: ")
+
+    file.put_back()
+    expect pat.get("{expect_job(repeat.send(), 2)}/artwork").body == menu.artwork
+  })
+}
+
+test "missing artwork only stops a repeat that would otherwise make a job" with scenarios {
+  with_menu((_, repeat) => {
+    _ = expect_job(repeat.send(), 2)
+    _ = lose_artwork(menu.artwork)
+    _ = expect_job(repeat.send(), 2)
+    expect_refused(Repeat { ..repeat, due: "2035-05-31T10:00" }.send(), 400, "due: has already")
+    restart_with(usual_shop.replace(":1000", ":1"))
+    expect_refused(filled_in(repeat.receipt).send(), 413, "artwork: is over")
   })
 }
 

@@ -1,7 +1,9 @@
 // Helpers for the tests that run the real server on a simulated network, disk and clock. Each scene
 // begins on 2027-03-01, just after 09:00 UTC.
 import multipart
-import server/scenarios { Reply, TestClient, anonymous, as_user, mail_relay_address }
+import server/scenarios {
+  Reply, TestClient, anonymous, as_user, mail_relay_address, main_host, remove_file, write_file,
+}
 import ./main
 
 // A job of gloss takes a minute for each copy, and one of matte takes two.
@@ -98,6 +100,23 @@ pub fn Repeat.send(self) -> Reply { @send_body(@body()) }
 pub fn Repeat.send_body(self, body: Str) -> Reply {
   anonymous().post("{@receipt}/again", body, :form)
 }
+
+pub data LostFile { path: Text, contents: List<u8> }
+
+// Takes the one file that has this artwork off the disk.
+pub fn lose_artwork(artwork: Str) -> LostFile {
+  found = main_host().edit_disk(disk => {
+    disk.files
+      .map((path, contents) => LostFile { path, contents })
+      .filter(file => file.contents.contains(artwork))
+  })
+
+  [file] = found else panic("one file has the artwork, and not {found.size}")
+  remove_file(file.path)
+  file
+}
+
+pub fn LostFile.put_back(self) { write_file(@path, @contents) }
 
 // Jobs 1 and 3 are 30 minutes of gloss, and job 2, which is due between them, is an hour of matte.
 pub fn send_mixed_jobs() {
