@@ -6,7 +6,9 @@
 import server/scenarios {
   Checkpoint, TestClient, becomes_true, checkpoint, kill, move_clock, start, write_file,
 }
-import ./scenes { Repeat, Upload, load_repeat, operator, shop_file, with_server }
+import ./scenes {
+  LostFile, Repeat, Upload, load_repeat, lose_artwork, operator, shop_file, with_server,
+}
 
 const minutes_per_day = 24 * 60
 const changeover_minutes = 10
@@ -52,6 +54,8 @@ type Step =
   | upload(Wanted)
   | order_again(WantedAgain)
   | remove(u8)
+  | lose_artwork(u8)
+  | find_artwork
   | start
   | finish
   | pass(Pause)
@@ -68,6 +72,7 @@ data Job {
   copies: Int,
   minutes: Int,
   due: Int,
+  artwork: Text,
   receipt: Text,
 }
 
@@ -88,6 +93,7 @@ data Shop {
   finished: List<Batch> = [],
   loaded: Text = "",
   planning: Planning = Planning {},
+  lost: Map<Text, LostFile> = Map(),  // by artwork
 }
 
 fn time_of_day(minute: Int) -> Text { "{(minute / 60).zero_pad(2)}:{(minute % 60).zero_pad(2)}" }
@@ -280,6 +286,7 @@ fn Shop.upload(edit self, wanted: Wanted) {
     copies: wanted.copies,
     minutes: wanted.copies * wanted.stock.minutes_per_copy,
     due: @now + 15 * wanted.due_in,
+    artwork: "job {@last_number}'s artwork",
     receipt: "",
   }
 
@@ -289,18 +296,23 @@ fn Shop.upload(edit self, wanted: Wanted) {
     finishing: wanted.finishing.name,
     quantity: "{job.copies}",
     due: clock_time(job.due).replace(" ", "T"),
+    artwork: job.artwork,
   }
 
   job.receipt = form.send().header("location")
   @waiting.push(job)
 }
 
-// Any job can be chosen, whether it's waiting, on the press or done. The form is sent twice.
-fn Shop.order_again(edit self, wanted: WantedAgain) {
+// Any job can be chosen, whether it's waiting, on the press or done.
+fn Shop.chosen_job(self, choice: u8) -> Job? {
   var jobs = @finished.flat_map(batch => batch.jobs) + @waiting
   if @running is some(batch) { jobs.extend(batch.jobs) }
-  if jobs.is_empty() { return }
-  original = jobs[Int(wanted.choice) % jobs.size]
+  if jobs.is_empty() { none } else { jobs[Int(choice) % jobs.size] }
+}
+
+// The form is sent twice. Staff can get the artwork of any repeat that's accepted.
+fn Shop.order_again(edit self, wanted: WantedAgain, pat: TestClient) {
+  original = @chosen_job(wanted.choice) else return
 
   due = @now + 15 * wanted.due_in
   form = Repeat {
@@ -309,8 +321,14 @@ fn Shop.order_again(edit self, wanted: WantedAgain) {
     due: clock_time(due).replace(" ", "T"),
   }
 
+  if @lost.has(original.artwork) {
+    for _ in 0..2 { expect form.send().status() == 503 }
+    return
+  }
+
   receipt = form.send().header("location")
   expect form.send().header("location") == receipt
+  expect pat.get("{receipt}/artwork").body == original.artwork
 
   @last_number += 1
   @waiting.push(Job {
@@ -355,10 +373,17 @@ fn press_button(pat: TestClient, page: Str, step: Str, is_offered: Bool) {
 fn Shop.take_step(edit self, step: Step, pat: TestClient, page: Str, planned: [Batch]) {
   match step {
     :upload(wanted) => @upload(wanted)
-    :order_again(wanted) => @order_again(wanted)
+    :order_again(wanted) => @order_again(wanted, pat)
     :remove(choice) => if not @waiting.is_empty() {
       job = @waiting.remove(Int(choice) % @waiting.size)
       expect pat.post("{job.receipt}/remove", "", :form).status() == 303
+    }
+    :lose_artwork(choice) => if @chosen_job(choice) is some(job) and not @lost.has(job.artwork) {
+      @lost[job.artwork] = lose_artwork(job.artwork)
+    }
+    :find_artwork => {
+      for _, file in @lost { file.put_back() }
+      @lost.clear()
     }
     :start => {
       press_button(pat, page, "start", @running is none and not planned.is_empty())
@@ -421,6 +446,20 @@ test "a whole queue is worked through, and past midnight" (
   for wanted in first_jobs { steps.push(:upload(wanted)) }
   for _ in first_jobs { steps.extend([:start, :pass(pause), :finish]) }
   play_day([], planning, steps)
+}
+
+// The steps above would seldom choose the same job twice.
+test "a job is ordered again just while its artwork is on the disk" (
+  first_jobs: [Wanted; 2],
+  earlier: [Step; 3],
+  again: WantedAgain,
+  between: Step,
+) with scenarios {
+  set_time_limit(120s)
+  var steps: List<Step> = copy earlier[..]
+  steps.extend([:lose_artwork(again.choice), between, :order_again(again)])
+  steps.extend([:find_artwork, :order_again(again)])
+  play_day(first_jobs, none, steps)
 }
 
 // How long the press is idle before a batch, and how far the batch overruns, in open minutes.
