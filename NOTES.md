@@ -1,7 +1,7 @@
 # Notes
 
 ## Open questions
-- Should a job be ordered again if its stock has been dropped since, or its artwork is over a limit that has been lowered? The ticket doesn't say. Rule 4 is taken to cover repeats, so they're refused as an upload would be, with 400 and 413. The 413 tells whoever has the link that the artwork is over the limit.
+None.
 
 ## Rules that must always hold
 1. Batching never makes my job finish after its due time, if it would have been on time in plain due-time order, worked in opening hours. That stays so if another job is removed, or a batch ends early. It's judged on the queue as it stands, since no plan can allow for every later upload, or for delays beyond the margin.
@@ -18,6 +18,7 @@
 12. My repeat has exactly the artwork, stock, finishing and address of the job that I ordered again.
 13. Ordering again never changes the earlier job's order, or whether it's waiting, on the press or done.
 14. A start that's refused removes nobody.
+15. No repeat is accepted while its artwork is missing.
 
 ## Other rules
 - The form also asks for an email address. Nobody confirms it or the order, and customers have no accounts.
@@ -30,6 +31,8 @@
 - A resent form is read by the current settings. If its stock has been dropped or its artwork is now too large, it's refused, though its first job stands. In a new time zone it has another due time, and makes a second job.
 - Every receipt has an "Order this again" form, and says to keep its link for that. The form asks only for a quantity, which starts as that job's, and a due time, which starts empty. Both are checked as on the order form, and other fields and files are ignored. A body of over 64 KiB gets 413.
 - A repeat is a job of its own, with the next number, today's rate and the earlier job's file name. It keeps its artwork when the earlier job is deleted.
+- A repeat whose stock has been dropped gets 400, and one whose artwork is over a lowered limit gets 413, as an upload would. The owner accepts that this tells whoever has the link that the artwork is over the limit.
+- A repeat that would otherwise make a job gets 503 if its artwork's file is missing, or its start can't be read, and nothing is stored. So every other refusal comes first, and a resent form still leads to the repeat that it has already made. The page says that the shop can't find the artwork, and links to the order form. Whoever has the link may learn that.
 - A receipt's form is resent by the same rules as the order form, and each load of the receipt has a new `form_id`. That id only leads to a repeat of the same job. It never matches an upload or another job's repeat, which would let whoever has the link confirm a guess at the address or the artwork.
 - Once a job has been deleted, its form gets 404, whatever is in it, and even if it has already made a repeat.
 - A job is finished when its whole batch is. So a batch is cut in two, with no changeover between, where its first jobs can't wait for its last.

@@ -22,7 +22,8 @@ shop.json is read at startup. It has `copies_per_hour` for each stock, `changeov
 `max_artwork_bytes` (at most 500 MB). A stock's name can't begin or end with a space, or have a
 control character. If you add `keep_finished_days`, finished jobs and their artwork are deleted
 after that long, and can't be ordered again. Otherwise they're kept forever. A job and its repeats
-share one artwork file, which is kept until the last of them is deleted.
+share one artwork file, which is kept until the last of them is deleted. If that file goes missing
+from the disk, none of them can be ordered again until it's back.
 
 `margin_minutes` (0 to 10,080, and 0 if it's left out) is the time to spare that batching leaves
 before each job is due. A job that plain due-time order would finish at least that early stays on
@@ -170,12 +171,13 @@ and that the reply leads to the right receipt.
 - It's refused unless the job exists, and today's settings allow its stock and its artwork. If they do:
   - A good form that's sent again, with the same `form_id`, quantity and due time, leads to the
     repeat that it has already made, while that's stored.
-  - Any other good form makes a job if, and only if, it's due in the future and fewer than 5,000
-    jobs are waiting.
+  - Any other good form makes a job if, and only if, it's due in the future, fewer than 5,000 jobs
+    are waiting and the artwork was found on the disk.
 
-Reading the form's fields, and judging whether they're good, is only tested. So are the receipt's
-form, each refusal's status and words, the shared limit on tries, that the reply leads to the
-repeat's receipt, and that a shared file outlasts the earlier job.
+Finding the artwork is only tested. It's done just before the repeat is saved, and doesn't read the
+whole file. Reading the form's fields, and judging whether they're good, is only tested. So are the
+receipt's form, each refusal's status and words, the shared limit on tries, that the reply leads to
+the repeat's receipt, and that a shared file outlasts the earlier job.
 
 **Mail** (src/queue.stet, src/done_mail.stet).
 - Finishing a running batch queues one mail for each of its jobs, in the same change. Finishing it
@@ -195,7 +197,7 @@ the mail's words, its way to the relay, and the queue page's list of unsent mail
   gives nothing away is only tested.
 - The order form's page reads no stored data.
 - Whether a repeat makes a job, and why it's refused, don't depend on any address, artwork or file
-  name, except for whether the artwork is within the shop's limit.
+  name, except for whether the artwork is on the disk and within the shop's limit.
 - An upload only finds an earlier job by giving its `form_id`, order and artwork, and never finds a
   repeat. So someone who has all the rest of an upload can confirm a guess at its address, by
   sending the form again.
@@ -223,8 +225,8 @@ isn't saved.
 
 ### Also tested
 - The queue page, the spreadsheet and the mail, against a model of plain order, over drawn uploads,
-  repeats, removals, starts, finishes, crashes, margins, limits, hours and moves of the clock
-  (src/working_day.tests).
+  repeats, removals, starts, finishes, crashes, lost artwork, margins, limits, hours and moves of
+  the clock (src/working_day.tests).
 - The calendar, against the shop's clock read minute by minute, over drawn spans and closed days and
   through changes of the clocks (src/calendar.tests).
 - That the running server keeps a job on time through drawn delays within the margin.

@@ -1,9 +1,11 @@
 // The routes that customers use. They have no accounts.
 import codec
 import error
+import logging
 import multipart
 import sha256
 import server/attachments
+import server/blobs
 import server/http { Anyone, Request, Response }
 import server/rate
 import server/rules
@@ -142,21 +144,36 @@ fn order_again(
   multipart_form: http.Later<multipart.Form>,
 ) -> Response {
   // All that it changes is to repeat the path's job, under the shop's own settings.
-  claim before queue.repeat_job(_, _, given, original_id, _) {
+  claim before queue.repeat_job(_, _, given, original_id, _, _) {
     original_id == id and any shop.current returned own { identical(given, own) }
   }
 
+  // The artwork is only said to be there once it has been read.
+  claim before queue.repeat_job(_, _, _, _, _, has_artwork) { is_on_disk returned has_artwork }
+
   // A job that isn't there gets 404, even if the form can't be read.
-  _ = error.found(database.state().jobs.get(id))
+  artwork = error.found(database.state().jobs.get(id)).artwork
 
   // An http.Form would refuse a file, which is to be ignored like any other extra field.
   is_multipart = request.media_type() == "multipart/form-data"
   form = if is_multipart { RepeatForm.of(multipart_form.read().fields) } else { plain_form.read() }
 
-  settings = shop.current()
+  (settings, has_artwork) = (shop.current(), is_on_disk(artwork))
   repeat_id = database.change(rules.no_caller(), (state, tx) => {
-    queue.repeat_job(edit state, edit tx, settings, id, form)
+    queue.repeat_job(edit state, edit tx, settings, id, form, has_artwork)
   })
 
   http.redirect("/jobs/{repeat_id}")
+}
+
+// A file that can't be read is no more use than one that has gone. Only its start is read.
+fn is_on_disk(artwork: attachments.File) -> Bool {
+  claim if result { blobs.read returned _ }
+
+  blobs.read(database.upload_folder(), artwork.blob, 0, 1, _ => {}) catch failure {
+    logging.warn("artwork can't be read: {failure.detail()}")
+    return false
+  }
+
+  true
 }

@@ -66,11 +66,19 @@ fn ask_for_repeat(
   settings: Shop,
   id: Str,
   form: RepeatForm,
+  has_artwork: Bool,
 ) -> RepeatOutcome {
   var after = copy state, own_tx = copy tx
 
   // allow(lost-edit): it's a dry run, so that both runs begin alike.
-  repeat_id = queue.repeat_job(edit after, edit own_tx, settings, id, form) catch refusal {
+  repeat_id = queue.repeat_job(
+    edit after,
+    edit own_tx,
+    settings,
+    id,
+    form,
+    has_artwork,
+  ) catch refusal {
     return :refused(refusal)
   }
 
@@ -78,13 +86,15 @@ fn ask_for_repeat(
 }
 
 // Nor does it make a difference to whether a repeat makes a job, or to why it's refused. All that
-// shows is whether the artwork is within the shop's limit. Stored artwork is never empty.
+// shows is whether the artwork is on the disk, and within the shop's limit. Stored artwork is never
+// empty.
 pub fn repeats_keep_secrets(
   edit state: State,
   tx: Tx,
   settings: Shop,
   asked_id: Str,
   form: RepeatForm,
+  has_artwork: Bool,
   job_id: Str,
   other_email: Text,
   other_artwork: attachments.File,
@@ -99,9 +109,9 @@ pub fn repeats_keep_secrets(
     return proof_only(true)
   }
 
-  before = ask_for_repeat(state, tx, settings, asked_id, form)
+  before = ask_for_repeat(state, tx, settings, asked_id, form, has_artwork)
   (job.order.email, job.artwork, job.artwork_name) = (other_email, other_artwork, other_name)
   state.jobs.put(job_id, job)
-  after = ask_for_repeat(state, tx, settings, asked_id, form)
+  after = ask_for_repeat(state, tx, settings, asked_id, form, has_artwork)
   proof_only(identical(before, after))
 }

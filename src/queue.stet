@@ -44,6 +44,7 @@ pub fn add_job(
   claim if (old state).jobs.count_by(it => it.is_waiting, true) < 5_000 { succeeds }
 
   if earlier_job(state, form_id, order, artwork.sha256) is some(earlier) { return earlier }
+  check_room(state)
 
   number = take_number(edit state)
   id = tx.new_id()
@@ -52,8 +53,15 @@ pub fn add_job(
 }
 
 // Orders a job again, under today's settings, and returns the repeat's id. The two jobs share one
-// file, which the store keeps until both have gone.
-pub fn repeat_job(edit state: State, edit tx: Tx, shop: Shop, id: Str, form: RepeatForm) -> Text {
+// file, which the store keeps until both have gone. `has_artwork` says whether it's on the disk.
+pub fn repeat_job(
+  edit state: State,
+  edit tx: Tx,
+  shop: Shop,
+  id: Str,
+  form: RepeatForm,
+  has_artwork: Bool,
+) -> Text {
   // The earlier job, every other job and the batches stay as they were.
   claim every other: Text {
     if (old state).jobs.has(other) { state.jobs.row(other) == (old state).jobs.row(other) }
@@ -74,6 +82,9 @@ pub fn repeat_job(edit state: State, edit tx: Tx, shop: Shop, id: Str, form: Rep
       and original.artwork.blob.size <= shop.max_artwork_bytes
   }
 
+  // No job is made that the shop has no artwork for.
+  claim if not has_artwork { identical(state, old state) }
+
   // A new one is waiting, has the next number, and has the earlier job's details.
   claim if succeeds and not (old state).jobs.has(result) {
     (old state).jobs.row(id) is some(original)
@@ -89,7 +100,7 @@ pub fn repeat_job(edit state: State, edit tx: Tx, shop: Shop, id: Str, form: Rep
   }
 
   // A good form leads to the repeat that it has already made, if there is one. Otherwise it makes
-  // one, just if it's due in the future and the queue has room.
+  // one, just if it's due in the future, the queue has room and the artwork is there.
   claim if (old state).jobs.row(id) is some(original)
       and 0 < original.artwork.blob.size <= shop.max_artwork_bytes
       and order_form.read_repeat(shop, original.order, form) returns order
@@ -98,7 +109,7 @@ pub fn repeat_job(edit state: State, edit tx: Tx, shop: Shop, id: Str, form: Rep
       succeeds and (old state).jobs.has(result)
     } else {
       has_room = (old state).jobs.count_by(it => it.is_waiting, true) < 5_000
-      succeeds == (order.due > (old tx).now and has_room)
+      succeeds == (order.due > (old tx).now and has_room and has_artwork)
         and if succeeds { not (old state).jobs.has(result) }
     }
   }
@@ -110,6 +121,10 @@ pub fn repeat_job(edit state: State, edit tx: Tx, shop: Shop, id: Str, form: Rep
 
   if earlier_repeat(state, id, form_id, order) is some(earlier) { return earlier }
   if order.due <= tx.now { fail order_form.due_has_gone_by() }
+  check_room(state)
+  if not has_artwork {
+    fail error.unavailable("job {original.number}'s artwork is missing", code: "no_artwork")
+  }
 
   number = take_number(edit state)
   repeat_id = tx.new_id()
@@ -157,12 +172,13 @@ spec fn has_repeat_for(state: State, id: Str, form_id: FormId?, order: Order) ->
   }
 }
 
-// Returns the next job's number, if the queue has room for it.
-fn take_number(edit state: State) -> Int {
+fn check_room(state: State) {
   if state.jobs.count_by(it => it.is_waiting, true) >= max_waiting_jobs {
     fail error.conflict("The queue is full. Please try again later.")
   }
+}
 
+fn take_number(edit state: State) -> Int {
   state.last_job_number += 1
   state.last_job_number
 }

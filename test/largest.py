@@ -202,7 +202,13 @@ try:
     order_again(receipt, status=409)
     upload(0, STOCKS[0], status=409)
     assert order_again(receipt, form_id="f") == repeats[0]
+
+    # A full queue is refused as such, even if the artwork's folder has gone.
+    os.rename("data-for-repeats/blobs", "moved-away")
+    order_again(receipt, status=409)
     as_staff("POST", f"{repeats[0]}/remove", 303)
+    order_again(receipt, status=503)
+    os.rename("moved-away", "data-for-repeats/blobs")
     order_again(receipt)
 
     server.terminate()
