@@ -1,6 +1,6 @@
 // What the pages for refusals say, on the real server.
-import server/scenarios { Reply, anonymous }
-import ./scenes { Repeat, Upload, operator, with_server }
+import server/scenarios { Reply, anonymous, move_clock, served_routes, start, wait }
+import ./scenes { Repeat, Upload, operator, shown_batches, with_server }
 
 // The answers to a browser that opens a receipt, and sends its form.
 fn visit(receipt: Str) -> List<Reply> {
@@ -25,5 +25,48 @@ test "a removed job's link says to ask the shop, and not to try again" with scen
     }
 
     expect pages[0].body.contains(`<a href="/">`) and not pages[0].contains("try again")
+  })
+}
+
+test "a link with no job has the same page, however that came about" with scenarios {
+  with_server(() => {
+    (pat, receipt) = (operator(), Upload {}.send().header("location"))
+    mistyped = [
+      receipt[..receipt.size - 1],
+      receipt + "0",
+      receipt + ".",
+      receipt + "/",
+      receipt + "/x",
+      "/jobs/1",
+      "/jobs/",
+    ]
+
+    var pages = mistyped.flat_map(link => visit(link))
+    batch = shown_batches(pat.get("/queue"))[0]
+    for step in ["start", "finish"] { _ = batch.mark(pat, step) }
+    start(["SHOP=later-shop.json"])
+    move_clock(50h)
+    wait(5s)
+    pages.extend(visit(receipt))
+
+    for page in pages { expect page.status() == 404 and page.body == pages[0].body }
+    expect pages[0].contains("no job at this link")
+  })
+}
+
+// This finds each route by itself, including any that's added later.
+test "no page for something that isn't there says to try again" with scenarios {
+  with_server(() => {
+    client = if each(false, true) { operator() } else { anonymous() }
+    var missing = 0
+    for (method, pattern) in served_routes() + [("GET", "/:id")] {
+      if not pattern.contains(":id") { continue }
+      page = client.call(method, pattern.replace(":id", "never-was"), "", :form)
+      if page.status() != 404 { continue }
+      missing += 1
+      expect not page.contains("try again")
+    }
+
+    expect missing >= 3
   })
 }
