@@ -13,9 +13,9 @@ import server/saved_state { Tx }
 import ./accounts
 import ./customers
 import ./done_mail { Mailer }
-import ./layout
 import ./privacy
 import ./queue
+import ./refusals
 import ./shop
 import ./staff
 import ./state { database, State }
@@ -125,7 +125,7 @@ fn main() {
       port,
       http_config,
       sign_in,
-      layout.error_page,
+      refusals.page,
       router => add_routes(edit router, mailer),
       store: database.upkeep(),
     )

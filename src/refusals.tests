@@ -35,13 +35,13 @@ test "a link with no job has the same page, however that came about" with scenar
       receipt[..receipt.size - 1],
       receipt + "0",
       receipt + ".",
-      receipt + "/",
       receipt + "/x",
       "/jobs/1",
-      "/jobs/",
     ]
 
     var pages = mistyped.flat_map(link => visit(link))
+    for link in [receipt + "/", "/jobs/"] { pages.push(anonymous().get(link)) }
+
     batch = shown_batches(pat.get("/queue"))[0]
     for step in ["start", "finish"] { _ = batch.mark(pat, step) }
     start(["SHOP=later-shop.json"])

@@ -166,7 +166,8 @@ test "a bad repeat is refused, says why, and uses no number" with scenarios {
 
     made_up = Repeat { ..repeat, receipt: "/jobs/made-up" }
     for body in [repeat.body(), "", "quantity=1&quantity=2"] {
-      expect_refused(made_up.send_body(body), 404, "")
+      reply = made_up.send_body(body)
+      expect reply.status() == 404 and reply.contains("no job at this link")
     }
 
     expect stored_rows("jobs").size == 1
