@@ -70,3 +70,31 @@ test "no page for something that isn't there says to try again" with scenarios {
     expect missing >= 3
   })
 }
+
+test "a wrong name and a wrong password get the same page, in words" with scenarios {
+  with_server(() => {
+    var browser = anonymous().with_cookies()
+    pages = ["pat", "kim"].map(name => browser.post("/login", "name={name}&password=a+wrong+guess"))
+    for page in pages { expect page.status() == 401 and page.body == pages[0].body }
+    expect pages[0].contains("name or password is wrong") and not pages[0].contains("bad_password")
+    expect pages[0].body.contains(`action="/login"`)
+  })
+}
+
+test "a wrong current password is said to be wrong" with scenarios {
+  with_server(() => {
+    page = operator().post("/password", "password=a+wrong+guess&new_password=toner+and+glue", :form)
+    expect page.status() == 403 and page.contains("current password is wrong")
+    expect not page.contains("bad_password")
+  })
+}
+
+test "the 121st upload in an hour is told to try again later" with scenarios {
+  with_server(() => {
+    for _ in 0..120 { expect Upload { quantity: "0" }.send().status() == 400 }
+    page = Upload {}.send()
+    expect page.status() == 429 and page.header("retry-after").to_int() is not none
+    expect page.contains("too many tries") and page.contains("try again later")
+    expect not page.contains("too_many")
+  })
+}
