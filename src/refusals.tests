@@ -98,3 +98,46 @@ test "the 121st upload in an hour is told to try again later" with scenarios {
     expect not page.contains("too_many")
   })
 }
+
+// A code, or the name of something in the program, has an underscore or stands alone.
+fn is_plain(reason: Str) -> Bool { not reason.contains("_") and reason.contains(" ") }
+
+const odd_forms = [
+  "",
+  "name=pat",
+  "password=wrong",
+  "name=&password=",
+  "name=%ff&password=%ff&quantity=%ff",
+  "name=pat&password=wrong&new_password=toner+and+glue",
+  "password=ink+and+paper&new_password=short",
+  "quantity=1&quantity=2",
+]
+
+const odd_headers = [
+  ("accept", "text/html"),
+  ("origin", "https://elsewhere.example"),
+  ("content-type", "multipart/form-data; boundary=edge"),
+  ("idempotency-key", "the same for every request"),
+  ("stet-owner", "someone else"),
+  ("if-match", `"another version"`),
+]
+
+// This finds each route by itself, including any that's added later.
+test "every route gives its reason in plain words, whatever is wrong" with scenarios {
+  set_time_limit(120s)
+  with_server(() => {
+    id = Text(Upload {}.send().header("location").trim_prefix("/jobs/"))
+    (is_staff, (header, value)) = (each(false, true), each(odd_headers))
+    for (method, pattern) in served_routes() {
+      client = (if is_staff { operator() } else { anonymous() }).with_header(header, value)
+      for path in [pattern.replace(":id", "never-was"), pattern.replace(":id", id) + "?day=never"] {
+        for form in odd_forms {
+          page = client.call(method, path, form, :form)
+          if page.status() < 400 { continue }
+          reason = (page.body.cut_text("<p>").1 else "").cut_text("</p>").0
+          expect is_plain(reason)
+        }
+      }
+    }
+  })
+}
