@@ -36,6 +36,7 @@ None.
 - A receipt's form is resent by the same rules as the order form, and each load of the receipt has a new `form_id`. That id only leads to a repeat of the same job. It never matches an upload or another job's repeat, which would let whoever has the link confirm a guess at the address or the artwork.
 - Once a job has been deleted, its form gets 404, whatever is in it, and even if it has already made a repeat.
 - Where there's no job, a receipt's link and its form get 404 and one page, whether the job was removed, has expired or never was. It says that the shop may have removed the job or deleted it once it was finished, says to ask the shop, and links to the order form. No 404's page says to try again.
+- Every refusal's page gives its reason in plain words. At sign-in, a wrong name and a wrong password get the same page. Any 429 says that there have been too many tries, and to try again later.
 - A job is finished when its whole batch is. So a batch is cut in two, with no changeover between, where its first jobs can't wait for its last.
 - A job's batch is planned to end at least the margin before the job is due, or else no later than the job would end in plain order. So a job that's late anyway is never delayed.
 - Plain order is by real due time, even between jobs that are due in the same closing, and the margin doesn't change it. A job is only marked late if its batch ends after its real due time.

@@ -234,5 +234,7 @@ isn't saved.
   faults.
 - That a resent form leads to its job, over drawn starts, finishes, crashes, new rates and moves of
   the clock, and that any stock that the form offers can be ordered.
+- That refusals are in plain words, over every route with odd forms and headers, and that a link
+  with no job always has the same page (src/refusals.tests).
 - Requests that overlap, expiry, and the largest artwork and queue, also with the most spans and
   closed days, and with one open minute a week.

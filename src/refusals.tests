@@ -100,7 +100,7 @@ test "the 121st upload in an hour is told to try again later" with scenarios {
 }
 
 // A code, or the name of something in the program, has an underscore or stands alone.
-fn is_plain(reason: Str) -> Bool { not reason.contains("_") and reason.contains(" ") }
+fn is_plain(words: Str) -> Bool { not words.contains("_") and words.contains(" ") }
 
 const odd_forms = [
   "",
@@ -134,10 +134,16 @@ test "every route gives its reason in plain words, whatever is wrong" with scena
         for form in odd_forms {
           page = client.call(method, path, form, :form)
           if page.status() < 400 { continue }
-          reason = (page.body.cut_text("<p>").1 else "").cut_text("</p>").0
-          expect is_plain(reason)
+          expect is_plain((page.body.cut_text("<p>").1 else "").cut_text("</p>").0)
         }
       }
     }
   })
+}
+
+// That can't reach every one of the library's refusals.
+test "a refusal that only has a code is put into words" {
+  (status, kind) = (each(u16(400), 401, 403, 409, 412, 429, 503, 507), each(error.ServerKind.all))
+  failure = error.new(status, code: "{kind}")
+  expect is_plain(reason(failure)) and is_plain(reason(error.with_field(failure, "name")))
 }
