@@ -60,10 +60,9 @@ pub fn plan(press: Press, queue: [Job]) -> List<Batch> {
     invariant batches.count(batch => batch.changes_over) + changeovers(now, jobs[done..])
       <= changeovers(press, plain)
     invariant batches + batch_by_batch(now, jobs[done..]) == batch_by_batch(press, plain)
-
-    // The batches so far are soon enough, and the jobs that are left would be with no more
-    // batching.
     invariant are_soon_enough(press, plain, batches)
+
+    // The jobs that are left would be soon enough too, with no more batching.
     invariant stay_soon_enough(press, plain, now, jobs[done..])
 
     spec left = jobs[done..]
@@ -131,7 +130,11 @@ fn first_batch(press: Press, edit jobs: [Job]) -> Batch {
     invariant batch.jobs.is_prefix_of(jobs) and is_permutation(jobs, plain)
     invariant if are_distinct(plain) { jobs[batch.jobs.size..] == apart_from(plain, batch.jobs) }
     invariant every job in batch.jobs { deadline + press.margin_minutes <= job.due }
+
+    // The jobs that are left would be soon enough with no more batching.
     invariant stay_soon_enough(press, plain, press.after(batch), jobs[batch.jobs.size..])
+
+    // The search's times are those of the batch so far, so it needn't begin again.
     invariant search.can_go_on(outset, press.after(batch), jobs[batch.jobs.size..])
 
     taken = batch.jobs.size

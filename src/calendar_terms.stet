@@ -72,7 +72,6 @@ pub proof fn unbroken_if_all_open(calendar: Calendar, starts: Int, ends: Int) {
       (starts <= minute < ends) == (from < calendar.open_minutes(0, minute) < until)
     }
   } by {
-    numbers_rise(calendar, starts, minute)
     numbers_rise(calendar, minute, ends - 1)
   }
 }

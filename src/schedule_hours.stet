@@ -105,6 +105,4 @@ spec fn is_open_for(shop: Shop, minutes: Int, due: Moment) -> Bool {
 
 proof fn on_time_in_open_minutes(shop: Shop, ends: Moment, open: Int, due: Moment) {
   claim if is_end(shop, ends, open) and is_open_for(shop, open, due) { ends <= due }
-
-  calendar.numbers_rise(shop.calendar, minute_at(due), minute_at(ends) - 1)
 }
