@@ -58,7 +58,7 @@ None.
 - The queue page lists each mail that has failed and is still unsent, with its job's number, its address, and whether it's still being tried or was given up. A mail leaves the list once it's sent, or 30 days after it was given up. With over 100, the page shows 100 and says that there are more. Those that are still being tried come first, and one stays listed even if its job has been deleted.
 - While the relay is down, only a few mails are tried at a time. One that's waiting for its first try hasn't failed, so it isn't listed yet.
 - `STAFF_REMOVE` removes an account for good, and ends its sessions, before any request is answered. If nobody has that name, the server logs a warning and starts. If it's the name in `STAFF_NAME`, the server doesn't start, and changes nothing.
-- With both `STAFF_REMOVE` and `STAFF_NAME` set, the server doesn't start unless `STAFF_NAME` is on the staff or can be added, even if there's nobody to remove. It names `STAFF_PASSWORD` if that's wrong, and otherwise `STAFF_NAME`. Without `STAFF_REMOVE`, a name that can't be added only logs a warning, unless the shop has no staff.
+- With both `STAFF_REMOVE` and `STAFF_NAME` set, the server doesn't start unless `STAFF_NAME` is on the staff or can be added, even if there's nobody to remove. It names `STAFF_PASSWORD` if that's wrong, and otherwise `STAFF_NAME`. Without `STAFF_REMOVE`, a name that can't be added only logs a warning, though a malformed name or a bad password stops a shop that has no staff.
 - A name's case doesn't count, nor do spaces around it. A removed name can't be added again, and the last member of staff can be removed like any other.
 - A day's spreadsheet has the started batches that are on the press at any time in that day, open or closed, and the waiting ones that have an open minute in it. So one that runs past midnight is in both days'.
 - While the shop is closed, the queue page says so, and when it next opens. It marks each waiting batch that will pause.

@@ -66,7 +66,7 @@ fn change_password(caller: SignedIn<Text>, request: Request) -> Response {
   )
 }
 
-// If STAFF_NAME can't be added, this only logs a warning, unless the shop has no staff.
+// While the shop has any staff, this only logs a warning if STAFF_NAME can't be added.
 pub fn add_staff() {
   members.add_admin_from_env("STAFF_NAME", "STAFF_PASSWORD", database, staff_role)
 }
