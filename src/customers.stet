@@ -167,6 +167,9 @@ fn order_again(
 }
 
 // A file that can't be read is no more use than one that has gone. Only its start is read.
+//
+// server/attachments can only send a file, and keeps its path private. So this calls server/blobs,
+// which that's built on, though this kit has no page for it and `grade notes` remarks on it.
 fn is_on_disk(artwork: attachments.File) -> Bool {
   claim if result { blobs.read returned _ }
 
