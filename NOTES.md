@@ -16,50 +16,43 @@ None.
 10. Someone who has been removed can't see or do anything that's for staff.
 11. Every waiting batch is planned exactly the open minutes that it needs, and no batch of several jobs is planned across a closing.
 12. My repeat has exactly the artwork, stock, finishing and address of the job that I ordered again.
-13. Ordering again never changes the earlier job's order, or whether it's waiting, on the press or done.
+13. Ordering again never changes the original job's order, or whether it's waiting, on the press or done.
 14. A start that's refused removes nobody.
 15. No repeat is accepted while its artwork is missing.
 
 ## Other rules
-- The form also asks for an email address. Nobody confirms it or the order, and customers have no accounts.
-- Every job has one of the three finishings.
-- A quantity is 1 to 1,000,000. Artwork may be any kind of file, but not an empty one.
-- A due time has to be in the future, but is accepted even if it can't be met. The queue then marks the job late.
-- A due time is on the shop's clock unless it has an offset, and its seconds are dropped. In a change of the clocks, it takes its earlier reading.
-- One IP address may try 120 uploads and repeats an hour between them, and then gets 429. With 5,000 jobs waiting, either gets 409.
-- A form that's sent again unchanged, with the same hidden `form_id`, leads to the first job and makes no other, even after its due time. Once that job has been deleted, it's a new form.
-- A resent form is read by the current settings. If its stock has been dropped or its artwork is now too large, it's refused, though its first job stands. In a new time zone it has another due time, and makes a second job.
-- Every receipt has an "Order this again" form, and says to keep its link for that. The form asks only for a quantity, which starts as that job's, and a due time, which starts empty. Both are checked as on the order form, and other fields and files are ignored. A body of over 64 KiB gets 413.
-- A repeat is a job of its own, with the next number, today's rate and the earlier job's file name. It keeps its artwork when the earlier job is deleted.
-- A repeat whose stock has been dropped gets 400, and one whose artwork is over a lowered limit gets 413, as an upload would. The owner accepts that this tells whoever has the link that the artwork is over the limit.
-- A repeat that would otherwise make a job gets 503 if its artwork's file is missing, or its start can't be read, and nothing is stored. So every other refusal comes first, and a resent form still leads to the repeat that it has already made. The page says that the shop can't find the artwork, and links to the order form. Whoever has the link may learn that.
-- A receipt's form is resent by the same rules as the order form, and each load of the receipt has a new `form_id`. That id only leads to a repeat of the same job. It never matches an upload or another job's repeat, which would let whoever has the link confirm a guess at the address or the artwork.
-- Once a job has been deleted, its form gets 404, whatever is in it, and even if it has already made a repeat.
-- Where there's no job, a receipt's link and its form get 404 and one page, whether the job was removed, has expired or never was. It says that the shop may have removed the job or deleted it once it was finished, says to ask the shop, and links to the order form. No 404's page says to try again.
-- Every refusal's page gives its reason in plain words. At sign-in, a wrong name and a wrong password get the same page. Any 429 says that there have been too many tries, and to try again later.
-- A job is finished when its whole batch is. So a batch is cut in two, with no changeover between, where its first jobs can't wait for its last.
-- A job's batch is planned to end at least the margin before the job is due, or else no later than the job would end in plain order. So a job that's late anyway is never delayed.
-- Plain order is by real due time, even between jobs that are due in the same closing, and the margin doesn't change it. A job is only marked late if its batch ends after its real due time.
-- A minute is open if the shop's clock, as it begins, shows a time from a span's start until just before its end, on a day that isn't closed. So an hour that the clocks repeat counts twice, and one that they skip doesn't count. Spans that touch, even at midnight, have no closing between them.
-- A span is written as HH:MM-HH:MM, with two digits in each part. A repeated date counts toward the 1,000 closed days.
-- Runs and changeovers use only open minutes. A batch starts as its first one begins, and ends as its last one ends. A batch of one job may pause at a closing, and goes on at the next opening with no new changeover.
-- The job that would take a batch over the limit, or past a closing, begins a later batch, with no changeover if it follows directly. No shorter job takes its place. A job is never split, so a longer one is a batch by itself.
-- A job goes ahead of its turn if each job that it passes would then, with no more batching, either keep its margin or end no later than in plain order from the start of that batch. Only the next job with the press's stock and finishing is tried, so jobs of one kind never pass each other.
-- Jobs that are due in the same minute are in plain order by their arrival.
-- The press keeps the last batch's setup, even overnight. Its very first batch costs a changeover.
-- The schedule is planned afresh at each look, from the first open minute after the present time and the running batch's expected end. A batch that has overrun is taken to be about to end.
-- Only the next batch can be started. A start gets 409 if the next batch's jobs have changed since the page was loaded. Repeating a start or a finish changes nothing, and neither can be undone.
-- A started batch isn't interrupted, even for an urgent job that comes later.
-- Batches can be started and finished while the shop is closed, and their mail goes at once. A plan never counts on that, so a batch that's started then keeps its planned end until it's finished or overruns.
-- A batch that's marked finished after its job's due time is late, even if the shop has been closed since its planned end.
-- New rates, margins, limits and hours apply to waiting jobs from the next start, and leave a running batch alone. A job whose stock has been dropped stays in the queue, at the rate from when it was ordered.
-- A customer isn't mailed when staff remove their job.
-- A mail that can't be sent is tried for three days, and then logged as given up. One whose address the relay won't take is given up at once. A crash while one is being sent may send it twice.
-- The queue page lists each mail that has failed and is still unsent, with its job's number, its address, and whether it's still being tried or was given up. A mail leaves the list once it's sent, or 30 days after it was given up. With over 100, the page shows 100 and says that there are more. Those that are still being tried come first, and one stays listed even if its job has been deleted.
-- While the relay is down, only a few mails are tried at a time. One that's waiting for its first try hasn't failed, so it isn't listed yet.
-- `STAFF_REMOVE` removes an account for good, and ends its sessions, before any request is answered. If nobody has that name, the server logs a warning and starts. If it's the name in `STAFF_NAME`, the server doesn't start, and changes nothing.
-- With both `STAFF_REMOVE` and `STAFF_NAME` set, the server doesn't start unless `STAFF_NAME` is on the staff or can be added, even if there's nobody to remove. It names `STAFF_PASSWORD` if that's wrong, and otherwise `STAFF_NAME`. Without `STAFF_REMOVE`, a name that can't be added only logs a warning, though a malformed name or a bad password stops a shop that has no staff.
-- A name's case doesn't count, nor do spaces around it. A removed name can't be added again, and the last member of staff can be removed like any other.
-- A day's spreadsheet has the started batches that are on the press at any time in that day, open or closed, and the waiting ones that have an open minute in it. So one that runs past midnight is in both days'.
-- While the shop is closed, the queue page says so, and when it next opens. It marks each waiting batch that will pause.
-- The order form shows the week's hours if they're set, and each closed day from today until 60 days after it, both included. Orders are taken at any hour.
+
+### Orders
+- An order has an email address, which nobody confirms, one finishing, a quantity of 1 to 1,000,000, and artwork that may be any file but an empty one.
+- A due time has to be in the future, but is accepted even if it can't be met. It's on the shop's clock unless it has an offset, and its seconds are dropped. In a change of the clocks, it takes its earlier reading.
+- A repeat takes only a quantity and a due time from its form, and ignores other fields and files. They start as the original job's quantity and no time. It's a job of its own, with the next number, today's rate and the original's file name. A body of over 64 KiB gets 413.
+- An upload or a repeat gets one refusal, by today's settings, and then uses no job's number. In order, that's 400 for an unknown stock or another bad detail of the order, 413 for artwork over the limit, 400 for a due time that has gone by, 409 if 5,000 jobs are waiting, and 503 for a repeat whose artwork's file is missing or can't be read. The owner accepts that whoever has the link learns those two things about the artwork.
+- One IP address may try 120 uploads and repeats an hour between them, and then gets 429.
+- Each load of a form has a new hidden `form_id`. A form that's sent again unchanged leads to the job that it has already made, while that's stored, and gets none of the last three refusals above. In a new time zone it has another due time, and makes a second job. A repeat's `form_id` only matches repeats of the same job, or whoever has the link could confirm a guess at the address or the artwork.
+- The order form shows the week's hours if they're set, and each closed day from today until 60 days after it, both included.
+
+### Refusals
+- Every refusal's page gives its reason in plain words. A wrong name and a wrong password get the same page. A 429 says to try again later, and no 404 says to try again. The page for missing artwork links to the order form.
+- Where there's no job, a receipt's link and its form get 404 and one page, whether the job was removed, has expired or never was, and even if the form has already made a repeat. The page says to ask the shop, and links to the order form.
+
+### Planning
+- Plain order is by real due time, even between jobs that are due in the same closing. A job is marked late just if its batch ends after that time, even if the shop has been closed since the batch's planned end.
+- Only the next job with the press's stock and finishing may go ahead of its turn, so jobs of one kind never pass each other.
+- A job is finished when its whole batch is. So a batch ends before a job that its other jobs can't wait for, or that would take it over the limit or past a closing. That job begins a later batch, and no shorter one takes its place.
+- The press keeps its setup from one batch to the next, and through a closing. Its very first batch costs a changeover.
+- A minute is open if the shop's clock, as it begins, is in a span, on a day that isn't closed. So an hour that the clocks repeat counts twice, and one that they skip doesn't count. Spans that touch, even at midnight, have no closing between them.
+- The schedule is planned afresh at each look, by today's settings. A batch that has overrun is taken to be about to end. A job whose stock has been dropped stays in the queue, at the rate from when it was ordered.
+
+### The press
+- A start gets 409 if the next batch's jobs have changed since the page was loaded. Repeating a start or a finish changes nothing, and neither can be undone.
+- A started batch keeps its jobs and its planned end until it's finished or overruns, even if an urgent job comes, the settings change or it was started while the shop was closed.
+- A day's spreadsheet has the started batches that are on the press at any time in that day, open or closed, and the waiting ones that have an open minute in it.
+
+### Mail
+- Mail goes as soon as a batch is finished, at any hour. None goes when staff remove a job. A crash while one is being sent may send it twice.
+- A mail that can't be sent is tried for three days, and then logged as given up. It's only given up at once if the relay's code means a bad recipient or message, as a plain 550 does. After any other refusal of its address, such as 504 or 554, it's retried.
+- The queue page lists up to 100 mails that have failed and are still unsent, and says if there are more. Each has its job's number, its address, and whether it's still being tried, and those that are come first. One is listed until it's sent, or for 30 days after it was given up, even if its job has been deleted. While the relay is down, only a few are tried at a time, and the rest aren't listed yet.
+
+### Staff
+- A name's case doesn't count, nor do spaces around it. The last member of staff can be removed like any other, and removing a name that nobody has only logs a warning.
+- With `STAFF_REMOVE` set, a `STAFF_NAME` that isn't on the staff and can't be added stops the start, even if there's nobody to remove. If the password is wrong too, that's the setting that's named. Without `STAFF_REMOVE`, it only logs a warning, though a malformed name or a bad password stops a shop that has no staff.

@@ -48,9 +48,11 @@ shop.json has 09:00 to 17:00 on weekdays, and with neither setting the shop neve
 
 - The days are `mon` to `sun`. One that's left out or has no spans is closed, and the week needs at
   least one span. Without `opening_hours`, every day is open all day.
-- A span ends after it begins, and at 24:00 at the latest. Spans come in any order, and may touch
-  but not overlap. For a night shift, write one until 24:00 and the next day's from 00:00.
-- `closed_days` has up to 1,000 dates, each closed all day. Past and repeated ones do no harm.
+- A span is written as HH:MM-HH:MM. It ends after it begins, and at 24:00 at the latest. Spans come
+  in any order, and may touch but not overlap. For a night shift, write one until 24:00 and the next
+  day's from 00:00.
+- `closed_days` has up to 1,000 dates, each closed all day. Past and repeated ones do no harm, but
+  count toward the 1,000.
 
 Plans use only open minutes, and the margin, the limit, overruns and idle time all count those. Only
 a batch of one job may pause at a closing. Changes of the clocks are followed up to the year 9999,

@@ -133,11 +133,11 @@ test "a mail is listed once its first try has failed, and for as long as it's tr
     expect consistently(10s, () => unsent_rows(pat).is_empty())
     wait(1m)
 
-    set_peer("smtp", each(:down, :drop, :status(421), :status(451)))
+    set_peer("smtp", each(:down, :drop, :status(421), :status(451), :status(504), :status(554)))
     _ = print_job_for("bo@example.com", pat)
     expect becomes_true(10s, () => unsent_rows(pat) == ["2, bo@example.com, still being tried"])
 
-    // The next try hangs. After a 421, it comes five minutes later.
+    // The next try hangs. After a refusal, it comes five minutes later.
     set_peer("smtp", :stall)
     for _ in 0..6 {
       wait(1m)
