@@ -2,13 +2,13 @@ import server/scenarios {
   Reply, TestClient, anonymous, as_user, checkpoint, close, kill, listen_at, power_loss,
   program_is_running, start, stored_rows,
 }
-import ./scenes { Upload, operator, send_mixed_jobs, shown_batches, try_password, with_server }
+import ./scenes { Upload, operator, send_mixed_jobs, shown_batches, sign_in, with_server }
 
 test "staff sign in with their password, and out again" with scenarios {
   with_server(() => {
     refused = anonymous().get("/password")
     expect refused.status() == 401 and refused.body.contains(`action="/login"`)
-    expect try_password("a wrong guess").status() == 401
+    expect sign_in("pat", "a wrong guess").status() == 401
 
     pat = operator()
     expect pat.get("/password").status() == 200
@@ -27,18 +27,13 @@ test "a new password replaces the old one, and signs out other sessions" with sc
         .status()
       == 303
     expect other.get("/password").status() == 401
-    expect try_password("ink and paper").status() == 401
-      and try_password("toner and glue").status() == 303
+    expect sign_in("pat").status() == 401 and sign_in("pat", "toner and glue").status() == 303
   })
-}
-
-fn sams_login() -> Reply {
-  anonymous().post("/login", "name=sam&password=ink+and+paper", :form)
 }
 
 fn add_sam() -> TestClient {
   start(["STAFF_NAME=sam"])
-  as_user("sam").with_login(sams_login())
+  operator("sam")
 }
 
 test "someone who has been removed can't see or do anything that's for staff" with scenarios {
@@ -59,7 +54,7 @@ test "someone who has been removed can't see or do anything that's for staff" wi
 
       for step in ["start", "finish"] { expect batch.mark(pat, step).status() == 401 }
       expect pat.post("{receipt}/remove", "", :form).status() == 401
-      expect try_password("ink and paper").status() == 401
+      expect sign_in("pat").status() == 401
 
       expect sam.get("/queue").body == page.body
       expect sam.get("{receipt}/artwork").body == Upload {}.artwork
@@ -85,7 +80,7 @@ test "the last member of staff can be replaced, in one start or in two" with sce
     pat = operator()
     if each(false, true) { start(["STAFF_NAME=", "STAFF_REMOVE=PAT"]) }
     start(["STAFF_NAME=sam", "STAFF_REMOVE=PAT"])
-    expect pat.get("/queue").status() == 401 and sams_login().status() == 303
+    expect pat.get("/queue").status() == 401 and sign_in("sam").status() == 303
   })
 }
 
@@ -114,12 +109,8 @@ test "the server doesn't start if it's to remove STAFF_NAME, however that's spel
     expect since.exit_codes().last() == 2 and stored_rows() == rows
 
     start(["STAFF_NAME=sam", "STAFF_REMOVE="])
-    expect sam.get("/queue").status() == 200 and sams_login().status() == 303
+    expect sam.get("/queue").status() == 200 and sign_in("sam").status() == 303
   })
-}
-
-fn login(name: Str, password: Str) -> Reply {
-  anonymous().post("/login", "name={name}&password={password.percent_encode()}", :form)
 }
 
 // Returns the message that the server ends with, or none if it starts.
@@ -138,15 +129,15 @@ test "nobody is removed if their replacement can't be added" with scenarios {
     pat = operator()
     expect refusal_of_start("pat", "pat2", "toner") is some(why) and why.contains("STAFF_PASSWORD")
     start_as_usual()
-    expect pat.get("/queue").status() == 200 and try_password("ink and paper").status() == 303
+    expect pat.get("/queue").status() == 200 and sign_in("pat").status() == 303
 
     expect refusal_of_start("pat", "pat2", "toner and glue") is none
-    expect pat.get("/queue").status() == 401 and login("pat2", "toner and glue").status() == 303
+    expect pat.get("/queue").status() == 401 and sign_in("pat2", "toner and glue").status() == 303
 
     expect refusal_of_start("pat2", "pat", "paper and string") is some(reason)
       and reason.contains("STAFF_NAME")
     start_as_usual()
-    expect login("pat2", "toner and glue").status() == 303
+    expect sign_in("pat2", "toner and glue").status() == 303
   })
 }
 
@@ -201,8 +192,8 @@ test "a start leaves the new name on the staff, or else is refused and changes n
 
     expect pat.get("/queue").status()
       == if removed == "pat" and refusal is none { 401 } else { 200 }
-    expect sams_login().status() == 303
-    expect login("jo", good_password).status() == if is_added { 303 } else { 401 }
+    expect sign_in("sam").status() == 303
+    expect sign_in("jo", good_password).status() == if is_added { 303 } else { 401 }
   })
 }
 

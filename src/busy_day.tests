@@ -1,7 +1,6 @@
 // A day with little time to spare, on the real server with the supplied settings.
-import time
 import server/scenarios { TestClient, checkpoint, move_clock, start, write_file }
-import ./scenes { Upload, operator, shown_batches, with_server }
+import ./scenes { Upload, operator, set_clock, shown_batches, with_server }
 
 const supplied_shop = `{"copies_per_hour":{"gloss-170":3000,"matte-250":1800,"card-350":600},"changeover_minutes":15,"margin_minutes":30,"max_batch_minutes":120,"max_artwork_bytes":50000000,"opening_hours":{"mon":["09:00-17:00"],"tue":["09:00-17:00"],"wed":["09:00-17:00"],"thu":["09:00-17:00"],"fri":["09:00-17:00"]}}`
 
@@ -12,17 +11,11 @@ const gloss = Upload { stock: "gloss-170", quantity: "250" }
 const matte = Upload { stock: "matte-250", quantity: "150" }
 const card = Upload { stock: "card-350", quantity: "50" }
 
-// A plan begins at a whole minute, so this stops just short of it.
-fn move_clock_to(time_of_day: Str) {
-  moment = time.parse("{friday}T{time_of_day}:00Z") else panic("the time is valid")
-  move_clock(moment - 30s - Moment.from_ms(checkpoint().at))
-}
-
 fn with_friday(scene: fn(TestClient)) {
   with_server(() => {
     write_file("shop.json", supplied_shop)
     start([])
-    move_clock_to("09:00")
+    set_clock("{friday} 09:00")
     scene(operator())
   })
 }
@@ -61,7 +54,7 @@ fn planned(pat: TestClient) -> List<Planned> {
 fn run_first_batch(pat: TestClient, until: Str) {
   batch = shown_batches(pat.get("/queue"))[0]
   expect batch.mark(pat, "start").status() == 303
-  move_clock_to(until)
+  set_clock("{friday} {until}")
   expect batch.mark(pat, "finish").status() == 303
 }
 

@@ -3,7 +3,7 @@ import time
 import server/scenarios {
   TestClient, anonymous, becomes_true, checkpoint, move_clock, start, write_file,
 }
-import ./scenes { Upload, operator, shown_batches, with_server }
+import ./scenes { Upload, operator, set_clock, shown_batches, with_server }
 
 const usual_settings = `"copies_per_hour":{"gloss-170":3000,"matte-250":1800,"card-350":600},"changeover_minutes":15,"max_artwork_bytes":1000`
 
@@ -109,12 +109,6 @@ fn mark_first_batch(pat: TestClient, step: Str) {
   expect shown_batches(pat.get("/queue"))[0].mark(pat, step).status() == 303
 }
 
-// `utc` is as "06-01T15:00". A plan begins at a whole minute, so this stops just short.
-fn set_clock(utc: Str) {
-  wanted = time.parse("2035-{utc}:00Z") else panic("the time is valid")
-  move_clock(wanted - 30s - Moment.from_ms(checkpoint().at))
-}
-
 // Setting the press up for gloss uses job number 1, so each job's number is one more than in the
 // ticket's cases.
 fn with_shop(added: [Str], utc: Str, scene: fn(TestClient)) {
@@ -122,7 +116,7 @@ fn with_shop(added: [Str], utc: Str, scene: fn(TestClient)) {
     restart_with(added)
     order(1, "gloss-170")
     for step in ["start", "finish"] { mark_first_batch(operator(), step) }
-    set_clock(utc)
+    set_clock("2035-{utc}")
     scene(operator())
   })
 }
@@ -155,7 +149,7 @@ fn sheet(pat: TestClient, day: Str) -> List<Text> {
 }
 
 test "a job that's due on Monday morning isn't planned for the weekend" with scenarios {
-  with_shop([weekdays], "06-01T15:00", pat => {
+  with_shop([weekdays], "06-01 15:00", pat => {
     order_hour_jobs(10)
     order(200, "card-350", "2035-06-04T09:30")
     expect queue(pat) == [
@@ -176,7 +170,7 @@ test "a closing cuts a batch, but spans that touch have none between them" with 
   limit = `"max_batch_minutes":120`
   with_shop(
     [`"opening_hours":{"fri":["09:00-12:30","13:00-17:00"]}`, limit],
-    "06-01T11:00",
+    "06-01 11:00",
     pat => {
       order_hour_jobs(4)
       expect queue(pat) == [
@@ -195,7 +189,7 @@ test "a closing cuts a batch, but spans that touch have none between them" with 
 }
 
 test "the margin counts open minutes" with scenarios {
-  with_shop([weekdays, `"margin_minutes":60`], "06-01T15:00", pat => {
+  with_shop([weekdays, `"margin_minutes":60`], "06-01 15:00", pat => {
     order_hour_jobs(1)
     order(500, "gloss-170", "2035-06-04T09:10")
     expect queue(pat) == ["3 2: 06-01 15:00 to 06-01 16:10"]
@@ -206,7 +200,7 @@ test "the margin counts open minutes" with scenarios {
 }
 
 test "jobs that are due while the shop is closed keep their order, and can be late" with scenarios {
-  with_shop([weekdays], "06-01T16:00", pat => {
+  with_shop([weekdays], "06-01 16:00", pat => {
     for due in ["2035-06-03T12:00", "2035-06-02T12:00"] { order(3_000, "gloss-170", due) }
     expect queue(pat) == ["3: 06-01 16:00 to 06-01 17:00", "2: 06-04 09:00 to 06-04 10:00, late"]
     expect sheet(pat, "06-01") == ["3"] and sheet(pat, "06-04") == ["2, late"]
@@ -216,7 +210,7 @@ test "jobs that are due while the shop is closed keep their order, and can be la
 const closed_monday = `"closed_days":["2035-06-04"]`
 
 test "a waiting batch isn't in the spreadsheet of a day that it's paused for" with scenarios {
-  with_shop([weekdays, closed_monday], "06-01T16:30", pat => {
+  with_shop([weekdays, closed_monday], "06-01 16:30", pat => {
     order_hour_jobs(1)
     expect queue(pat) == ["2: 06-01 16:30 to 06-05 09:30, pauses"]
     for day in ["06-01", "06-05"] { expect sheet(pat, day) == ["2"] }
@@ -229,7 +223,7 @@ test "a waiting batch isn't in the spreadsheet of a day that it's paused for" wi
 }
 
 test "a shop with no opening hours is closed for just its closed days" with scenarios {
-  with_shop([closed_monday], "06-03T23:30", pat => {
+  with_shop([closed_monday], "06-03 23:30", pat => {
     order_hour_jobs(1)
     expect queue(pat) == ["2: 06-03 23:30 to 06-05 00:30, pauses"]
     expect ["06-03", "06-04", "06-05"].map(day => sheet(pat, day).size) == [1, 0, 1]
@@ -241,11 +235,11 @@ fn closed_notice(pat: TestClient) -> Text? {
 }
 
 test "the queue page says when the shop opens, from its closing until then" with scenarios {
-  with_shop([weekdays], "06-01T17:00", pat => {
+  with_shop([weekdays], "06-01 17:00", pat => {
     expect closed_notice(pat) is none
     move_clock(30s)
     expect closed_notice(pat) == "It opens on Monday, 2035-06-04 09:00."
-    set_clock("06-04T09:00")
+    set_clock("2035-06-04 09:00")
     expect closed_notice(pat) == "It opens on Monday, 2035-06-04 09:00."
     move_clock(30s)
     expect closed_notice(pat) is none
@@ -258,7 +252,7 @@ test "the queue page says when the shop opens, from its closing until then" with
 }
 
 test "a batch can be run in overtime, but no plan counts on that" with scenarios {
-  with_shop([weekdays], "06-02T10:01", pat => {
+  with_shop([weekdays], "06-02 10:01", pat => {
     expect closed_notice(pat) == "It opens on Monday, 2035-06-04 09:00."
     order_hour_jobs(1)
     order(250, "card-350")
@@ -269,7 +263,7 @@ test "a batch can be run in overtime, but no plan counts on that" with scenarios
     restart_with([weekdays, closed_monday])
     expect queue(pat) == ["2: 06-02 10:00 to 06-04 10:00", "*3: 06-05 09:00 to 06-05 09:40"]
 
-    set_clock("06-02T11:01")
+    set_clock("2035-06-02 11:01")
     since = checkpoint()
     mark_first_batch(pat, "finish")
     expect becomes_true(1s, () => since.outgoing_calls("MAIL").any(mail => mail.contains("job 2")))
@@ -282,7 +276,7 @@ const london = "TZ=GMT0BST,M3.5.0/1,M10.5.0"
 const early_sundays = `"opening_hours":{"sun":["00:00-04:00"]}`
 
 test "the shop opens by its own clock after that has gone forward" with scenarios {
-  with_shop([weekdays], "03-23T16:30", pat => {
+  with_shop([weekdays], "03-23 16:30", pat => {
     start([london])
     order_hour_jobs(1)
     expect queue(pat) == ["2: 03-23 16:30 to 03-26 09:30, pauses"]
@@ -290,7 +284,7 @@ test "the shop opens by its own clock after that has gone forward" with scenario
 }
 
 test "an hour that the clocks skip doesn't count" with scenarios {
-  with_shop([early_sundays], "03-24T12:00", pat => {
+  with_shop([early_sundays], "03-24 12:00", pat => {
     start([london])
     order(10_000, "gloss-170")
     expect queue(pat) == ["2: 03-25 00:00 to 04-01 00:20, pauses"]
@@ -298,7 +292,7 @@ test "an hour that the clocks skip doesn't count" with scenarios {
 }
 
 test "an hour that the clocks repeat counts twice" with scenarios {
-  with_shop([early_sundays], "10-27T12:00", pat => {
+  with_shop([early_sundays], "10-27 12:00", pat => {
     start([london])
     order(15_000, "gloss-170", "2035-11-30T17:00")
     expect queue(pat) == ["2: 10-28 00:00 to 10-28 04:00"]
@@ -334,7 +328,7 @@ fn on_form(before: Str, after: Str) -> List<Text> {
 }
 
 test "the form shows the week's hours, if they're set" with scenarios {
-  with_shop([weekdays, closed_monday], "06-01T16:30", _ => {
+  with_shop([weekdays, closed_monday], "06-01 16:30", _ => {
     expect on_form("<tr><th>", "</td>").count(row => row.ends_with("day: 09:00-17:00")) == 5
     expect on_form("<li>", "</li>") == ["2035-06-04"]
 
@@ -358,7 +352,7 @@ test "the form shows the week's hours, if they're set" with scenarios {
 test "the form shows each closed day from the shop's today until 60 days after it" with scenarios {
   closed =
     `"closed_days":["2035-08-01","2035-07-31","2035-06-02","2035-06-01","2035-05-31","2035-06-02"]`
-  with_shop([closed], "06-01T16:30", _ => {
+  with_shop([closed], "06-01 16:30", _ => {
     expect on_form("<h2>", "</h2>") == ["Closed days"]
     expect on_form("<li>", "</li>") == ["2035-06-01", "2035-06-02", "2035-07-31"]
 

@@ -1,12 +1,13 @@
 // Ordering a job again, on the real server with the supplied rates and hours.
 import multipart
 import tasks
-import time
 import server/scenarios {
   Reply, TestClient, anonymous, becomes_true, checkpoint, count_files_containing, move_clock,
   power_loss, send_sigterm, start, stored_rows, wait, write_file,
 }
-import ./scenes { Repeat, Upload, load_repeat, lose_artwork, operator, shown_batches, with_server }
+import ./scenes {
+  Repeat, Upload, load_repeat, lose_artwork, operator, set_clock, shown_batches, with_server,
+}
 
 const usual_shop = `{"copies_per_hour":{"gloss-170":3000,"matte-250":1800,"card-350":600},"changeover_minutes":15,"max_artwork_bytes":1000,"opening_hours":{"mon":["09:00-17:00"],"tue":["09:00-17:00"],"wed":["09:00-17:00"],"thu":["09:00-17:00"],"fri":["09:00-17:00"]}}`
 
@@ -23,13 +24,12 @@ fn restart_with(shop_file: Str) {
   start([])
 }
 
-// It's Friday 2035-06-01, and the menu is job 1. A plan begins at a whole minute, so the clock is
-// just short of 10:00. The scene is given the form on job 1's receipt, filled in.
+// It's Friday 2035-06-01, just short of 10:00, and the menu is job 1. The scene is given the form
+// on job 1's receipt, filled in.
 fn with_menu(scene: fn(TestClient, Repeat)) {
   with_server(() => {
     restart_with(usual_shop)
-    friday = time.parse("2035-06-01T09:59:30Z") else panic("the time is valid")
-    move_clock(friday - Moment.from_ms(checkpoint().at))
+    set_clock("2035-06-01 10:00")
     receipt = menu.send().header("location")
     scene(operator(), filled_in(receipt))
   })

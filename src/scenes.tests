@@ -1,8 +1,10 @@
 // Helpers for the tests that run the real server on a simulated network, disk and clock. Each scene
 // begins on 2027-03-01, just after 09:00 UTC.
 import multipart
+import time
 import server/scenarios {
-  Reply, TestClient, anonymous, as_user, mail_relay_address, main_host, remove_file, write_file,
+  Reply, TestClient, anonymous, as_user, checkpoint, move_clock, mail_relay_address, main_host,
+  remove_file, write_file,
 }
 import ./main
 
@@ -18,7 +20,7 @@ pub fn with_server(scene: fn()) {
     main.main,
     settings: [
       "STAFF_NAME=pat",
-      "STAFF_PASSWORD=ink and paper",
+      "STAFF_PASSWORD={first_password}",
       "SMTP={mail_relay_address("smtp")}",
       "MAIL_FROM=shop@example.com",
     ],
@@ -27,11 +29,21 @@ pub fn with_server(scene: fn()) {
   )
 }
 
-pub fn try_password(password: Str) -> Reply {
-  anonymous().post("/login", "name=pat&password={password.percent_encode()}", :form)
+// The password that with_server gives to each member of staff who's added.
+pub const first_password = "ink and paper"
+
+pub fn sign_in(name: Str, password: Str = first_password) -> Reply {
+  anonymous().post("/login", "name={name}&password={password.percent_encode()}", :form)
 }
 
-pub fn operator() -> TestClient { as_user("pat").with_login(try_password("ink and paper")) }
+pub fn operator(name: Str = "pat") -> TestClient { as_user(name).with_login(sign_in(name)) }
+
+// A plan begins at a whole minute, so this stops the clock 30 seconds short of `utc`, which is
+// written as "2035-06-01 15:00".
+pub fn set_clock(utc: Str) {
+  wanted = time.parse("{utc.replace(" ", "T")}:00Z") else panic("the time is valid")
+  move_clock(wanted - 30s - Moment.from_ms(checkpoint().at))
+}
 
 // A form that's accepted, unless a test changes it.
 pub data Upload {
