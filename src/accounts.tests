@@ -1,8 +1,9 @@
 import server/scenarios {
-  Reply, TestClient, anonymous, as_user, checkpoint, close, kill, listen_at, power_loss,
-  program_is_running, start, stored_rows,
+  TestClient, anonymous, checkpoint, close, kill, listen_at, power_loss, start, stored_rows,
 }
-import ./scenes { Upload, operator, send_mixed_jobs, shown_batches, sign_in, with_server }
+import ./scenes {
+  Upload, operator, refusal_of_start, send_mixed_jobs, shown_batches, sign_in, with_server,
+}
 
 test "staff sign in with their password, and out again" with scenarios {
   with_server(() => {
@@ -113,28 +114,23 @@ test "the server doesn't start if it's to remove STAFF_NAME, however that's spel
   })
 }
 
-// Returns the message that the server ends with, or none if it starts.
-fn refusal_of_start(removed: Str, name: Str, password: Str) -> Text? {
-  since = checkpoint()
-  start(["STAFF_REMOVE={removed}", "STAFF_NAME={name}", "STAFF_PASSWORD={password}"])
-  if program_is_running() { return none }
-  expect since.exit_codes().last() == 2
-  since.log_lines().last()
+fn refusal_of_staff(removed: Str, name: Str, password: Str) -> Text? {
+  refusal_of_start(["STAFF_REMOVE={removed}", "STAFF_NAME={name}", "STAFF_PASSWORD={password}"])
 }
 
-fn start_as_usual() { expect refusal_of_start("", "", "") is none }
+fn start_as_usual() { expect refusal_of_staff("", "", "") is none }
 
 test "nobody is removed if their replacement can't be added" with scenarios {
   with_server(() => {
     pat = operator()
-    expect refusal_of_start("pat", "pat2", "toner") is some(why) and why.contains("STAFF_PASSWORD")
+    expect refusal_of_staff("pat", "pat2", "toner") is some(why) and why.contains("STAFF_PASSWORD")
     start_as_usual()
     expect pat.get("/queue").status() == 200 and sign_in("pat").status() == 303
 
-    expect refusal_of_start("pat", "pat2", "toner and glue") is none
+    expect refusal_of_staff("pat", "pat2", "toner and glue") is none
     expect pat.get("/queue").status() == 401 and sign_in("pat2", "toner and glue").status() == 303
 
-    expect refusal_of_start("pat2", "pat", "paper and string") is some(reason)
+    expect refusal_of_staff("pat2", "pat", "paper and string") is some(reason)
       and reason.contains("STAFF_NAME")
     start_as_usual()
     expect sign_in("pat2", "toner and glue").status() == 303
@@ -180,7 +176,7 @@ test "a start leaves the new name on the staff, or else is refused and changes n
     (removed, name) = (each("", "pat", "kim"), each(Name.all))
     password = each(good_password, "", "toner", "password", "toner and\nglue")
     is_added = name.is_free and password == good_password
-    refusal = refusal_of_start(removed, name.text, password)
+    refusal = refusal_of_staff(removed, name.text, password)
     expect (refusal is none) == (removed == "" or name is :unset or name.is_staff or is_added)
 
     if refusal is some(why) {
@@ -200,9 +196,9 @@ test "a start leaves the new name on the staff, or else is refused and changes n
 test "the wrong setting is named even if the shop has never had any staff" with scenarios {
   with_server(() => {
     start(["DATA=empty", "STAFF_NAME="])
-    expect refusal_of_start("pat", "j\to", good_password) is some(why)
+    expect refusal_of_staff("pat", "j\to", good_password) is some(why)
       and why.contains("STAFF_NAME")
-    expect refusal_of_start("pat", "jo", "toner") is some(reason)
+    expect refusal_of_staff("pat", "jo", "toner") is some(reason)
       and reason.contains("STAFF_PASSWORD")
   })
 }

@@ -1,8 +1,8 @@
 // A day with little time to spare, on the real server with the supplied settings.
-import server/scenarios { TestClient, checkpoint, move_clock, start, write_file }
-import ./scenes { Upload, operator, set_clock, shown_batches, with_server }
-
-const supplied_shop = `{"copies_per_hour":{"gloss-170":3000,"matte-250":1800,"card-350":600},"changeover_minutes":15,"margin_minutes":30,"max_batch_minutes":120,"max_artwork_bytes":50000000,"opening_hours":{"mon":["09:00-17:00"],"tue":["09:00-17:00"],"wed":["09:00-17:00"],"thu":["09:00-17:00"],"fri":["09:00-17:00"]}}`
+import server/scenarios { TestClient }
+import ./scenes {
+  Upload, operator, restart_with, set_clock, shown_batches, supplied_settings, with_server,
+}
 
 const friday = "2027-03-05"
 
@@ -13,8 +13,7 @@ const card = Upload { stock: "card-350", quantity: "50" }
 
 fn with_friday(scene: fn(TestClient)) {
   with_server(() => {
-    write_file("shop.json", supplied_shop)
-    start([])
+    restart_with(supplied_settings)
     set_clock("{friday} 09:00")
     scene(operator())
   })

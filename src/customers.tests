@@ -1,7 +1,7 @@
 import tasks
 import server/scenarios {
-  anonymous, becomes_true, count_files_containing, count_writes_containing, kill, move_clock,
-  power_loss, start, stored_rows,
+  anonymous, count_files_containing, count_writes_containing, kill, move_clock, power_loss, start,
+  stored_rows,
 }
 import ./scenes { Upload, post_form, with_server }
 

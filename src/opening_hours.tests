@@ -1,28 +1,19 @@
 // Opening hours, on the real server with the supplied rates.
 import time
-import server/scenarios {
-  TestClient, anonymous, becomes_true, checkpoint, move_clock, start, write_file,
-}
-import ./scenes { Upload, operator, set_clock, shown_batches, with_server }
-
-const usual_settings = `"copies_per_hour":{"gloss-170":3000,"matte-250":1800,"card-350":600},"changeover_minutes":15,"max_artwork_bytes":1000`
-
-// Each of `added` is a member of shop.json.
-fn restart_with(added: [Str]) {
-  write_file("shop.json", "\{{usual_settings}{added.map(member => ",{member}").join("")}}")
-  start([])
+import server/scenarios { TestClient, anonymous, becomes_true, checkpoint, move_clock, start }
+import ./scenes {
+  Settings, Upload, operator, refusal_of_settings, restart_with, set_clock, shown_batches, weekdays,
+  with_server,
 }
 
 // The settings
 
-fn expect_refused(name: Str, value: Str) {
-  since = checkpoint()
-  restart_with(["\"{name}\":{value}"])
-  expect since.exit_codes().has(2) and since.was_logged(name)
+fn expect_refused(settings: Settings, words: Str) {
+  expect refusal_of_settings(settings) is some(why) and why.contains(words)
 }
 
-fn expect_accepted(name: Str, value: Str) {
-  restart_with(["\"{name}\":{value}"])
+fn expect_accepted(settings: Settings) {
+  restart_with(settings)
   expect operator().get("/queue").status() == 200
 }
 
@@ -44,14 +35,14 @@ test "the server doesn't start with bad opening hours, and names the setting" wi
       `{}`,
       `{"mon":[]}`,
     ] {
-      expect_refused("opening_hours", bad)
+      expect_refused(Settings { opening_hours: bad }, "opening_hours")
     }
 
     for good in [
       `{"mon":["09:00-09:01"]}`,
       `{"sun":["12:00-24:00","00:00-12:00"],"sat":[],"mon":["00:00-13:00"]}`,
     ] {
-      expect_accepted("opening_hours", good)
+      expect_accepted(Settings { opening_hours: good })
     }
   })
 }
@@ -59,9 +50,8 @@ test "the server doesn't start with bad opening hours, and names the setting" wi
 // The JSON reader refuses any repeated name, and gives its place in the file.
 test "the server doesn't start with a day that's given twice" with scenarios {
   with_server(() => {
-    since = checkpoint()
-    restart_with([`"opening_hours":{"mon":["09:00-12:00"],"mon":["13:00-17:00"]}`])
-    expect since.exit_codes().has(2) and since.was_logged("appears twice")
+    twice = `{"mon":["09:00-12:00"],"mon":["13:00-17:00"]}`
+    expect_refused(Settings { opening_hours: twice }, "appears twice")
   })
 }
 
@@ -83,19 +73,22 @@ fn dates(count: Int) -> Text {
 test "the server only starts with up to 1,000 real dates as closed days" with scenarios {
   with_server(() => {
     for bad in [`["2035-02-30"]`, `["2035-6-4"]`, `"2035-06-04"`, `[20350604]`] {
-      expect_refused("closed_days", bad)
+      expect_refused(Settings { closed_days: bad }, "closed_days")
     }
 
-    expect_refused("closed_days", dates(1_001))
-    expect_accepted("closed_days", dates(1_000))
-    expect_accepted("closed_days", `["9999-12-31","0000-01-01","2035-06-04","2035-06-04"]`)
-    expect_accepted("closed_days", "[]")
+    expect_refused(Settings { closed_days: dates(1_001) }, "closed_days")
+    expect_accepted(Settings { closed_days: dates(1_000) })
+    expect_accepted(Settings {
+      closed_days: `["9999-12-31","0000-01-01","2035-06-04","2035-06-04"]`,
+    })
+
+    expect_accepted(Settings { closed_days: "[]" })
   })
 }
 
 // Planning. Every job is folded, and times are in 2035, whose June begins on a Friday.
 
-const weekdays = `"opening_hours":{"mon":["09:00-17:00"],"tue":["09:00-17:00"],"wed":["09:00-17:00"],"thu":["09:00-17:00"],"fri":["09:00-17:00"]}`
+const on_weekdays = Settings { opening_hours: weekdays }
 
 fn order(copies: Int, stock: Str, due: Str = "2035-06-29T17:00") {
   expect Upload { stock, quantity: "{copies}", due }.send().status() == 303
@@ -111,9 +104,9 @@ fn mark_first_batch(pat: TestClient, step: Str) {
 
 // Setting the press up for gloss uses job number 1, so each job's number is one more than in the
 // ticket's cases.
-fn with_shop(added: [Str], utc: Str, scene: fn(TestClient)) {
+fn with_shop(settings: Settings, utc: Str, scene: fn(TestClient)) {
   with_server(() => {
-    restart_with(added)
+    restart_with(settings)
     order(1, "gloss-170")
     for step in ["start", "finish"] { mark_first_batch(operator(), step) }
     set_clock("2035-{utc}")
@@ -149,7 +142,7 @@ fn sheet(pat: TestClient, day: Str) -> List<Text> {
 }
 
 test "a job that's due on Monday morning isn't planned for the weekend" with scenarios {
-  with_shop([weekdays], "06-01 15:00", pat => {
+  with_shop(on_weekdays, "06-01 15:00", pat => {
     order_hour_jobs(10)
     order(200, "card-350", "2035-06-04T09:30")
     expect queue(pat) == [
@@ -160,57 +153,57 @@ test "a job that's due on Monday morning isn't planned for the weekend" with sce
       "11: 06-04 16:50 to 06-05 09:50, pauses",
     ]
 
-    restart_with([])
+    restart_with(Settings {})
     expect queue(pat)
       == ["2 3 4 5 6 7 8 9 10 11: 06-01 15:00 to 06-02 01:00", "*12: 06-02 01:00 to 06-02 01:35"]
   })
 }
 
 test "a closing cuts a batch, but spans that touch have none between them" with scenarios {
-  limit = `"max_batch_minutes":120`
-  with_shop(
-    [`"opening_hours":{"fri":["09:00-12:30","13:00-17:00"]}`, limit],
-    "06-01 11:00",
-    pat => {
-      order_hour_jobs(4)
-      expect queue(pat) == [
-        "2: 06-01 11:00 to 06-01 12:00",
-        "3: 06-01 12:00 to 06-01 13:30, pauses",
-        "4 5: 06-01 13:30 to 06-01 15:30",
-      ]
+  with_lunch = Settings {
+    opening_hours: `{"fri":["09:00-12:30","13:00-17:00"]}`,
+    max_batch_minutes: "120",
+  }
 
-      restart_with([`"opening_hours":{"fri":["12:30-17:00","09:00-12:30"]}`, limit])
-      expect queue(pat) == ["2 3: 06-01 11:00 to 06-01 13:00", "4 5: 06-01 13:00 to 06-01 15:00"]
+  with_shop(with_lunch, "06-01 11:00", pat => {
+    order_hour_jobs(4)
+    expect queue(pat) == [
+      "2: 06-01 11:00 to 06-01 12:00",
+      "3: 06-01 12:00 to 06-01 13:30, pauses",
+      "4 5: 06-01 13:30 to 06-01 15:30",
+    ]
 
-      restart_with([`"opening_hours":{"fri":["22:00-24:00"],"sat":["00:00-06:00"]}`])
-      expect queue(pat) == ["2 3 4 5: 06-01 22:00 to 06-02 02:00"]
-    },
-  )
+    restart_with(Settings { ..with_lunch, opening_hours: `{"fri":["12:30-17:00","09:00-12:30"]}` })
+    expect queue(pat) == ["2 3: 06-01 11:00 to 06-01 13:00", "4 5: 06-01 13:00 to 06-01 15:00"]
+
+    restart_with(Settings { opening_hours: `{"fri":["22:00-24:00"],"sat":["00:00-06:00"]}` })
+    expect queue(pat) == ["2 3 4 5: 06-01 22:00 to 06-02 02:00"]
+  })
 }
 
 test "the margin counts open minutes" with scenarios {
-  with_shop([weekdays, `"margin_minutes":60`], "06-01 15:00", pat => {
+  with_shop(Settings { ..on_weekdays, margin_minutes: "60" }, "06-01 15:00", pat => {
     order_hour_jobs(1)
     order(500, "gloss-170", "2035-06-04T09:10")
     expect queue(pat) == ["3 2: 06-01 15:00 to 06-01 16:10"]
 
-    restart_with([weekdays, `"margin_minutes":61`])
+    restart_with(Settings { ..on_weekdays, margin_minutes: "61" })
     expect queue(pat) == ["3: 06-01 15:00 to 06-01 15:10", "2: 06-01 15:10 to 06-01 16:10"]
   })
 }
 
 test "jobs that are due while the shop is closed keep their order, and can be late" with scenarios {
-  with_shop([weekdays], "06-01 16:00", pat => {
+  with_shop(on_weekdays, "06-01 16:00", pat => {
     for due in ["2035-06-03T12:00", "2035-06-02T12:00"] { order(3_000, "gloss-170", due) }
     expect queue(pat) == ["3: 06-01 16:00 to 06-01 17:00", "2: 06-04 09:00 to 06-04 10:00, late"]
     expect sheet(pat, "06-01") == ["3"] and sheet(pat, "06-04") == ["2, late"]
   })
 }
 
-const closed_monday = `"closed_days":["2035-06-04"]`
+const monday = `["2035-06-04"]`
 
 test "a waiting batch isn't in the spreadsheet of a day that it's paused for" with scenarios {
-  with_shop([weekdays, closed_monday], "06-01 16:30", pat => {
+  with_shop(Settings { ..on_weekdays, closed_days: monday }, "06-01 16:30", pat => {
     order_hour_jobs(1)
     expect queue(pat) == ["2: 06-01 16:30 to 06-05 09:30, pauses"]
     for day in ["06-01", "06-05"] { expect sheet(pat, day) == ["2"] }
@@ -223,7 +216,7 @@ test "a waiting batch isn't in the spreadsheet of a day that it's paused for" wi
 }
 
 test "a shop with no opening hours is closed for just its closed days" with scenarios {
-  with_shop([closed_monday], "06-03 23:30", pat => {
+  with_shop(Settings { closed_days: monday }, "06-03 23:30", pat => {
     order_hour_jobs(1)
     expect queue(pat) == ["2: 06-03 23:30 to 06-05 00:30, pauses"]
     expect ["06-03", "06-04", "06-05"].map(day => sheet(pat, day).size) == [1, 0, 1]
@@ -235,7 +228,7 @@ fn closed_notice(pat: TestClient) -> Text? {
 }
 
 test "the queue page says when the shop opens, from its closing until then" with scenarios {
-  with_shop([weekdays], "06-01 17:00", pat => {
+  with_shop(on_weekdays, "06-01 17:00", pat => {
     expect closed_notice(pat) is none
     move_clock(30s)
     expect closed_notice(pat) == "It opens on Monday, 2035-06-04 09:00."
@@ -244,15 +237,15 @@ test "the queue page says when the shop opens, from its closing until then" with
     move_clock(30s)
     expect closed_notice(pat) is none
 
-    restart_with([closed_monday])
+    restart_with(Settings { closed_days: monday })
     expect closed_notice(pat) == "It opens on Tuesday, 2035-06-05 00:00."
-    restart_with([])
+    restart_with(Settings {})
     expect closed_notice(pat) is none
   })
 }
 
 test "a batch can be run in overtime, but no plan counts on that" with scenarios {
-  with_shop([weekdays], "06-02 10:01", pat => {
+  with_shop(on_weekdays, "06-02 10:01", pat => {
     expect closed_notice(pat) == "It opens on Monday, 2035-06-04 09:00."
     order_hour_jobs(1)
     order(250, "card-350")
@@ -260,7 +253,7 @@ test "a batch can be run in overtime, but no plan counts on that" with scenarios
 
     mark_first_batch(pat, "start")
     expect queue(pat) == ["2: 06-02 10:00 to 06-04 10:00", "*3: 06-04 10:00 to 06-04 10:40"]
-    restart_with([weekdays, closed_monday])
+    restart_with(Settings { ..on_weekdays, closed_days: monday })
     expect queue(pat) == ["2: 06-02 10:00 to 06-04 10:00", "*3: 06-05 09:00 to 06-05 09:40"]
 
     set_clock("2035-06-02 11:01")
@@ -273,10 +266,10 @@ test "a batch can be run in overtime, but no plan counts on that" with scenarios
 }
 
 const london = "TZ=GMT0BST,M3.5.0/1,M10.5.0"
-const early_sundays = `"opening_hours":{"sun":["00:00-04:00"]}`
+const early_sundays = Settings { opening_hours: `{"sun":["00:00-04:00"]}` }
 
 test "the shop opens by its own clock after that has gone forward" with scenarios {
-  with_shop([weekdays], "03-23 16:30", pat => {
+  with_shop(on_weekdays, "03-23 16:30", pat => {
     start([london])
     order_hour_jobs(1)
     expect queue(pat) == ["2: 03-23 16:30 to 03-26 09:30, pauses"]
@@ -284,7 +277,7 @@ test "the shop opens by its own clock after that has gone forward" with scenario
 }
 
 test "an hour that the clocks skip doesn't count" with scenarios {
-  with_shop([early_sundays], "03-24 12:00", pat => {
+  with_shop(early_sundays, "03-24 12:00", pat => {
     start([london])
     order(10_000, "gloss-170")
     expect queue(pat) == ["2: 03-25 00:00 to 04-01 00:20, pauses"]
@@ -292,7 +285,7 @@ test "an hour that the clocks skip doesn't count" with scenarios {
 }
 
 test "an hour that the clocks repeat counts twice" with scenarios {
-  with_shop([early_sundays], "10-27 12:00", pat => {
+  with_shop(early_sundays, "10-27 12:00", pat => {
     start([london])
     order(15_000, "gloss-170", "2035-11-30T17:00")
     expect queue(pat) == ["2: 10-28 00:00 to 10-28 04:00"]
@@ -302,11 +295,11 @@ test "an hour that the clocks repeat counts twice" with scenarios {
 // It takes over a million years.
 test "a batch that outlasts the calendar can be started, and has others behind it" with scenarios {
   with_server(() => {
-    write_file(
-      "shop.json",
-      `{"copies_per_hour":{"vellum":1},"changeover_minutes":15,"max_artwork_bytes":1000,"opening_hours":{"tue":["09:00-09:01"]}}`,
-    )
-    start([])
+    restart_with(Settings {
+      copies_per_hour: `{"vellum":1}`,
+      opening_hours: `{"tue":["09:00-09:01"]}`,
+    })
+
     for _ in 0..2 { order(1_000_000, "vellum", "9999-12-31T12:00") }
     pat = operator()
     mark_first_batch(pat, "start")
@@ -328,11 +321,14 @@ fn on_form(before: Str, after: Str) -> List<Text> {
 }
 
 test "the form shows the week's hours, if they're set" with scenarios {
-  with_shop([weekdays, closed_monday], "06-01 16:30", _ => {
+  with_shop(Settings { ..on_weekdays, closed_days: monday }, "06-01 16:30", _ => {
     expect on_form("<tr><th>", "</td>").count(row => row.ends_with("day: 09:00-17:00")) == 5
     expect on_form("<li>", "</li>") == ["2035-06-04"]
 
-    restart_with([`"opening_hours":{"sun":["00:00-24:00"],"tue":["13:00-17:00","09:00-12:30"]}`])
+    restart_with(Settings {
+      opening_hours: `{"sun":["00:00-24:00"],"tue":["13:00-17:00","09:00-12:30"]}`,
+    })
+
     expect on_form("<h2>", "</h2>") == ["Opening hours"]
     expect on_form("<tr><th>", "</td>") == [
       "Monday: closed",
@@ -344,15 +340,14 @@ test "the form shows the week's hours, if they're set" with scenarios {
       "Sunday: 00:00-24:00",
     ]
 
-    restart_with([])
+    restart_with(Settings {})
     expect on_form("<h2>", "</h2>").is_empty()
   })
 }
 
 test "the form shows each closed day from the shop's today until 60 days after it" with scenarios {
-  closed =
-    `"closed_days":["2035-08-01","2035-07-31","2035-06-02","2035-06-01","2035-05-31","2035-06-02"]`
-  with_shop([closed], "06-01 16:30", _ => {
+  closed = `["2035-08-01","2035-07-31","2035-06-02","2035-06-01","2035-05-31","2035-06-02"]`
+  with_shop(Settings { closed_days: closed }, "06-01 16:30", _ => {
     expect on_form("<h2>", "</h2>") == ["Closed days"]
     expect on_form("<li>", "</li>") == ["2035-06-01", "2035-06-02", "2035-07-31"]
 

@@ -1,17 +1,8 @@
 // The margin and the limit on a batch, on the real server with the supplied rates. Every job is
 // folded, and minutes count from 09:01, when the first plan starts.
-import server/scenarios { TestClient, checkpoint, move_clock, start, write_file }
-import ./scenes { Upload, operator, shown_batches, with_server }
-
-const usual_settings = `"copies_per_hour":{"gloss-170":3000,"matte-250":1800,"card-350":600},"changeover_minutes":15,"max_artwork_bytes":1000`
-
-// Returns false if the server refuses them.
-fn restart_with(settings: [(Str, Str)]) -> Bool {
-  since = checkpoint()
-  added = settings.map(((name, value)) => ",\"{name}\":{value}").join("")
-  write_file("shop.json", "\{{usual_settings}{added}}")
-  start([])
-  not since.exit_codes().has(2)
+import server/scenarios { TestClient, move_clock }
+import ./scenes {
+  Settings, Upload, operator, refusal_of_settings, restart_with, shown_batches, with_server,
 }
 
 fn clock_time(minute: Int) -> Text {
@@ -80,14 +71,14 @@ fn order_hour_jobs_and_card(pat: TestClient) {
 test "a wider margin lets less work go ahead of a job" with scenarios {
   with_server(() => {
     pat = operator()
-    expect restart_with([])
+    restart_with(Settings {})
     order_hour_jobs_and_card(pat)
     expect waiting(pat) == ["2 3 4 5 6 7 8: 0 to 420", "*10: 420 to 460", "*9: 460 to 535"]
 
-    expect restart_with([("margin_minutes", "60")])
+    restart_with(Settings { margin_minutes: "60" })
     expect waiting(pat) == ["2 3 4 5 6 7: 0 to 360", "*10: 360 to 400", "*8 9: 400 to 535"]
 
-    expect restart_with([("margin_minutes", "61")])
+    restart_with(Settings { margin_minutes: "61" })
     expect waiting(pat) == ["2 3 4 5 6: 0 to 300", "*10: 300 to 340", "*7 8 9: 340 to 535"]
   })
 }
@@ -96,7 +87,7 @@ test "an overrun uses up the margin, and a job is only late after its real due t
     with scenarios {
   with_server(() => {
     pat = operator()
-    expect restart_with([("margin_minutes", "60")])
+    restart_with(Settings { margin_minutes: "60" })
     order_hour_jobs_and_card(pat)
     mark_first_batch(pat, "start")
     move_clock(390m)
@@ -113,22 +104,25 @@ test "an overrun uses up the margin, and a job is only late after its real due t
 test "a batch is cut in two to keep its first job's margin" with scenarios {
   with_server(() => {
     pat = operator()
-    expect restart_with([("margin_minutes", "20")])
+    restart_with(Settings { margin_minutes: "20" })
     set_up_for_gloss(pat)
     order_hour_jobs(1)
     order(500, "gloss-170", due_at: 90)
     expect waiting(pat) == ["3 2: 0 to 70"]
 
-    expect restart_with([("margin_minutes", "21")])
+    restart_with(Settings { margin_minutes: "21" })
     expect waiting(pat) == ["3: 0 to 10", "2: 10 to 70"]
   })
 }
 
 test "the server only starts with a margin of 0 to 10,080 whole minutes" with scenarios {
   with_server(() => {
-    for bad in ["-1", "1.5", "10081", `"30"`] { expect not restart_with([("margin_minutes", bad)]) }
+    for bad in ["-1", "1.5", "10081", `"30"`] {
+      expect refusal_of_settings(Settings { margin_minutes: bad }) is not none
+    }
+
     for good in ["0", "10080"] {
-      expect restart_with([("margin_minutes", good)])
+      restart_with(Settings { margin_minutes: good })
       expect operator().get("/queue").status() == 200
     }
   })
@@ -137,7 +131,7 @@ test "the server only starts with a margin of 0 to 10,080 whole minutes" with sc
 test "short batches leave room for an urgent job" with scenarios {
   with_server(() => {
     pat = operator()
-    expect restart_with([("margin_minutes", "30"), ("max_batch_minutes", "120")])
+    restart_with(Settings { margin_minutes: "30", max_batch_minutes: "120" })
     order_hour_jobs(10)
     expect waiting(pat) == [
       "*1: 0 to 75",
@@ -157,7 +151,7 @@ test "short batches leave room for an urgent job" with scenarios {
 test "a job that's longer than the limit is a batch by itself" with scenarios {
   with_server(() => {
     pat = operator()
-    expect restart_with([("max_batch_minutes", "120")])
+    restart_with(Settings { max_batch_minutes: "120" })
     set_up_for_gloss(pat)
     for copies in [9_000, 500] { order(copies, "gloss-170") }
     expect waiting(pat) == ["2: 0 to 180", "3: 180 to 190"]
@@ -167,13 +161,13 @@ test "a job that's longer than the limit is a batch by itself" with scenarios {
 test "new settings apply to waiting jobs, and leave a running batch alone" with scenarios {
   with_server(() => {
     pat = operator()
-    expect restart_with([])
+    restart_with(Settings {})
     order_hour_jobs(3)
     mark_first_batch(pat, "start")
     order_hour_jobs(3)
     expect waiting(pat) == ["4 5 6: 195 to 375"]
 
-    expect restart_with([("margin_minutes", "30"), ("max_batch_minutes", "120")])
+    restart_with(Settings { margin_minutes: "30", max_batch_minutes: "120" })
     expect shown_batches(pat.get("/queue"))[0].jobs == "1 2 3"
     expect waiting(pat) == ["4 5: 195 to 315", "6: 315 to 375"]
   })
@@ -181,9 +175,12 @@ test "new settings apply to waiting jobs, and leave a running batch alone" with 
 
 test "the server only starts with a limit of 1 to 10,080 whole minutes" with scenarios {
   with_server(() => {
-    for bad in ["0", "1.5", "10081"] { expect not restart_with([("max_batch_minutes", bad)]) }
+    for bad in ["0", "1.5", "10081"] {
+      expect refusal_of_settings(Settings { max_batch_minutes: bad }) is not none
+    }
+
     for good in ["1", "10080"] {
-      expect restart_with([("margin_minutes", "0"), ("max_batch_minutes", good)])
+      restart_with(Settings { margin_minutes: "0", max_batch_minutes: good })
       expect operator().get("/queue").status() == 200
     }
   })

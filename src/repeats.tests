@@ -3,13 +3,16 @@ import multipart
 import tasks
 import server/scenarios {
   Reply, TestClient, anonymous, becomes_true, checkpoint, count_files_containing, move_clock,
-  power_loss, send_sigterm, start, stored_rows, wait, write_file,
+  power_loss, send_sigterm, start, stored_rows, wait,
 }
 import ./scenes {
-  Repeat, Upload, load_repeat, lose_artwork, operator, set_clock, shown_batches, with_server,
+  Repeat, Settings, Upload, load_repeat, lose_artwork, operator, restart_with, set_clock,
+  shown_batches, weekdays, with_server,
 }
 
-const usual_shop = `{"copies_per_hour":{"gloss-170":3000,"matte-250":1800,"card-350":600},"changeover_minutes":15,"max_artwork_bytes":1000,"opening_hours":{"mon":["09:00-17:00"],"tue":["09:00-17:00"],"wed":["09:00-17:00"],"thu":["09:00-17:00"],"fri":["09:00-17:00"]}}`
+const usual = Settings { opening_hours: weekdays }
+const slower_gloss = Settings { ..usual, copies_per_hour: `{"gloss-170":1500}` }
+const no_gloss = Settings { ..usual, copies_per_hour: `{"matte-250":1800}` }
 
 const menu = Upload {
   stock: "gloss-170",
@@ -19,16 +22,11 @@ const menu = Upload {
   artwork: "soup of the day",
 }
 
-fn restart_with(shop_file: Str) {
-  write_file("shop.json", shop_file)
-  start([])
-}
-
 // It's Friday 2035-06-01, just short of 10:00, and the menu is job 1. The scene is given the form
 // on job 1's receipt, filled in.
 fn with_menu(scene: fn(TestClient, Repeat)) {
   with_server(() => {
-    restart_with(usual_shop)
+    restart_with(usual)
     set_clock("2035-06-01 10:00")
     receipt = menu.send().header("location")
     scene(operator(), filled_in(receipt))
@@ -199,12 +197,12 @@ test "a repeat is planned at today's rate, and keeps it if the stock is then dro
     with scenarios {
   with_menu((pat, repeat) => {
     mark_first_batch(pat, ["start", "finish"])
-    restart_with(usual_shop.replace(`"gloss-170":3000`, `"gloss-170":1500`))
+    restart_with(slower_gloss)
     _ = expect_job(repeat.send(), 2)
     expect_in_sheet(pat, ",1,ann@example.com,menu.pdf,3000,60,")
     expect_in_sheet(pat, ",2,ann@example.com,menu.pdf,1500,60,")
 
-    restart_with(usual_shop.replace(`"gloss-170":3000,`, ""))
+    restart_with(no_gloss)
     expect_in_sheet(pat, ",2,ann@example.com,menu.pdf,1500,60,")
   })
 }
@@ -212,12 +210,12 @@ test "a repeat is planned at today's rate, and keeps it if the stock is then dro
 test "a repeat is refused if its stock has been dropped, or its artwork is now too large"
     with scenarios {
   with_menu((_, repeat) => {
-    restart_with(usual_shop.replace(`"gloss-170":3000,`, ""))
+    restart_with(no_gloss)
     expect_refused(repeat.send(), 400, "stock: isn't one that the shop has")
-    restart_with(usual_shop.replace(":1000", ":{menu.artwork.size - 1}"))
+    restart_with(Settings { ..usual, max_artwork_bytes: "{menu.artwork.size - 1}" })
     expect_refused(repeat.send(), 413, "artwork: is over")
 
-    restart_with(usual_shop.replace(":1000", ":{menu.artwork.size}"))
+    restart_with(Settings { ..usual, max_artwork_bytes: "{menu.artwork.size}" })
     _ = expect_job(repeat.send(), 2)
   })
 }
@@ -247,7 +245,7 @@ test "missing artwork only stops a repeat that would otherwise make a job" with 
     _ = lose_artwork(menu.artwork)
     _ = expect_job(repeat.send(), 2)
     expect_refused(Repeat { ..repeat, due: "2035-05-31T10:00" }.send(), 400, "due: has already")
-    restart_with(usual_shop.replace(":1000", ":1"))
+    restart_with(Settings { ..usual, max_artwork_bytes: "1" })
     expect_refused(filled_in(repeat.receipt).send(), 413, "artwork: is over")
   })
 }
@@ -305,7 +303,7 @@ test "the artwork is kept until the last job that has it is removed" with scenar
 
 test "a repeat keeps its artwork when the earlier job expires" with scenarios {
   with_menu((pat, repeat) => {
-    restart_with(usual_shop.replace(":1000", `:1000,"keep_finished_days":1`))
+    restart_with(Settings { ..usual, keep_finished_days: "1" })
     mark_first_batch(pat, ["start", "finish"])
     receipt = expect_job(repeat.send(), 2)
     move_clock(26h)
@@ -342,7 +340,7 @@ test "a repeat that's sent twice at once makes one job" with scenarios {
 test "a resent repeat leads to its job, at a new rate and after its due time" with scenarios {
   with_menu((_, repeat) => {
     _ = expect_job(repeat.send(), 2)
-    restart_with(usual_shop.replace(`"gloss-170":3000`, `"gloss-170":1500`))
+    restart_with(slower_gloss)
     move_clock(24h * 15)
     _ = expect_job(repeat.send(), 2)
     expect_refused(filled_in(repeat.receipt).send(), 400, "due: has already gone by")

@@ -3,17 +3,62 @@
 import multipart
 import time
 import server/scenarios {
-  Reply, TestClient, anonymous, as_user, checkpoint, move_clock, mail_relay_address, main_host,
-  remove_file, write_file,
+  Reply, TestClient, anonymous, as_user, checkpoint, mail_relay_address, main_host, move_clock,
+  program_is_running, remove_file, start, write_file,
 }
 import ./main
 
-// A job of gloss takes a minute for each copy, and one of matte takes two.
-pub const shop_file =
-  `{"copies_per_hour":{"gloss":60,"matte":30},"changeover_minutes":10,"max_artwork_bytes":1000}`
+// What a test writes to shop.json. Each value is JSON, so that it can be a bad one, and an empty
+// one is left out. The rates and the changeover are the supplied ones, unless a test changes them.
+pub data Settings {
+  copies_per_hour: Text = `{"gloss-170":3000,"matte-250":1800,"card-350":600}`,
+  changeover_minutes: Text = "15",
+  max_artwork_bytes: Text = "1000",
+  margin_minutes: Text = "",
+  max_batch_minutes: Text = "",
+  keep_finished_days: Text = "",
+  opening_hours: Text = "",
+  closed_days: Text = "",
+}
+
+fn Settings.file(self) -> Text {
+  members = [
+    ("copies_per_hour", @copies_per_hour),
+    ("changeover_minutes", @changeover_minutes),
+    ("max_artwork_bytes", @max_artwork_bytes),
+    ("margin_minutes", @margin_minutes),
+    ("max_batch_minutes", @max_batch_minutes),
+    ("keep_finished_days", @keep_finished_days),
+    ("opening_hours", @opening_hours),
+    ("closed_days", @closed_days),
+  ]
+
+  given = members.filter(((_, value)) => not value.is_empty())
+  "\{{given.map(((name, value)) => "\"{name}\":{value}").join(",")}}"
+}
+
+pub const weekdays = `{"mon":["09:00-17:00"],"tue":["09:00-17:00"],"wed":["09:00-17:00"],"thu":["09:00-17:00"],"fri":["09:00-17:00"]}`
+
+pub const supplied_settings = Settings {
+  max_artwork_bytes: "50000000",
+  margin_minutes: "30",
+  max_batch_minutes: "120",
+  opening_hours: weekdays,
+}
+
+// A scene begins with these. A job of gloss takes a minute for each copy, and one of matte takes
+// two.
+pub const first_settings = Settings {
+  copies_per_hour: `{"gloss":60,"matte":30}`,
+  changeover_minutes: "10",
+}
 
 // Gloss is faster, matte has been dropped, and finished jobs are only kept for a while.
-const later_shop_file = `{"copies_per_hour":{"gloss":120},"changeover_minutes":10,"max_artwork_bytes":1000,"keep_finished_days":2}`
+const later_settings = Settings {
+  ..first_settings,
+  copies_per_hour: `{"gloss":120}`,
+  keep_finished_days: "2",
+}
 
 pub fn with_server(scene: fn()) {
   scenarios.run(
@@ -24,10 +69,27 @@ pub fn with_server(scene: fn()) {
       "SMTP={mail_relay_address("smtp")}",
       "MAIL_FROM=shop@example.com",
     ],
-    files: [("shop.json", shop_file), ("later-shop.json", later_shop_file)],
+    files: [("shop.json", first_settings.file()), ("later-shop.json", later_settings.file())],
     scene,
   )
 }
+
+// Restarts the server with these variables. Returns the message that it ends with, or none if it
+// starts.
+pub fn refusal_of_start(variables: [Text]) -> Text? {
+  since = checkpoint()
+  start(variables)
+  if program_is_running() { return none }
+  expect since.exit_codes().last() == 2
+  since.log_lines().last() else panic("a refused start says why")
+}
+
+pub fn refusal_of_settings(settings: Settings) -> Text? {
+  write_file("shop.json", settings.file())
+  refusal_of_start([])
+}
+
+pub fn restart_with(settings: Settings) { expect refusal_of_settings(settings) is none }
 
 // The password that with_server gives to each member of staff who's added.
 pub const first_password = "ink and paper"

@@ -1,24 +1,15 @@
 import html
 import json
-import server/scenarios { anonymous, checkpoint, send_sigterm, start, write_file }
-import ./scenes { Upload, with_server }
+import server/scenarios { anonymous, start }
+import ./scenes { Settings, Upload, refusal_of_settings, with_server }
 
-// Returns false if the server refuses the setting.
-fn restart_with_stock(name: Str) -> Bool {
-  send_sigterm()
-  since = checkpoint()
-  rates = json.object().put(name, 60)
-  file = json.object().object("copies_per_hour", rates).put("changeover_minutes", 0)
-  write_file("shop.json", file.put("max_artwork_bytes", 1000).finish())
-  start([])
-  since.exit_codes() != [2]
+fn selling(stock: Str) -> Settings {
+  Settings { copies_per_hour: json.object().put(stock, 60).finish(), changeover_minutes: "0" }
 }
 
 test "the server doesn't start with a stock whose name ends in a space" with scenarios {
   with_server(() => {
-    since = checkpoint()
-    expect not restart_with_stock("gloss ")
-    expect since.was_logged(`"gloss "`)
+    expect refusal_of_settings(selling("gloss ")) is some(why) and why.contains(`"gloss "`)
   })
 }
 
@@ -47,7 +38,7 @@ test "any stock that the form offers can be ordered" (pieces: Pieces) with scena
   set_time_limit(120s)
   with_server(() => {
     name = pieces.map(piece => piece.text).join("")
-    if restart_with_stock(name) {
+    if refusal_of_settings(selling(name)) is none {
       expect Upload { stock: first_option(anonymous().get("/").body) }.send().status() == 303
     } else {
       expect pieces[0] is :space

@@ -4,10 +4,11 @@
 // Times are minutes since midnight on the first day. The clock only moves by whole minutes, so it's
 // always a few seconds past one.
 import server/scenarios {
-  Checkpoint, TestClient, becomes_true, checkpoint, kill, move_clock, start, write_file,
+  Checkpoint, TestClient, becomes_true, checkpoint, kill, move_clock, start,
 }
 import ./scenes {
-  LostFile, Repeat, Upload, load_repeat, lose_artwork, operator, shop_file, with_server,
+  LostFile, Repeat, Upload, first_settings, load_repeat, lose_artwork, operator, restart_with,
+  with_server,
 }
 
 const minutes_per_day = 24 * 60
@@ -346,20 +347,19 @@ fn Shop.pass(edit self, minutes: Int) {
   @now += minutes
 }
 
-fn Shop.restart_with(edit self, planning: Planning) {
-  var file = Text(shop_file.trim_suffix("}"))
-  if planning.margin is some(minutes) { file.add(",\"margin_minutes\":{minutes}") }
-  if planning.limit is some(minutes) { file.add(",\"max_batch_minutes\":{minutes}") }
-  if planning.is_tomorrow_closed { file.add(`,"closed_days":["2027-03-02"]`) }
-  if planning.hours is some(hours) {
-    spans =
-      hours.spans().map(((from, until)) => "\"{time_of_day(from)}-{time_of_day(until)}\"").join(",")
-    days = ["mon", "tue", "wed", "thu", "fri", "sat", "sun"].map(day => "\"{day}\":[{spans}]")
-    file.add(",\"opening_hours\":\{{days.join(",")}}")
-  }
+fn Hours.setting(self) -> Text {
+  spans = @spans().map(((from, until)) => "\"{time_of_day(from)}-{time_of_day(until)}\"").join(",")
+  days = ["mon", "tue", "wed", "thu", "fri", "sat", "sun"].map(day => "\"{day}\":[{spans}]")
+  "\{{days.join(",")}}"
+}
 
-  write_file("shop.json", file + "}")
-  start([])
+fn Shop.set_planning(edit self, planning: Planning) {
+  var settings = copy first_settings
+  if planning.margin is some(minutes) { settings.margin_minutes = "{minutes}" }
+  if planning.limit is some(minutes) { settings.max_batch_minutes = "{minutes}" }
+  if planning.is_tomorrow_closed { settings.closed_days = `["2027-03-02"]` }
+  if planning.hours is some(hours) { settings.opening_hours = hours.setting() }
+  restart_with(settings)
   @planning = planning
 }
 
@@ -405,7 +405,7 @@ fn Shop.take_step(edit self, step: Step, pat: TestClient, page: Str, planned: [B
       kill()
       start([])
     }
-    :set(planning) => @restart_with(planning)
+    :set(planning) => @set_planning(planning)
   }
 }
 
@@ -413,7 +413,7 @@ fn play_day(first_jobs: [Wanted], planning: Planning?, steps: [Step]) {
   with_server(() => {
     (pat, since) = (operator(), checkpoint())
     var shop = Shop {}
-    if planning is some(chosen) { shop.restart_with(chosen) }
+    if planning is some(chosen) { shop.set_planning(chosen) }
     for wanted in first_jobs { shop.upload(wanted) }
 
     for at in 0..=steps.size {
@@ -477,7 +477,7 @@ test "a job with the margin to spare in plain order is on time through that much
   with_server(() => {
     pat = operator()
     var shop = Shop {}
-    shop.restart_with(Planning { margin, limit, hours })
+    shop.set_planning(Planning { margin, limit, hours })
     for wanted in jobs { shop.upload(wanted) }
     safe =
       shop.plain_order().filter(it => shop.keeps_margin(it.jobs[0], it.ends)).map(it => it.jobs[0])
