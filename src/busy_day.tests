@@ -1,23 +1,14 @@
 // A day with little time to spare, on the real server with the supplied settings.
 import server/scenarios { TestClient }
 import ./scenes {
-  Upload, operator, restart_with, set_clock, shown_batches, supplied_settings, with_server,
+  Upload, friday, mark_first_batch, order, set_clock, shown_batches, shown_plan, supplied_settings,
+  with_friday,
 }
-
-const friday = "2027-03-05"
 
 // Each of these takes five minutes.
 const gloss = Upload { stock: "gloss-170", quantity: "250" }
 const matte = Upload { stock: "matte-250", quantity: "150" }
 const card = Upload { stock: "card-350", quantity: "50" }
-
-fn with_friday(scene: fn(TestClient)) {
-  with_server(() => {
-    restart_with(supplied_settings)
-    set_clock("{friday} 09:00")
-    scene(operator())
-  })
-}
 
 // Goes round the nine setups three times, and returns the receipts' paths.
 fn order_27_jobs() -> List<Text> {
@@ -34,62 +25,49 @@ fn order_27_jobs() -> List<Text> {
   receipts
 }
 
-data Planned { jobs: Text, ends: Text, is_late: Bool = false }
-
-fn planned(pat: TestClient) -> List<Planned> {
-  page = pat.get("/queue")
-  sections = page.body.split_text(`<section id="batch-`).list()
-  batches = shown_batches(page)
-  List.filled_by(batches.size, at => {
-    ends = sections[at + 1].cut_text(" to {friday} ").1 else panic("the batch ends on Friday")
-    Planned {
-      jobs: batches[at].jobs,
-      ends: ends[..5],
-      is_late: sections[at + 1].contains(">late<"),
-    }
-  })
-}
-
-fn run_first_batch(pat: TestClient, until: Str) {
-  batch = shown_batches(pat.get("/queue"))[0]
-  expect batch.mark(pat, "start").status() == 303
-  set_clock("{friday} {until}")
-  expect batch.mark(pat, "finish").status() == 303
+// Starts the next batch, and finishes it at that time.
+fn work_until(pat: TestClient, time: Str) {
+  mark_first_batch(pat, ["start"])
+  set_clock(time)
+  mark_first_batch(pat, ["finish"])
 }
 
 test "27 small jobs are all on time in nine batches, and working them keeps to that plan"
     with scenarios {
-  with_friday(pat => {
+  with_friday(supplied_settings, pat => {
     _ = order_27_jobs()
-    ends = ["09:30", "10:00", "10:30", "11:00", "11:30", "12:00", "12:30", "13:00", "13:30"]
-    plan = List.filled_by(9, at => Planned { jobs: "{at + 1} {at + 10} {at + 19}", ends: ends[at] })
-    expect planned(pat) == plan
+    times = [
+      "09:00", "09:30", "10:00", "10:30", "11:00", "11:30", "12:00", "12:30", "13:00", "13:30",
+    ]
+    plan = List.filled_by(9, at => "*{at + 1} {at + 10} {at + 19}: {times[at]} to {times[at + 1]}")
+    expect shown_plan(pat) == plan
     expect pat.get("/queue").contains("with 9 changeovers")
 
-    for at, batch in plan {
-      run_first_batch(pat, until: batch.ends)
-      expect planned(pat) == plan[at + 1..]
+    for done in 1..=9 {
+      work_until(pat, "{friday} {times[done]}")
+      expect shown_plan(pat) == plan[done..]
     }
   })
 }
 
 test "removing one of the 27 makes none of the others late" with scenarios {
-  with_friday(pat => {
+  with_friday(supplied_settings, pat => {
     expect pat.post("{order_27_jobs()[9]}/remove", "", :form).status() == 303
     expect pat.get("/queue").contains("26 jobs")
-    expect not planned(pat).any(batch => batch.is_late)
+    expect not shown_batches(pat.get("/queue")).any(batch => batch.is_late)
   })
 }
 
 test "the 13 that had their margin in plain order are on time after an overrun of that long"
     with scenarios {
-  with_friday(pat => {
+  with_friday(supplied_settings, pat => {
     _ = order_27_jobs()
-    var on_time = copy planned(pat)[0].jobs
-    run_first_batch(pat, until: "10:00")
-    while planned(pat).first() is some(batch) and batch.ends <= "14:00" {
+    var on_time = copy shown_batches(pat.get("/queue"))[0].jobs
+    work_until(pat, "{friday} 10:00")
+    while shown_batches(pat.get("/queue")).first() is some(batch)
+        and batch.ends <= "{friday} 14:00" {
       on_time.add(" {batch.jobs}")
-      run_first_batch(pat, until: batch.ends)
+      work_until(pat, batch.ends)
     }
 
     for number in 1..=13 { expect on_time.split(' ').has("{number}") }
@@ -98,16 +76,16 @@ test "the 13 that had their margin in plain order are on time after an overrun o
 
 test "no job goes ahead of one that would lose its margin and be later than in plain order"
     with scenarios {
-  with_friday(pat => {
+  with_friday(supplied_settings, pat => {
     for form in [gloss, matte, gloss, matte] {
       expect Upload { ..form, due: "{friday}T10:10" }.send().status() == 303
     }
 
-    expect planned(pat) == [
-      Planned { jobs: "1", ends: "09:20" },
-      Planned { jobs: "2", ends: "09:40" },
-      Planned { jobs: "3", ends: "10:00" },
-      Planned { jobs: "4", ends: "10:20", is_late: true },
+    expect shown_plan(pat) == [
+      "*1: 09:00 to 09:20",
+      "*2: 09:20 to 09:40",
+      "*3: 09:40 to 10:00",
+      "*4: 10:00 to 10:20, late",
     ]
   })
 }

@@ -4,22 +4,22 @@ import server/scenarios {
   power_loss, set_peer, start, wait,
 }
 import ./scenes {
-  ShownBatch, Upload, operator, send_mixed_jobs, shown_batches, value_of, with_server,
+  ShownBatch, Upload, mark_first_batch, operator, send_mixed_jobs, shown_batches, value_of,
+  with_server,
 }
 
 // It has Ann's job and Cy's, and Bo's is left waiting.
-fn start_first_batch() -> ShownBatch {
+fn running_batch() -> ShownBatch {
   send_mixed_jobs()
   pat = operator()
-  batch = shown_batches(pat.get("/queue"))[0]
-  expect batch.mark(pat, "start").status() == 303
-  batch
+  mark_first_batch(pat, ["start"])
+  shown_batches(pat.get("/queue"))[0]
 }
 
 test "a batch's customers are mailed once when it's finished, and not before" with scenarios {
   with_server(() => {
     since = checkpoint()
-    (batch, pat) = (start_first_batch(), operator())
+    (batch, pat) = (running_batch(), operator())
     expect consistently(10s, () => since.outgoing_calls("MAIL").is_empty())
 
     statuses = simulate(only: [], () => tasks.map_index(2, _ => batch.mark(pat, "finish").status()))
@@ -37,7 +37,7 @@ test "a batch's customers are mailed once when it's finished, and not before" wi
 
 test "mail outlasts the relay's outage and a power failure" with scenarios {
   with_server(() => {
-    batch = start_first_batch()
+    batch = running_batch()
     set_peer("smtp", :down)
     expect batch.mark(operator(), "finish").status() == 303
     wait(1h, jumps: 10)
@@ -53,11 +53,11 @@ test "mail outlasts the relay's outage and a power failure" with scenarios {
 test "whatever fails, customers are mailed exactly if their batch was finished" with scenarios {
   set_time_limit(120s)
   with_server(() => {
-    (batch, pat) = (start_first_batch(), operator())
+    (batch, pat) = (running_batch(), operator())
     since = checkpoint()
     reply = simulate(() => batch.mark(pat, "finish"))
 
-    if shown_batches(pat.get("/queue")).has(batch) {
+    if shown_batches(pat.get("/queue")).any(it => it.id == batch.id) {
       expect reply.end is not :status(303)
       expect consistently(10s, () => since.outgoing_calls("MAIL").is_empty())
     } else {
@@ -81,15 +81,10 @@ fn unsent_rows(pat: TestClient) -> List<Text> {
   rows
 }
 
-fn run_next_batch(pat: TestClient) {
-  batch = shown_batches(pat.get("/queue"))[0]
-  for step in ["start", "finish"] { expect batch.mark(pat, step).status() == 303 }
-}
-
 // Returns the path of its receipt.
 fn print_job_for(email: Str, pat: TestClient) -> Text {
   receipt = Upload { email }.send().header("location")
-  run_next_batch(pat)
+  mark_first_batch(pat, ["start", "finish"])
   receipt
 }
 
@@ -176,7 +171,7 @@ test "the page lists 100 mails, and says when there are more" with scenarios {
       expect Upload { email: "c{number}@example.com", quantity: "1" }.send().status() == 303
     }
 
-    run_next_batch(pat)
+    mark_first_batch(pat, ["start", "finish"])
     expect becomes_true(1m, () => unsent_rows(pat).size == 100)
     expect Set.of(unsent_rows(pat))
       == Set.of(List.filled_by(100, at => "{at + 1}, c{at + 1}@example.com, given up"))

@@ -3,7 +3,7 @@ import server/access_test { Customer }
 import server/request_search
 import server/scenarios { anonymous }
 import server/two_worlds
-import ./scenes { Repeat, Upload, operator, shown_batches, with_server }
+import ./scenes { Repeat, Upload, mark_first_batch, operator, shown_batches, with_server }
 
 // Customers have no accounts, so the only people who sign in are staff, who share everything.
 fn set_up_shop(name: Str) -> Customer {
@@ -17,8 +17,7 @@ fn set_up_shop(name: Str) -> Customer {
     if finishing == "binding" { _ = pat.post("{receipt}/remove", "", :form) }
   }
 
-  batch = shown_batches(pat.get("/queue"))[0]
-  for step in ["start", "finish"] { _ = batch.mark(pat, step) }
+  mark_first_batch(pat, ["start", "finish"])
   Customer { people: [pat] }
 }
 

@@ -2,8 +2,8 @@
 import time
 import server/scenarios { TestClient, anonymous, becomes_true, checkpoint, move_clock, start }
 import ./scenes {
-  Settings, Upload, operator, refusal_of_settings, restart_with, set_clock, shown_batches, weekdays,
-  with_server,
+  Settings, mark_first_batch, operator, order, order_hour_jobs, refusal_of_settings, restart_with,
+  set_clock, set_up_for_gloss, shown_plan, weekdays, with_server,
 }
 
 // The settings
@@ -90,45 +90,14 @@ test "the server only starts with up to 1,000 real dates as closed days" with sc
 
 const on_weekdays = Settings { opening_hours: weekdays }
 
-fn order(copies: Int, stock: Str, due: Str = "2035-06-29T17:00") {
-  expect Upload { stock, quantity: "{copies}", due }.send().status() == 303
-}
-
-fn order_hour_jobs(count: Int) {
-  for _ in 0..count { order(3_000, "gloss-170") }
-}
-
-fn mark_first_batch(pat: TestClient, step: Str) {
-  expect shown_batches(pat.get("/queue"))[0].mark(pat, step).status() == 303
-}
-
-// Setting the press up for gloss uses job number 1, so each job's number is one more than in the
-// ticket's cases.
+// The press is set up for gloss, and `utc` is as "06-01 15:00".
 fn with_shop(settings: Settings, utc: Str, scene: fn(TestClient)) {
   with_server(() => {
     restart_with(settings)
-    order(1, "gloss-170")
-    for step in ["start", "finish"] { mark_first_batch(operator(), step) }
+    set_up_for_gloss(operator())
     set_clock("2035-{utc}")
     scene(operator())
   })
-}
-
-// Shows each batch's jobs, its start and its end, with a * for a changeover.
-fn queue(pat: TestClient) -> List<Text> {
-  page = pat.get("/queue")
-  sections = page.body.split_text(`<section id="batch-`).list()
-  var shown = List<Text>()
-  for at, batch in shown_batches(page) {
-    section = sections[at + 1]
-    times = (section.cut_text("<p>").1 else panic("a batch has its times")).cut(',').0
-    mark = if section.contains("beginning with a changeover") { "*" } else { "" }
-    late = if section.contains(">late<") { ", late" } else { "" }
-    pauses = if section.contains("pauses") { ", pauses" } else { "" }
-    shown.push("{mark}{batch.jobs}: {times.replace("2035-", "")}{pauses}{late}")
-  }
-
-  shown
 }
 
 // Shows each row's job, and whether it's late.
@@ -145,17 +114,17 @@ test "a job that's due on Monday morning isn't planned for the weekend" with sce
   with_shop(on_weekdays, "06-01 15:00", pat => {
     order_hour_jobs(10)
     order(200, "card-350", "2035-06-04T09:30")
-    expect queue(pat) == [
-      "2: 06-01 15:00 to 06-01 16:00",
-      "*12: 06-01 16:00 to 06-01 16:35",
-      "*3: 06-01 16:35 to 06-04 09:50, pauses",
+    expect shown_plan(pat) == [
+      "2: 15:00 to 16:00",
+      "*12: 16:00 to 16:35",
+      "*3: 16:35 to 06-04 09:50, pauses",
       "4 5 6 7 8 9 10: 06-04 09:50 to 06-04 16:50",
       "11: 06-04 16:50 to 06-05 09:50, pauses",
     ]
 
     restart_with(Settings {})
-    expect queue(pat)
-      == ["2 3 4 5 6 7 8 9 10 11: 06-01 15:00 to 06-02 01:00", "*12: 06-02 01:00 to 06-02 01:35"]
+    expect shown_plan(pat)
+      == ["2 3 4 5 6 7 8 9 10 11: 15:00 to 06-02 01:00", "*12: 06-02 01:00 to 06-02 01:35"]
   })
 }
 
@@ -167,17 +136,14 @@ test "a closing cuts a batch, but spans that touch have none between them" with 
 
   with_shop(with_lunch, "06-01 11:00", pat => {
     order_hour_jobs(4)
-    expect queue(pat) == [
-      "2: 06-01 11:00 to 06-01 12:00",
-      "3: 06-01 12:00 to 06-01 13:30, pauses",
-      "4 5: 06-01 13:30 to 06-01 15:30",
-    ]
+    expect shown_plan(pat)
+      == ["2: 11:00 to 12:00", "3: 12:00 to 13:30, pauses", "4 5: 13:30 to 15:30"]
 
     restart_with(Settings { ..with_lunch, opening_hours: `{"fri":["12:30-17:00","09:00-12:30"]}` })
-    expect queue(pat) == ["2 3: 06-01 11:00 to 06-01 13:00", "4 5: 06-01 13:00 to 06-01 15:00"]
+    expect shown_plan(pat) == ["2 3: 11:00 to 13:00", "4 5: 13:00 to 15:00"]
 
     restart_with(Settings { opening_hours: `{"fri":["22:00-24:00"],"sat":["00:00-06:00"]}` })
-    expect queue(pat) == ["2 3 4 5: 06-01 22:00 to 06-02 02:00"]
+    expect shown_plan(pat) == ["2 3 4 5: 22:00 to 06-02 02:00"]
   })
 }
 
@@ -185,17 +151,17 @@ test "the margin counts open minutes" with scenarios {
   with_shop(Settings { ..on_weekdays, margin_minutes: "60" }, "06-01 15:00", pat => {
     order_hour_jobs(1)
     order(500, "gloss-170", "2035-06-04T09:10")
-    expect queue(pat) == ["3 2: 06-01 15:00 to 06-01 16:10"]
+    expect shown_plan(pat) == ["3 2: 15:00 to 16:10"]
 
     restart_with(Settings { ..on_weekdays, margin_minutes: "61" })
-    expect queue(pat) == ["3: 06-01 15:00 to 06-01 15:10", "2: 06-01 15:10 to 06-01 16:10"]
+    expect shown_plan(pat) == ["3: 15:00 to 15:10", "2: 15:10 to 16:10"]
   })
 }
 
 test "jobs that are due while the shop is closed keep their order, and can be late" with scenarios {
   with_shop(on_weekdays, "06-01 16:00", pat => {
     for due in ["2035-06-03T12:00", "2035-06-02T12:00"] { order(3_000, "gloss-170", due) }
-    expect queue(pat) == ["3: 06-01 16:00 to 06-01 17:00", "2: 06-04 09:00 to 06-04 10:00, late"]
+    expect shown_plan(pat) == ["3: 16:00 to 17:00", "2: 06-04 09:00 to 06-04 10:00, late"]
     expect sheet(pat, "06-01") == ["3"] and sheet(pat, "06-04") == ["2, late"]
   })
 }
@@ -205,12 +171,12 @@ const monday = `["2035-06-04"]`
 test "a waiting batch isn't in the spreadsheet of a day that it's paused for" with scenarios {
   with_shop(Settings { ..on_weekdays, closed_days: monday }, "06-01 16:30", pat => {
     order_hour_jobs(1)
-    expect queue(pat) == ["2: 06-01 16:30 to 06-05 09:30, pauses"]
+    expect shown_plan(pat) == ["2: 16:30 to 06-05 09:30, pauses"]
     for day in ["06-01", "06-05"] { expect sheet(pat, day) == ["2"] }
     for day in ["05-31", "06-02", "06-03", "06-04", "06-06"] { expect sheet(pat, day).is_empty() }
 
     // Once it has started, it's in them all.
-    mark_first_batch(pat, "start")
+    mark_first_batch(pat, ["start"])
     for day in ["06-01", "06-02", "06-03", "06-04", "06-05"] { expect sheet(pat, day) == ["2"] }
   })
 }
@@ -218,7 +184,7 @@ test "a waiting batch isn't in the spreadsheet of a day that it's paused for" wi
 test "a shop with no opening hours is closed for just its closed days" with scenarios {
   with_shop(Settings { closed_days: monday }, "06-03 23:30", pat => {
     order_hour_jobs(1)
-    expect queue(pat) == ["2: 06-03 23:30 to 06-05 00:30, pauses"]
+    expect shown_plan(pat) == ["2: 06-03 23:30 to 06-05 00:30, pauses"]
     expect ["06-03", "06-04", "06-05"].map(day => sheet(pat, day).size) == [1, 0, 1]
   })
 }
@@ -249,19 +215,19 @@ test "a batch can be run in overtime, but no plan counts on that" with scenarios
     expect closed_notice(pat) == "It opens on Monday, 2035-06-04 09:00."
     order_hour_jobs(1)
     order(250, "card-350")
-    expect queue(pat) == ["2: 06-04 09:00 to 06-04 10:00", "*3: 06-04 10:00 to 06-04 10:40"]
+    expect shown_plan(pat) == ["2: 06-04 09:00 to 06-04 10:00", "*3: 06-04 10:00 to 06-04 10:40"]
 
-    mark_first_batch(pat, "start")
-    expect queue(pat) == ["2: 06-02 10:00 to 06-04 10:00", "*3: 06-04 10:00 to 06-04 10:40"]
+    mark_first_batch(pat, ["start"])
+    expect shown_plan(pat) == ["2: 06-02 10:00 to 06-04 10:00", "*3: 06-04 10:00 to 06-04 10:40"]
     restart_with(Settings { ..on_weekdays, closed_days: monday })
-    expect queue(pat) == ["2: 06-02 10:00 to 06-04 10:00", "*3: 06-05 09:00 to 06-05 09:40"]
+    expect shown_plan(pat) == ["2: 06-02 10:00 to 06-04 10:00", "*3: 06-05 09:00 to 06-05 09:40"]
 
     set_clock("2035-06-02 11:01")
     since = checkpoint()
-    mark_first_batch(pat, "finish")
+    mark_first_batch(pat, ["finish"])
     expect becomes_true(1s, () => since.outgoing_calls("MAIL").any(mail => mail.contains("job 2")))
     expect sheet(pat, "06-02") == ["2"] and sheet(pat, "06-04").is_empty()
-    expect queue(pat) == ["*3: 06-05 09:00 to 06-05 09:40"]
+    expect shown_plan(pat) == ["*3: 06-05 09:00 to 06-05 09:40"]
   })
 }
 
@@ -272,7 +238,7 @@ test "the shop opens by its own clock after that has gone forward" with scenario
   with_shop(on_weekdays, "03-23 16:30", pat => {
     start([london])
     order_hour_jobs(1)
-    expect queue(pat) == ["2: 03-23 16:30 to 03-26 09:30, pauses"]
+    expect shown_plan(pat) == ["2: 03-23 16:30 to 03-26 09:30, pauses"]
   })
 }
 
@@ -280,7 +246,7 @@ test "an hour that the clocks skip doesn't count" with scenarios {
   with_shop(early_sundays, "03-24 12:00", pat => {
     start([london])
     order(10_000, "gloss-170")
-    expect queue(pat) == ["2: 03-25 00:00 to 04-01 00:20, pauses"]
+    expect shown_plan(pat) == ["2: 03-25 00:00 to 04-01 00:20, pauses"]
   })
 }
 
@@ -288,7 +254,7 @@ test "an hour that the clocks repeat counts twice" with scenarios {
   with_shop(early_sundays, "10-27 12:00", pat => {
     start([london])
     order(15_000, "gloss-170", "2035-11-30T17:00")
-    expect queue(pat) == ["2: 10-28 00:00 to 10-28 04:00"]
+    expect shown_plan(pat) == ["2: 10-28 00:00 to 10-28 04:00"]
   })
 }
 
@@ -302,9 +268,9 @@ test "a batch that outlasts the calendar can be started, and has others behind i
 
     for _ in 0..2 { order(1_000_000, "vellum", "9999-12-31T12:00") }
     pat = operator()
-    mark_first_batch(pat, "start")
+    mark_first_batch(pat, ["start"])
     start([])
-    expect queue(pat) == [
+    expect shown_plan(pat) == [
       "*1: 2027-03-01 09:00 to after the year 9999, late",
       "2: after the year 9999 to after the year 9999, pauses, late",
     ]

@@ -1,57 +1,9 @@
 // The margin and the limit on a batch, on the real server with the supplied rates. Every job is
-// folded, and minutes count from 09:01, when the first plan starts.
+// folded, and the first plan starts at 09:00.
 import server/scenarios { TestClient, move_clock }
 import ./scenes {
-  Settings, Upload, operator, refusal_of_settings, restart_with, shown_batches, with_server,
-}
-
-fn clock_time(minute: Int) -> Text {
-  of_day = 9 * 60 + 1 + minute
-  "2027-03-01 {(of_day / 60).zero_pad(2)}:{(of_day % 60).zero_pad(2)}"
-}
-
-// Without a due time, it's due in three weeks.
-fn order(copies: Int, stock: Str, due_at: Int? = none) {
-  due = due_at.map(minute => clock_time(minute).replace(" ", "T")) else "2027-03-22T09:00"
-  expect Upload { stock, quantity: "{copies}", due }.send().status() == 303
-}
-
-fn order_hour_jobs(count: Int) {
-  for _ in 0..count { order(3_000, "gloss-170") }
-}
-
-fn mark_first_batch(pat: TestClient, step: Str) {
-  expect shown_batches(pat.get("/queue"))[0].mark(pat, step).status() == 303
-}
-
-// This uses up job number 1.
-fn set_up_for_gloss(pat: TestClient) {
-  order(1, "gloss-170")
-  for step in ["start", "finish"] { mark_first_batch(pat, step) }
-}
-
-fn minute_at(text: Str) -> Int {
-  for minute in 0..12 * 60 {
-    if text.starts_with(clock_time(minute)) { return minute }
-  }
-
-  panic("the time is within twelve hours")
-}
-
-// Shows each batch's jobs, its start and its end, with a * for a changeover.
-fn waiting(pat: TestClient) -> List<Text> {
-  page = pat.get("/queue")
-  sections = page.body.split_text(`<section id="batch-`).list()
-  var shown = List<Text>()
-  for at, batch in shown_batches(page) {
-    if sections[at + 1].contains(`class="running"`) { continue }
-    times = sections[at + 1].cut_text("<p>").1 else panic("a batch has its times")
-    (starts, ends) = times.cut_text(" to ")
-    mark = if times.contains("beginning with a changeover") { "*" } else { "" }
-    shown.push("{mark}{batch.jobs}: {minute_at(starts)} to {minute_at(ends else "")}")
-  }
-
-  shown
+  Settings, friday, mark_first_batch, operator, order, order_hour_jobs, refusal_of_settings,
+  restart_with, set_up_for_gloss, shown_batches, shown_plan, with_friday, with_server,
 }
 
 fn is_any_late(pat: TestClient) -> Bool {
@@ -65,53 +17,50 @@ fn is_any_late(pat: TestClient) -> Bool {
 fn order_hour_jobs_and_card(pat: TestClient) {
   set_up_for_gloss(pat)
   order_hour_jobs(8)
-  order(250, "card-350", due_at: 460)
+  order(250, "card-350", due: "{friday}T16:40")
 }
 
 test "a wider margin lets less work go ahead of a job" with scenarios {
-  with_server(() => {
-    pat = operator()
-    restart_with(Settings {})
+  with_friday(Settings {}, pat => {
     order_hour_jobs_and_card(pat)
-    expect waiting(pat) == ["2 3 4 5 6 7 8: 0 to 420", "*10: 420 to 460", "*9: 460 to 535"]
+    expect shown_plan(pat)
+      == ["2 3 4 5 6 7 8: 09:00 to 16:00", "*10: 16:00 to 16:40", "*9: 16:40 to 17:55"]
 
     restart_with(Settings { margin_minutes: "60" })
-    expect waiting(pat) == ["2 3 4 5 6 7: 0 to 360", "*10: 360 to 400", "*8 9: 400 to 535"]
+    expect shown_plan(pat)
+      == ["2 3 4 5 6 7: 09:00 to 15:00", "*10: 15:00 to 15:40", "*8 9: 15:40 to 17:55"]
 
     restart_with(Settings { margin_minutes: "61" })
-    expect waiting(pat) == ["2 3 4 5 6: 0 to 300", "*10: 300 to 340", "*7 8 9: 340 to 535"]
+    expect shown_plan(pat)
+      == ["2 3 4 5 6: 09:00 to 14:00", "*10: 14:00 to 14:40", "*7 8 9: 14:40 to 17:55"]
   })
 }
 
 test "an overrun uses up the margin, and a job is only late after its real due time"
     with scenarios {
-  with_server(() => {
-    pat = operator()
-    restart_with(Settings { margin_minutes: "60" })
+  with_friday(Settings { margin_minutes: "60" }, pat => {
     order_hour_jobs_and_card(pat)
-    mark_first_batch(pat, "start")
+    mark_first_batch(pat, ["start"])
     move_clock(390m)
-    mark_first_batch(pat, "finish")
-    expect waiting(pat)[0] == "*10: 390 to 430" and not is_any_late(pat)
+    mark_first_batch(pat, ["finish"])
+    expect shown_plan(pat)[0] == "*10: 15:30 to 16:10" and not is_any_late(pat)
 
     move_clock(30m)
-    expect waiting(pat)[0] == "*10: 420 to 460" and not is_any_late(pat)
+    expect shown_plan(pat)[0] == "*10: 16:00 to 16:40" and not is_any_late(pat)
     move_clock(1m)
     expect is_any_late(pat)
   })
 }
 
 test "a batch is cut in two to keep its first job's margin" with scenarios {
-  with_server(() => {
-    pat = operator()
-    restart_with(Settings { margin_minutes: "20" })
+  with_friday(Settings { margin_minutes: "20" }, pat => {
     set_up_for_gloss(pat)
     order_hour_jobs(1)
-    order(500, "gloss-170", due_at: 90)
-    expect waiting(pat) == ["3 2: 0 to 70"]
+    order(500, "gloss-170", due: "{friday}T10:30")
+    expect shown_plan(pat) == ["3 2: 09:00 to 10:10"]
 
     restart_with(Settings { margin_minutes: "21" })
-    expect waiting(pat) == ["3: 0 to 10", "2: 10 to 70"]
+    expect shown_plan(pat) == ["3: 09:00 to 09:10", "2: 09:10 to 10:10"]
   })
 }
 
@@ -129,47 +78,41 @@ test "the server only starts with a margin of 0 to 10,080 whole minutes" with sc
 }
 
 test "short batches leave room for an urgent job" with scenarios {
-  with_server(() => {
-    pat = operator()
-    restart_with(Settings { margin_minutes: "30", max_batch_minutes: "120" })
+  with_friday(Settings { margin_minutes: "30", max_batch_minutes: "120" }, pat => {
     order_hour_jobs(10)
-    expect waiting(pat) == [
-      "*1: 0 to 75",
-      "2 3: 75 to 195",
-      "4 5: 195 to 315",
-      "6 7: 315 to 435",
-      "8 9: 435 to 555",
-      "10: 555 to 615",
+    expect shown_plan(pat) == [
+      "*1: 09:00 to 10:15",
+      "2 3: 10:15 to 12:15",
+      "4 5: 12:15 to 14:15",
+      "6 7: 14:15 to 16:15",
+      "8 9: 16:15 to 18:15",
+      "10: 18:15 to 19:15",
     ]
 
-    mark_first_batch(pat, "start")
-    order(50, "card-350", due_at: 180)
-    expect waiting(pat)[0] == "*11: 75 to 95"
+    mark_first_batch(pat, ["start"])
+    order(50, "card-350", due: "{friday}T12:00")
+    expect shown_plan(pat)[1] == "*11: 10:15 to 10:35"
   })
 }
 
 test "a job that's longer than the limit is a batch by itself" with scenarios {
-  with_server(() => {
-    pat = operator()
-    restart_with(Settings { max_batch_minutes: "120" })
+  with_friday(Settings { max_batch_minutes: "120" }, pat => {
     set_up_for_gloss(pat)
     for copies in [9_000, 500] { order(copies, "gloss-170") }
-    expect waiting(pat) == ["2: 0 to 180", "3: 180 to 190"]
+    expect shown_plan(pat) == ["2: 09:00 to 12:00", "3: 12:00 to 12:10"]
   })
 }
 
 test "new settings apply to waiting jobs, and leave a running batch alone" with scenarios {
-  with_server(() => {
-    pat = operator()
-    restart_with(Settings {})
+  with_friday(Settings {}, pat => {
     order_hour_jobs(3)
-    mark_first_batch(pat, "start")
+    mark_first_batch(pat, ["start"])
     order_hour_jobs(3)
-    expect waiting(pat) == ["4 5 6: 195 to 375"]
+    expect shown_plan(pat)[1..] == ["4 5 6: 12:15 to 15:15"]
 
     restart_with(Settings { margin_minutes: "30", max_batch_minutes: "120" })
     expect shown_batches(pat.get("/queue"))[0].jobs == "1 2 3"
-    expect waiting(pat) == ["4 5: 195 to 315", "6: 315 to 375"]
+    expect shown_plan(pat)[1..] == ["4 5: 12:15 to 14:15", "6: 14:15 to 15:15"]
   })
 }
 

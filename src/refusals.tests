@@ -1,6 +1,6 @@
 // What the pages for refusals say, on the real server.
 import server/scenarios { Reply, anonymous, move_clock, served_routes, start, wait }
-import ./scenes { Repeat, Upload, operator, shown_batches, with_server }
+import ./scenes { Repeat, Upload, mark_first_batch, operator, with_server }
 
 // The answers to a browser that opens a receipt, and sends its form.
 fn visit(receipt: Str) -> List<Reply> {
@@ -42,8 +42,7 @@ test "a link with no job has the same page, however that came about" with scenar
     var pages = mistyped.flat_map(link => visit(link))
     for link in [receipt + "/", "/jobs/"] { pages.push(anonymous().get(link)) }
 
-    batch = shown_batches(pat.get("/queue"))[0]
-    for step in ["start", "finish"] { _ = batch.mark(pat, step) }
+    mark_first_batch(pat, ["start", "finish"])
     start(["SHOP=later-shop.json"])
     move_clock(50h)
     wait(5s)

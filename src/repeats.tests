@@ -6,8 +6,8 @@ import server/scenarios {
   power_loss, send_sigterm, start, stored_rows, wait,
 }
 import ./scenes {
-  Repeat, Settings, Upload, load_repeat, lose_artwork, operator, restart_with, set_clock,
-  shown_batches, weekdays, with_server,
+  Repeat, Settings, Upload, friday, load_repeat, lose_artwork, mark_first_batch, operator,
+  restart_with, set_clock, shown_batches, weekdays, with_server,
 }
 
 const usual = Settings { opening_hours: weekdays }
@@ -27,7 +27,7 @@ const menu = Upload {
 fn with_menu(scene: fn(TestClient, Repeat)) {
   with_server(() => {
     restart_with(usual)
-    set_clock("2035-06-01 10:00")
+    set_clock("{friday} 10:00")
     receipt = menu.send().header("location")
     scene(operator(), filled_in(receipt))
   })
@@ -35,11 +35,6 @@ fn with_menu(scene: fn(TestClient, Repeat)) {
 
 fn filled_in(receipt: Str) -> Repeat {
   Repeat { ..load_repeat(receipt), quantity: "1500", due: "2035-06-15T12:00" }
-}
-
-fn mark_first_batch(pat: TestClient, steps: [Str]) {
-  batch = shown_batches(pat.get("/queue"))[0]
-  for step in steps { expect batch.mark(pat, step).status() == 303 }
 }
 
 // Returns the path of the receipt that the reply leads to.
@@ -59,7 +54,7 @@ fn expect_shown(page: Reply, texts: [Str]) {
 }
 
 fn expect_in_sheet(pat: TestClient, cells: Str) {
-  expect pat.get("/schedule.csv?day=2035-06-01").body.replace("\"", "").contains(cells)
+  expect pat.get("/schedule.csv?day={friday}").body.replace("\"", "").contains(cells)
 }
 
 test "a receipt has the form whether its job is waiting, on the press or done" with scenarios {

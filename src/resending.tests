@@ -16,15 +16,13 @@ fn Wanted.form(self, form_id: Str) -> Upload {
   }
 }
 
-fn mark_first_batch(pat: TestClient, step: Str) {
-  if shown_batches(pat.get("/queue")).first() is some(batch) { _ = batch.mark(pat, step) }
-}
-
 fn Event.happen(self, pat: TestClient) {
   match self {
     :pass(minutes) => move_clock(1m * minutes)
-    :start => mark_first_batch(pat, "start")
-    :finish => mark_first_batch(pat, "finish")
+    // There may be no batch, or none that can take this step.
+    :start | :finish => if shown_batches(pat.get("/queue")).first() is some(batch) {
+      _ = batch.mark(pat, if self is :start { "start" } else { "finish" })
+    }
     :crash => {
       kill()
       start([])

@@ -100,11 +100,23 @@ pub fn sign_in(name: Str, password: Str = first_password) -> Reply {
 
 pub fn operator(name: Str = "pat") -> TestClient { as_user(name).with_login(sign_in(name)) }
 
+// The day of most scenes that set the clock.
+pub const friday = "2035-06-01"
+
 // A plan begins at a whole minute, so this stops the clock 30 seconds short of `utc`, which is
 // written as "2035-06-01 15:00".
 pub fn set_clock(utc: Str) {
   wanted = time.parse("{utc.replace(" ", "T")}:00Z") else panic("the time is valid")
   move_clock(wanted - 30s - Moment.from_ms(checkpoint().at))
+}
+
+// The scene is given the operator, and its first plan begins at 09:00.
+pub fn with_friday(settings: Settings, scene: fn(TestClient)) {
+  with_server(() => {
+    restart_with(settings)
+    set_clock("{friday} 09:00")
+    scene(operator())
+  })
 }
 
 // A form that's accepted, unless a test changes it.
@@ -192,6 +204,22 @@ pub fn lose_artwork(artwork: Str) -> LostFile {
 
 pub fn LostFile.put_back(self) { write_file(@path, @contents) }
 
+// Orders a job with folding. By default it's due four weeks after `friday`.
+pub fn order(copies: Int, stock: Str, due: Str = "2035-06-29T17:00") {
+  expect Upload { stock, quantity: "{copies}", due }.send().status() == 303
+}
+
+// Each takes an hour at the supplied rates.
+pub fn order_hour_jobs(count: Int) {
+  for _ in 0..count { order(3_000, "gloss-170") }
+}
+
+// Runs job 1, so that the press has gloss-170 and folding, and the next job is number 2.
+pub fn set_up_for_gloss(pat: TestClient) {
+  order(1, "gloss-170")
+  mark_first_batch(pat, ["start", "finish"])
+}
+
 // Jobs 1 and 3 are 30 minutes of gloss, and job 2, which is due between them, is an hour of matte.
 pub fn send_mixed_jobs() {
   forms = [
@@ -202,18 +230,55 @@ pub fn send_mixed_jobs() {
   for form in forms { expect form.send().status() == 303 }
 }
 
-// `jobs` has the jobs' numbers, with spaces between.
-pub data ShownBatch { id: Text, jobs: Text }
+// A batch on the queue page. `jobs` has the jobs' numbers, with spaces between.
+pub data ShownBatch {
+  id: Text,
+  jobs: Text,
+  starts: Text,
+  ends: Text,
+  changes_over: Bool,
+  pauses: Bool,
+  is_late: Bool,
+}
 
+// The running batch, if there is one, and then the waiting ones.
 pub fn shown_batches(queue_page: Reply) -> List<ShownBatch> {
   sections = queue_page.body.split_text(`<section id="batch-`).list()
   sections[1..].map(section => {
     cells = section.split_text(`<td class="job">`).list()
-    ShownBatch { id: section.cut('"').0, jobs: cells[1..].map(cell => cell.cut('<').0).join(" ") }
+    times = (section.cut_text("<p>").1 else panic("a batch has its times")).cut(',').0
+    (starts, ends) = times.cut_text(" to ")
+    ShownBatch {
+      id: section.cut('"').0,
+      jobs: cells[1..].map(cell => cell.cut('<').0).join(" "),
+      starts,
+      ends: ends else panic("a batch has its end"),
+      changes_over: section.contains("beginning with a changeover"),
+      pauses: section.contains("pauses"),
+      is_late: section.contains(">late<"),
+    }
+  })
+}
+
+// A line for each batch, such as "*2 3: 09:00 to 06-04 09:50, pauses, late", where * is a
+// changeover. Times leave out the year if it's 2035, and the date if it's `friday`.
+pub fn shown_plan(pat: TestClient) -> List<Text> {
+  shown_batches(pat.get("/queue")).map(batch => {
+    mark = if batch.changes_over { "*" } else { "" }
+    times = "{batch.starts} to {batch.ends}".replace("{friday} ", "").replace("2035-", "")
+    pauses = if batch.pauses { ", pauses" } else { "" }
+    late = if batch.is_late { ", late" } else { "" }
+    "{mark}{batch.jobs}: {times}{pauses}{late}"
   })
 }
 
 // `step` is "start" or "finish".
 pub fn ShownBatch.mark(self, client: TestClient, step: Str) -> Reply {
   client.post("/batches/{@id}/{step}", "", :form)
+}
+
+// Takes each step in turn, and expects it to be accepted.
+pub fn mark_first_batch(pat: TestClient, steps: [Str]) {
+  batch = shown_batches(pat.get("/queue"))[0]
+  for step in steps { expect batch.mark(pat, step).status() == 303 }
 }

@@ -80,7 +80,7 @@ test "the operator runs the batches in turn" with scenarios {
     expect gloss.mark(anonymous(), "finish").status() == 401
 
     expect gloss.mark(pat, "finish").status() == 303
-    expect shown_batches(pat.get("/queue")) == [matte]
+    expect shown_batches(pat.get("/queue")).map(it => (it.id, it.jobs)) == [(matte.id, matte.jobs)]
     for step in ["start", "finish"] { expect matte.mark(pat, step).status() == 303 }
     expect shown_batches(pat.get("/queue")).is_empty()
   })
