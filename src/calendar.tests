@@ -1,6 +1,6 @@
 import ./opening_hours { Weekday, all_week }
 
-// The ticket's rule for one minute, with none of the calendar's code.
+// NOTES.md's rule for one minute, with none of the calendar's code.
 fn shows_open(local: zone.Zone, spans: [Span], closed_days: [time.Date], minute: Int) -> Bool {
   clock = local.to_local(Moment.from_seconds(minute * 60))
   of_day = clock.time.hour * 60 + clock.time.minute

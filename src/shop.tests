@@ -1,6 +1,7 @@
 import html
 import json
 import server/scenarios { anonymous, start }
+import ./calendar { moment_of }
 import ./scenes { Settings, Upload, refusal_of_settings, with_server }
 
 fn selling(stock: Str) -> Settings {
@@ -46,4 +47,17 @@ test "any stock that the form offers can be ordered" (pieces: Pieces) with scena
         or pieces.any(piece => piece is :tab | :line_feed | :null)
     }
   })
+}
+
+test "a queue that outlasts the calendar can still be shown" {
+  shop = Shop {
+    copies_per_hour: Map(),
+    changeover_minutes: 0,
+    max_artwork_bytes: 1,
+    zone: zone.Zone.new_utc(),
+    calendar: Frozen.of(Calendar(zone.Zone.new_utc(), opening_hours.all_week, [])),
+  }
+
+  expect shop.clock_time(moment_of(1)) == "1970-01-01 00:01"
+  expect shop.clock_time(moment_of(5_000 * 60_000_000)) == "after the year 9999"
 }
