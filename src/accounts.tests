@@ -2,7 +2,8 @@ import server/scenarios {
   TestClient, anonymous, checkpoint, close, kill, listen_at, power_loss, start, stored_rows,
 }
 import ./scenes {
-  Upload, operator, refusal_of_start, send_mixed_jobs, shown_batches, sign_in, with_server,
+  Upload, first_password, operator, refusal_of_start, send_mixed_jobs, shown_batches, sign_in,
+  with_server,
 }
 
 test "staff sign in with their password, and out again" with scenarios {
@@ -134,6 +135,21 @@ test "nobody is removed if their replacement can't be added" with scenarios {
       and reason.contains("STAFF_NAME")
     start_as_usual()
     expect sign_in("pat2", "toner and glue").status() == 303
+  })
+}
+
+test "STAFF_PASSWORD only counts for a new name, and a removed name isn't new" with scenarios {
+  with_server(() => {
+    _ = add_sam()
+    expect refusal_of_staff("pat", "sam", "toner") is none
+    expect sign_in("pat").status() == 401
+    expect sign_in("sam").status() == 303 and sign_in("sam", "toner").status() == 401
+
+    expect refusal_of_staff("sam", "pat", "toner") is some(why) and why.contains("STAFF_PASSWORD")
+
+    expect refusal_of_staff("", "pat", good_password) is none
+    expect sign_in("sam").status() == 303
+    expect sign_in("pat", each(first_password, good_password)).status() == 401
   })
 }
 

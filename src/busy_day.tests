@@ -89,3 +89,21 @@ test "no job goes ahead of one that would lose its margin and be later than in p
     ]
   })
 }
+
+// Job 4 is inside its margin, so it can only be passed by what the batch has saved it.
+test "a job goes ahead of one that then ends just when it would in plain order, but no later"
+    with scenarios {
+  with_friday(supplied_settings, pat => {
+    quantity = each("750", "800")
+    for form in [gloss, matte, gloss, card, Upload { ..gloss, quantity }] {
+      expect Upload { ..form, due: "{friday}T10:40" }.send().status() == 303
+    }
+
+    expect shown_plan(pat)
+      == if quantity == "750" {
+        ["*1 3 5: 09:00 to 09:40", "*2: 09:40 to 10:00", "*4: 10:00 to 10:20"]
+      } else {
+        ["*1 3: 09:00 to 09:25", "*2: 09:25 to 09:45", "*4: 09:45 to 10:05", "*5: 10:05 to 10:36"]
+      }
+  })
+}

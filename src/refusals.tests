@@ -70,6 +70,27 @@ test "no page for something that isn't there says to try again" with scenarios {
   })
 }
 
+test "another site's page can't remove a job, and is told why" with scenarios {
+  with_server(() => {
+    receipt = Upload {}.send().header("location")
+    forged = operator().with_header("origin", "https://elsewhere.example")
+    page = forged.post("{receipt}/remove", "", :form)
+    expect page.status() == 403 and page.contains("came from another site's page")
+    expect anonymous().get(receipt).contains("in the queue")
+  })
+}
+
+test "staff aren't told to ask the shop for the artwork of a job that never was" with scenarios {
+  with_server(() => {
+    page = operator().get("/jobs/never-was/artwork")
+    expect page.status() == 404
+    expect not page.contains("ask the shop") and not page.contains("try again")
+
+    for_guest = anonymous().get("/jobs/never-was/artwork")
+    expect for_guest.status() == 401 and for_guest.body.contains(`action="/login"`)
+  })
+}
+
 test "a wrong name and a wrong password get the same page, in words" with scenarios {
   with_server(() => {
     var browser = anonymous().with_cookies()

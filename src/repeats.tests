@@ -3,7 +3,7 @@ import multipart
 import tasks
 import server/scenarios {
   Reply, TestClient, anonymous, becomes_true, checkpoint, count_files_containing, move_clock,
-  power_loss, send_sigterm, start, stored_rows, wait,
+  power_loss, remove_file, send_sigterm, start, stored_rows, wait, write_file,
 }
 import ./scenes {
   Repeat, Settings, Upload, friday, load_repeat, lose_artwork, mark_first_batch, operator,
@@ -171,6 +171,39 @@ test "a bad repeat is refused, says why, and uses no number" with scenarios {
   })
 }
 
+test "an upload and a repeat get one refusal at a time, in the same order" with scenarios {
+  with_menu((_, repeat) => {
+    gone_by = "2035-05-31T10:00"
+    var upload = Upload {
+      ..menu,
+      stock: "vellum",
+      quantity: "0",
+      artwork: "x".repeat(1_001),
+      due: gone_by,
+    }
+
+    expect_refused(upload.send(), 400, "stock: ")
+    upload.stock = menu.stock
+    expect_refused(upload.send(), 400, "quantity: ")
+    upload.quantity = menu.quantity
+    expect_refused(upload.send(), 413, "artwork: ")
+    upload.artwork = menu.artwork
+    expect_refused(upload.send(), 400, "due: ")
+
+    var again = Repeat { ..repeat, quantity: "0", due: gone_by }
+    restart_with(Settings { ..no_gloss, max_artwork_bytes: "1" })
+    expect_refused(again.send(), 400, "stock: ")
+    restart_with(Settings { ..usual, max_artwork_bytes: "1" })
+    expect_refused(again.send(), 400, "quantity: ")
+    again.quantity = repeat.quantity
+    expect_refused(again.send(), 413, "artwork: ")
+    restart_with(usual)
+    expect_refused(again.send(), 400, "due: ")
+
+    _ = expect_job(repeat.send(), 2)
+  })
+}
+
 test "a repeat's quantity and due time are read as an upload's are" with scenarios {
   with_menu((_, repeat) => {
     for (quantity, due) in [
@@ -231,6 +264,22 @@ test "a repeat is refused while its artwork's file is missing" with scenarios {
 
     file.put_back()
     expect pat.get("{expect_job(repeat.send(), 2)}/artwork").body == menu.artwork
+  })
+}
+
+test "a repeat needs its own job's file, though another job has the same bytes" with scenarios {
+  with_menu((pat, repeat) => {
+    // Job 1's file can only be told from job 2's before there are two.
+    file = lose_artwork(menu.artwork)
+    file.put_back()
+    twin = expect_job(menu.send(), 2)
+
+    remove_file(file.path)
+    expect repeat.send().status() == 503
+    expect pat.get("{expect_job(filled_in(twin).send(), 3)}/artwork").body == menu.artwork
+
+    write_file(file.path, "")
+    expect repeat.send().status() == 503
   })
 }
 
