@@ -1,7 +1,12 @@
 # Notes
 
 ## Open questions
-None.
+**May the program keep its one call to `server/blobs`, or should rule 15 change?** A repeat checks that its own job's file can be read, and no documented means can tell it that. `server/attachments` only reads a file by sending it as the reply. Its page says that the files are in DATA/blobs, but not which is a job's, or how one is laid out. So the call is still there, alone in src/artwork_file.stet, and package.stet keeps that module out of every other file. The choices are:
+- **Keep it.** Every answer stays as it is, but the next programmer can't look the call up, and `grade notes` remarks on it.
+- **Drop the check, and rule 15.** A repeat whose artwork has been lost is then accepted, and staff find out when its download gets 503.
+- **Store new artwork in files of the program's own.** That needs only documented calls, but changes the stored data, and the program would have to clean up after deletions and crashes itself. Jobs from before the change couldn't be checked.
+
+Searching the folder for the same bytes won't do. It would depend on the undocumented layout, and would take another job's copy for the one that's lost.
 
 ## Rules that must always hold
 1. Batching never makes my job finish after its due time, if it would have been on time in plain due-time order, worked in opening hours. That stays so if another job is removed, or a batch ends early. It's judged on the queue as it stands, since no plan can allow for every later upload, or for delays beyond the margin.

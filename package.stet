@@ -10,4 +10,5 @@ limits src/main.stet
   nobody may use saved_state.Tx.skip_proof
   only src/customers may use attachments.create_many
   nobody may use attachments.create, attachments.receive, attachments.receive_only
+  only src/artwork_file may use server/blobs
   only src/done_mail may use server/mail

@@ -1,16 +1,15 @@
 // The routes that customers use. They have no accounts.
 import codec
 import error
-import logging
 import multipart
 import sha256
 import server/attachments
-import server/blobs
 import server/http { Anyone, Request, Response }
 import server/rate
 import server/rules
 import server/saved_state
 import server/verbs { Verbs }
+import ./artwork_file
 import ./customer_pages
 import ./layout
 import ./order_form { RepeatForm }
@@ -149,7 +148,9 @@ fn order_again(
   }
 
   // The artwork is only said to be there once it has been read.
-  claim before queue.repeat_job(_, _, _, _, _, has_artwork) { is_on_disk returned has_artwork }
+  claim before queue.repeat_job(_, _, _, _, _, has_artwork) {
+    artwork_file.is_on_disk returned has_artwork
+  }
 
   // A job that isn't there gets 404, even if the form can't be read.
   artwork = error.found(database.state().jobs.get(id)).artwork
@@ -158,25 +159,10 @@ fn order_again(
   is_multipart = request.media_type() == "multipart/form-data"
   form = if is_multipart { RepeatForm.of(multipart_form.read().fields) } else { plain_form.read() }
 
-  (settings, has_artwork) = (shop.current(), is_on_disk(artwork))
+  (settings, has_artwork) = (shop.current(), artwork_file.is_on_disk(artwork))
   repeat_id = database.change(rules.no_caller(), (state, tx) => {
     queue.repeat_job(edit state, edit tx, settings, id, form, has_artwork)
   })
 
   http.redirect("/jobs/{repeat_id}")
-}
-
-// A file that can't be read is no more use than one that has gone. Only its start is read.
-//
-// server/attachments can only send a file, and keeps its path private. So this calls server/blobs,
-// which that's built on, though this kit has no page for it and `grade notes` remarks on it.
-fn is_on_disk(artwork: attachments.File) -> Bool {
-  claim if result { blobs.read returned _ }
-
-  blobs.read(database.upload_folder(), artwork.blob, 0, 1, _ => {}) catch failure {
-    logging.warn("artwork can't be read: {failure.detail()}")
-    return false
-  }
-
-  true
 }
