@@ -181,7 +181,7 @@ whole file. Reading the form's fields, and judging whether they're good, is only
 receipt's form, each refusal's status and words, the shared limit on tries, that the reply leads to
 the repeat's receipt, and that a shared file outlasts the earlier job.
 
-**Mail** (src/queue.stet, src/done_mail.stet).
+**Mail** (src/press_work.stet, src/done_mail.stet).
 - Finishing a running batch queues one mail for each of its jobs, in the same change. Finishing it
   again queues none, and a batch can't be finished in any other way.
 - The mail that's written for a job has that job's address, and a queued mail is sent to no address

@@ -9,27 +9,29 @@ import server/http
 import server/jobs
 import server/mail
 import server/members
-import server/saved_state { Tx }
+import server/saved_state
 import ./accounts
 import ./customers
 import ./done_mail { Mailer }
+import ./expiry
+import ./press_work
 import ./privacy
 import ./queue
 import ./refusals
 import ./shop
 import ./staff
-import ./state { database, State }
+import ./state { database }
 
 // These two routes, which have claims of their own, are the only ways to add a job.
 claim never uses queue.add_job except [customers.upload]
 claim never uses queue.repeat_job except [customers.order_again]
 
 // A batch can only be made by the function that holds it to the plan.
-claim never uses state.StartedBatch.new except [queue.start_batch]
+claim never uses state.StartedBatch.new except [press_work.start_batch]
 
 // Finishing a batch and queuing its mail only happen together, and only queued mail is sent.
-claim never uses state.StartedBatch.finished except [queue.finish_batch]
-claim never uses done_mail.add except [queue.finish_batch]
+claim never uses state.StartedBatch.finished except [press_work.finish_batch]
+claim never uses done_mail.add except [press_work.finish_batch]
 claim never uses mail.try_send_smtp except [done_mail.Mailer.send_queued]
 
 // Unsent mail is only read for the queue page.
@@ -59,13 +61,8 @@ fn add_routes(edit router: http.Router<Text>, mailer: Mailer) {
   customers.add_routes(edit router)
   staff.add_routes(edit router)
   router.background(() => mailer.send_queued())
-  router.background(() => jobs.every(database, "sweep", 1h, sweep))
+  router.background(() => jobs.every(database, "sweep", 1h, expiry.sweep))
   router.health("/healthz", () => true)
-}
-
-fn sweep(edit state: State, edit tx: Tx) {
-  kept_for = shop.current().keep_finished_for else return
-  queue.remove_finished_before(edit state, tx.now - kept_for)
 }
 
 fn sign_in(request: http.SignInRequest) -> auth.SignIn<Text> {

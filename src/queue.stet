@@ -1,12 +1,10 @@
-// The changes that take a job from its upload to its end.
+// The changes that add a job to the queue, or remove one that's waiting.
 import error
 import server/attachments
 import server/saved_state { Tx }
-import ./done_mail
 import ./order_form { RepeatForm }
-import ./schedule
 import ./shop { Shop }
-import ./state { FormId, Job, JobRun, Order, StartedBatch, State }
+import ./state { FormId, Job, Order, State }
 
 // Anyone can upload, and the time that planning takes can grow with the square of this.
 const max_waiting_jobs = 5_000
@@ -228,154 +226,4 @@ pub fn remove_waiting_job(edit state: State, id: Str) {
   job = error.found(state.jobs.get(id))
   if job.batch_id is not none { fail error.conflict("That job has already been started.") }
   state.jobs.remove(id)
-}
-
-// Only the next batch of the plan as it now is may start, since any other could make a job late.
-// Starting a batch again changes nothing.
-pub fn start_batch(edit state: State, shop: Shop, id: Str, now: Moment) {
-  claim if (old state).is_valid() { state.is_valid() }
-
-  // What's started is the plan's first batch, and only its jobs stop waiting.
-  claim if succeeds and not (old state).batches.has(id) {
-    schedule.waiting(old state, shop, now).first() is some(next)
-      and state.batches.row(id) is some(batch)
-      and batch.jobs.map(run => run.job_id) == next.lines.map(line => line.job_id)
-      and batch.expected_end == next.ends
-      and state.loaded == next.setup
-  }
-
-  if state.batches.has(id) { return }
-  if schedule.running(state, now) is not none {
-    fail error.conflict("Another batch is on the press. Finish that one first.")
-  }
-
-  plan = schedule.waiting(state, shop, now)
-  if plan.first()?.id != id {
-    fail error.conflict("That batch isn't next. Reload the queue.")
-  }
-
-  next = plan[0]
-  for done, line in next.lines {
-    invariant every job_id: Text {
-      state.jobs.row(job_id)
-        == if next.lines[..done].any(it => it.job_id == job_id) {
-          (old state).jobs.row(job_id).map(job => Job { ..job, batch_id: next.id })
-        } else {
-          (old state).jobs.row(job_id)
-        }
-    }
-
-    state.jobs.put(line.job_id, Job { ..line.job, batch_id: next.id })
-  }
-
-  state.loaded = next.setup
-  state.batches.insert(
-    next.id,
-    StartedBatch(
-      setup: next.setup,
-      changes_over: next.changes_over,
-      jobs: next.lines.map(line => JobRun { job_id: line.job_id, minutes: line.minutes }),
-      started_at: now,
-      expected_end: next.ends,
-    ),
-  )
-
-  spec runs = next.lines.map(line => JobRun { job_id: line.job_id, minutes: line.minutes })
-  prove every job_id: Text {
-    runs.any(run => run.job_id == job_id) == next.lines.any(it => it.job_id == job_id)
-  }
-
-  prove runs.all_distinct(run => run.job_id)
-  prove every run in runs {
-    (old state).jobs.row(run.job_id) is some(job) and job.batch_id is none
-  }
-
-  prove every run in runs { state.jobs.row(run.job_id)?.batch_id == id }
-  prove if (old state).is_valid() { state.started_jobs_are_listed() }
-  prove if (old state).is_valid() { state.listed_jobs_are_started() }
-}
-
-// The mail is queued in the same change, so a crash can't lose it. Finishing a batch again changes
-// nothing.
-pub fn finish_batch(edit state: State, edit tx: Tx, id: Str) {
-  // Any batch that has been started can be finished, and no other batch is.
-  claim succeeds == (old state).batches.has(id)
-  claim if succeeds { state.batches.row(id)?.finished_at is not none }
-  claim state.batches.differs_only_at((old state).batches, id)
-
-  // If it was running, a mail is queued for each of its jobs in turn. Otherwise none is.
-  claim done_mail.add.calls.size == unmailed_jobs(old state, id).size
-  claim before done_mail.add(_, job) {
-    unmailed_jobs(old state, id).get(done_mail.add.calls.size) is some(run)
-      and (old state).jobs.row(run.job_id) == job
-  }
-
-  batch = state.batches.get(id) else fail error.conflict("That batch hasn't been started.")
-  if batch.finished_at is not none { return }
-
-  state.batches.put(id, batch.finished(tx.now))
-  for run in batch.jobs {
-    done_mail.add(edit tx, state.jobs.get(run.job_id) else panic("a batch's jobs are stored"))
-  }
-}
-
-spec fn unmailed_jobs(state: State, id: Str) -> [JobRun] {
-  if state.batches.row(id) is some(batch) and batch.finished_at is none { batch.jobs } else { [] }
-}
-
-// Other writers wait for a sweep, so one stops at about this many jobs and leaves the rest.
-const max_jobs_per_sweep = 2_000
-
-pub fn remove_finished_before(edit state: State, cutoff: Moment) {
-  claim if (old state).is_valid() { has_only_expired(old state, state, cutoff) }
-
-  var removed = 0
-  expired =
-    state.batches.all_by(it => it.finished).before(cutoff).limit(max_jobs_per_sweep).to_list()
-  prove every (id, batch) in expired {
-    state.batches.row(id) == batch and batch.finished_at is some(at) and at < cutoff
-  }
-
-  for (id, batch) in expired {
-    invariant if (old state).is_valid() { has_only_expired(old state, state, cutoff) }
-
-    spec jobs_before = state.jobs
-    for done, run in batch.jobs {
-      invariant every job_id: Text {
-        state.jobs.row(job_id)
-          == if batch.jobs[..done].any(it => it.job_id == job_id) {
-            none
-          } else {
-            jobs_before.row(job_id)
-          }
-      }
-
-      state.jobs.remove(run.job_id)
-    }
-
-    prove if (old state).is_valid() {
-      every job_id: Text {
-        batch.jobs.any(it => it.job_id == job_id) == ((old state).jobs.row(job_id)?.batch_id == id)
-      }
-    }
-
-    state.batches.remove(id)
-    removed += batch.jobs.size
-    if removed >= max_jobs_per_sweep { return }
-  }
-}
-
-// All that's gone is batches that were finished before the cutoff, each with just its own jobs.
-spec fn has_only_expired(before: State, after: State, cutoff: Moment) -> Bool {
-  (every id: Text {
-    after.batches.row(id) == before.batches.row(id)
-      or (after.batches.row(id) is none
-        and before.batches.row(id)?.finished_at is some(at)
-        and at < cutoff)
-  })
-    and every id: Text {
-      is_gone =
-        before.jobs.row(id)?.batch_id is some(batch_id) and after.batches.row(batch_id) is none
-      after.jobs.row(id) == if is_gone { none } else { before.jobs.row(id) }
-    }
 }

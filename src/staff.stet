@@ -8,6 +8,7 @@ import server/verbs { Verbs }
 import ./day_sheet
 import ./done_mail
 import ./layout
+import ./press_work
 import ./queue
 import ./queue_page
 import ./schedule
@@ -61,14 +62,14 @@ fn download_schedule(_: Staff<Text>, request: Request, wanted: WantedDay) -> Res
 
 fn start_batch(caller: Staff<Text>, request: Request, id: Str) -> Response {
   database.write(request, caller, (state, tx) => {
-    queue.start_batch(edit state, shop.current(), id, tx.now)
+    press_work.start_batch(edit state, shop.current(), id, tx.now)
     http.redirect("/queue")
   })
 }
 
 fn finish_batch(caller: Staff<Text>, request: Request, id: Str) -> Response {
   database.write(request, caller, (state, tx) => {
-    queue.finish_batch(edit state, edit tx, id)
+    press_work.finish_batch(edit state, edit tx, id)
     http.redirect("/queue")
   })
 }
