@@ -148,7 +148,7 @@ batch can be started, and what the pages say of the shop's hours.
 **The stored data** (src/state.stet), for every route and background job.
 - A started job is listed once by its own batch, and by no other. A batch lists only such jobs.
 - A job's order and artwork never change, and a started job stays in its batch.
-- A repeat is stored with its earlier job's artwork, file name, stock, finishing and address.
+- A repeat is stored with its original's artwork, file name, stock, finishing and address.
 - A batch only changes by being finished, once. It's only removed after that, with its jobs.
 - One batch runs at a time.
 
@@ -168,7 +168,7 @@ and that the reply leads to the right receipt.
 
 **Repeats** (src/queue.stet).
 - A new repeat is waiting, and has the next number, today's rate, the quantity and due time that
-  were read from its form, and the earlier job's artwork, file name, stock, finishing and address.
+  were read from its form, and the original's artwork, file name, stock, finishing and address.
 - Ordering again changes no stored job and no batch, and a refusal changes nothing.
 - It's refused unless the job exists, and today's settings allow its stock and its artwork. If they do:
   - A good form that's sent again, with the same `form_id`, quantity and due time, leads to the
@@ -179,7 +179,7 @@ and that the reply leads to the right receipt.
 Finding the artwork is only tested. It's done just before the repeat is saved, and doesn't read the
 whole file. Reading the form's fields, and judging whether they're good, is only tested. So are the
 receipt's form, each refusal's status and words, the shared limit on tries, that the reply leads to
-the repeat's receipt, and that a shared file outlasts the earlier job.
+the repeat's receipt, and that a shared file outlasts the original.
 
 **Mail** (src/press_work.stet, src/done_mail.stet).
 - Finishing a running batch queues one mail for each of its jobs, in the same change. Finishing it
@@ -200,7 +200,7 @@ the mail's words, its way to the relay, and the queue page's list of unsent mail
 - The order form's page reads no stored data.
 - Whether a repeat makes a job, and why it's refused, don't depend on any address, artwork or file
   name, except for whether the artwork is on the disk and within the shop's limit.
-- An upload only finds an earlier job by giving its `form_id`, order and artwork, and never finds a
+- An upload only leads to a stored job by giving its `form_id`, order and artwork, and never to a
   repeat. So someone who has all the rest of an upload can confirm a guess at its address, by
   sending the form again.
 

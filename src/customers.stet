@@ -14,6 +14,7 @@ import ./customer_pages
 import ./layout
 import ./order_form { RepeatForm }
 import ./queue
+import ./resending { SentForm }
 import ./schedule
 import ./shop { Shop }
 import ./state { database, State }
@@ -95,7 +96,7 @@ fn upload(_: Anyone<Uploads>, form: multipart.Form) -> Response {
 
   // The customer only gets a receipt once it's saved, now or when the form was first sent.
   claim if succeeds {
-    attachments.create_many returned _ or queue.earlier_job returned some(_)
+    attachments.create_many returned _ or SentForm.find_job returned some(_)
   }
 
   claim never uses files except [attachments.create_many]
@@ -108,12 +109,11 @@ fn upload(_: Anyone<Uploads>, form: multipart.Form) -> Response {
   artwork_name: Text = artwork.header.client_file_name.last_bytes(200)
   form_id = order_form.read_form_id(form.fields.get("form_id"))
 
-  // It's too late for a new job, but the form may have been accepted when it was first sent.
+  // Like the checks above, this can't wait for add_job, which runs once the artwork is on the disk.
   if order.due <= Clock.now() {
     artwork_sha256 = codec.hex(sha256.sha256(artwork.content))
-    earlier = queue.earlier_job(database.state(), form_id, order, artwork_sha256)
-      else fail order_form.due_has_gone_by()
-    return http.redirect("/jobs/{earlier}")
+    sent = SentForm { id: form_id, order, source: :upload(artwork_sha256) }
+    return http.redirect("/jobs/{sent.find_job_or_refuse_due(database.state())}")
   }
 
   id = attachments.create_many(

@@ -70,10 +70,6 @@ pub fn read_repeat(shop: Shop, original: Order, form: RepeatForm) -> Order {
   Order { ..original, quantity, due, copies_per_hour }
 }
 
-pub fn due_has_gone_by() -> error.Error {
-  error.with_field(error.bad_request("has already gone by"), "due")
-}
-
 // Each copy of a form that's served has its own id. A script needn't send one.
 pub fn read_form_id(field: Str?) -> FormId? {
   text = try field

@@ -58,7 +58,7 @@ pub fn receipts_keep_secrets(
   proof_only(identical(before, after))
 }
 
-type RepeatOutcome = made(Text) | found_earlier | refused(error.Error)
+type RepeatOutcome = made(Text) | resent | refused(error.Error)
 
 fn ask_for_repeat(
   state: State,
@@ -82,7 +82,7 @@ fn ask_for_repeat(
     return :refused(refusal)
   }
 
-  if state.jobs.has(repeat_id) { :found_earlier } else { :made(repeat_id) }
+  if state.jobs.has(repeat_id) { :resent } else { :made(repeat_id) }
 }
 
 // Nor does it make a difference to whether a repeat makes a job, or to why it's refused. All that

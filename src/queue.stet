@@ -3,14 +3,15 @@ import error
 import server/attachments
 import server/saved_state { Tx }
 import ./order_form { RepeatForm }
+import ./resending { SentForm }
 import ./shop { Shop }
 import ./state { FormId, Job, Order, State }
 
 // Anyone can upload, and the time that planning takes can grow with the square of this.
 const max_waiting_jobs = 5_000
 
-// Returns the job's id. A form that's sent twice, as by a double click, makes one job. One that was
-// edited in between makes two.
+// Returns the id of the upload's job, which the same form may have made already. The route has
+// checked the order.
 pub fn add_job(
   edit state: State,
   edit tx: Tx,
@@ -19,6 +20,8 @@ pub fn add_job(
   artwork_name: Str,
   form_id: FormId?,
 ) -> Text {
+  spec upload = SentForm { id: form_id, order, source: :upload(artwork.sha256) }
+
   // The job has the order and the artwork that were given, and a new one takes the next number.
   claim if succeeds and not (old state).jobs.has(result) {
     state.jobs.row(result)
@@ -27,21 +30,20 @@ pub fn add_job(
   }
 
   claim if succeeds and (old state).jobs.row(result) is some(job) {
-    came_from(job, form_id, order, artwork.sha256)
+    form_id is not none and upload.asks_for(job)
   }
 
   // Nobody else's job is touched.
   claim if succeeds { state.jobs.differs_only_at((old state).jobs, result) }
 
   // A form that already has a job doesn't get another.
-  claim if has_job_for(old state, form_id, order, artwork.sha256) {
-    succeeds and (old state).jobs.has(result)
-  }
+  claim if upload.has_job(old state) { succeeds and (old state).jobs.has(result) }
 
   // Only a full queue refuses it.
   claim if (old state).jobs.count_by(it => it.is_waiting, true) < 5_000 { succeeds }
 
-  if earlier_job(state, form_id, order, artwork.sha256) is some(earlier) { return earlier }
+  sent = SentForm { id: form_id, order, source: :upload(artwork.sha256) }
+  if sent.find_job(state) is some(made) { return made }
   check_room(state)
 
   number = take_number(edit state)
@@ -52,15 +54,16 @@ pub fn add_job(
 
 // Orders a job again, under today's settings, and returns the repeat's id. The two jobs share one
 // file, which the store keeps until both have gone. `has_artwork` says whether it's on the disk.
+// A repeat writes no file, so unlike an upload it can be checked here, in the change that saves it.
 pub fn repeat_job(
   edit state: State,
   edit tx: Tx,
   shop: Shop,
-  id: Str,
+  original_id: Str,
   form: RepeatForm,
   has_artwork: Bool,
 ) -> Text {
-  // The earlier job, every other job and the batches stay as they were.
+  // The original, every other job and the batches stay as they were.
   claim every other: Text {
     if (old state).jobs.has(other) { state.jobs.row(other) == (old state).jobs.row(other) }
   }
@@ -71,11 +74,11 @@ pub fn repeat_job(
 
   // The result is the form's repeat of that job, and today's settings allow its stock and artwork.
   claim if succeeds {
-    (old state).jobs.row(id) is some(original)
+    (old state).jobs.row(original_id) is some(original)
       and order_form.read_repeat(shop, original.order, form) returns order
       and order_form.read_form_id(form.form_id) returns form_id
       and state.jobs.row(result) is some(job)
-      and is_repeat_for(job, id, form_id, order)
+      and SentForm { id: form_id, order, source: :repeat(original_id) }.asks_for(job)
       and shop.copies_per_hour.has(original.order.setup.stock)
       and original.artwork.blob.size <= shop.max_artwork_bytes
   }
@@ -83,9 +86,9 @@ pub fn repeat_job(
   // No job is made that the shop has no artwork for.
   claim if not has_artwork { identical(state, old state) }
 
-  // A new one is waiting, has the next number, and has the earlier job's details.
+  // A new one is waiting, has the next number, and has the original's details.
   claim if succeeds and not (old state).jobs.has(result) {
-    (old state).jobs.row(id) is some(original)
+    (old state).jobs.row(original_id) is some(original)
       and state.jobs.row(result) is some(job)
       and job.artwork == original.artwork
       and job.artwork_name == original.artwork_name
@@ -99,11 +102,11 @@ pub fn repeat_job(
 
   // A good form leads to the repeat that it has already made, if there is one. Otherwise it makes
   // one, just if it's due in the future, the queue has room and the artwork is there.
-  claim if (old state).jobs.row(id) is some(original)
+  claim if (old state).jobs.row(original_id) is some(original)
       and 0 < original.artwork.blob.size <= shop.max_artwork_bytes
       and order_form.read_repeat(shop, original.order, form) returns order
       and order_form.read_form_id(form.form_id) returns form_id {
-    if has_repeat_for(old state, id, form_id, order) {
+    if SentForm { id: form_id, order, source: :repeat(original_id) }.has_job(old state) {
       succeeds and (old state).jobs.has(result)
     } else {
       has_room = (old state).jobs.count_by(it => it.is_waiting, true) < 5_000
@@ -112,13 +115,14 @@ pub fn repeat_job(
     }
   }
 
-  original = error.found(state.jobs.get(id))
+  original = error.found(state.jobs.get(original_id))
   order = order_form.read_repeat(shop, original.order, form)
   order_form.check_artwork_size(shop, original.artwork.blob.size)
   form_id = order_form.read_form_id(form.form_id)
 
-  if earlier_repeat(state, id, form_id, order) is some(earlier) { return earlier }
-  if order.due <= tx.now { fail order_form.due_has_gone_by() }
+  sent = SentForm { id: form_id, order, source: :repeat(original_id) }
+  if order.due <= tx.now { return sent.find_job_or_refuse_due(state) }
+  if sent.find_job(state) is some(made) { return made }
   check_room(state)
   if not has_artwork {
     fail error.unavailable("job {original.number}'s artwork is missing", code: "no_artwork")
@@ -132,42 +136,10 @@ pub fn repeat_job(
     artwork: original.artwork,
     artwork_name: original.artwork_name,
     form_id,
-    repeat_of: id,
+    repeat_of: original_id,
   })
 
   repeat_id
-}
-
-// Returns the id of the repeat that the same form, on the same job's receipt, has already made.
-fn earlier_repeat(state: State, id: Str, form_id: FormId?, order: Order) -> Text? {
-  claim if result is some(found) {
-    form_id is not none
-      and state.jobs.row(found) is some(job)
-      and is_repeat_for(job, id, form_id, order)
-  } else {
-    not has_repeat_for(state, id, form_id, order)
-  }
-
-  for row in state.jobs.all_with_key(it => it.form_id, try form_id) {
-    earlier = row.value()
-    is_same_order = earlier.order.quantity == order.quantity and earlier.order.due == order.due
-    if is_same_order and earlier.repeat_of == id { return row.key() }
-  }
-
-  none
-}
-
-spec fn is_repeat_for(job: Job, id: Str, form_id: FormId?, order: Order) -> Bool {
-  job.repeat_of == id
-    and job.form_id == form_id
-    and job.order.quantity == order.quantity
-    and job.order.due == order.due
-}
-
-spec fn has_repeat_for(state: State, id: Str, form_id: FormId?, order: Order) -> Bool {
-  form_id is not none and any other: Text {
-    state.jobs.row(other) is some(job) and is_repeat_for(job, id, form_id, order)
-  }
 }
 
 fn check_room(state: State) {
@@ -179,41 +151,6 @@ fn check_room(state: State) {
 fn take_number(edit state: State) -> Int {
   state.last_job_number += 1
   state.last_job_number
-}
-
-// Returns the id of the job that the same upload has already made. It's never a repeat, since
-// whoever has a link can choose a repeat's form_id, and could then test guesses at its address.
-pub fn earlier_job(state: State, form_id: FormId?, order: Order, artwork_sha256: Str) -> Text? {
-  claim if result is some(id) {
-    state.jobs.row(id) is some(job) and came_from(job, form_id, order, artwork_sha256)
-  } else {
-    not has_job_for(state, form_id, order, artwork_sha256)
-  }
-
-  for row in state.jobs.all_with_key(it => it.form_id, try form_id) {
-    earlier = row.value()
-    if earlier.repeat_of is not none { continue }
-
-    // The rate is the shop's and not the form's, and may have changed in between.
-    is_same_order = order == Order { ..earlier.order, copies_per_hour: order.copies_per_hour }
-    if is_same_order and earlier.artwork.sha256 == artwork_sha256 { return row.key() }
-  }
-
-  none
-}
-
-spec fn came_from(job: Job, form_id: FormId?, order: Order, artwork_sha256: Str) -> Bool {
-  form_id is not none
-    and job.form_id == form_id
-    and job.repeat_of is none
-    and job.artwork.sha256 == artwork_sha256
-    and order == Order { ..job.order, copies_per_hour: order.copies_per_hour }
-}
-
-spec fn has_job_for(state: State, form_id: FormId?, order: Order, artwork_sha256: Str) -> Bool {
-  any id: Text {
-    state.jobs.row(id) is some(job) and came_from(job, form_id, order, artwork_sha256)
-  }
 }
 
 // The store deletes the artwork along with the row.

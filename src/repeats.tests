@@ -345,7 +345,7 @@ test "the artwork is kept until the last job that has it is removed" with scenar
   })
 }
 
-test "a repeat keeps its artwork when the earlier job expires" with scenarios {
+test "a repeat keeps its artwork when its original expires" with scenarios {
   with_menu((pat, repeat) => {
     restart_with(Settings { ..usual, keep_finished_days: "1" })
     mark_first_batch(pat, ["start", "finish"])
@@ -391,7 +391,7 @@ test "a resent repeat leads to its job, at a new rate and after its due time" wi
   })
 }
 
-test "a resent repeat is new once its own job is removed, and gets 404 once the earlier one is"
+test "a resent repeat is new once its own job is removed, and gets 404 once the original is"
     with scenarios {
   with_menu((pat, repeat) => {
     expect pat.post("{expect_job(repeat.send(), 2)}/remove", "", :form).status() == 303

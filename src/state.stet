@@ -21,10 +21,10 @@ pub data Job {
   artwork_name: Text,
   form_id: FormId?,
   batch_id: Text? = none,   // none while it's waiting
-  repeat_of: Text? = none,  // the job that was ordered again, which may have been deleted since
+  repeat_of: Text? = none,  // the original that was ordered again, which may have been deleted
 }
 
-fn Job.is_repeat_of(self, original: Job) -> Bool {
+fn Job.has_details_of(self, original: Job) -> Bool {
   @artwork == original.artwork
     and @artwork_name == original.artwork_name
     and @order.setup == original.order.setup
@@ -109,13 +109,13 @@ pub State is saved_state.Stored {
       match (old_job, new_job) {
         (none, some(job)) => {
           original_id = job.repeat_of else return true
-          before.jobs.get(original_id) is some(original) and job.is_repeat_of(original)
+          before.jobs.get(original_id) is some(original) and job.has_details_of(original)
         }
         _ => true
       }
     })
 
-    tx.guard_rule("a repeat has its earlier job's artwork, setup and address", repeats_match)
+    tx.guard_rule("a repeat has its original's artwork, setup and address", repeats_match)
 
     printed_once = jobs.all_changes(before.jobs, (_, old_job, new_job) => match (old_job, new_job) {
       (some(was), some(job)) => was.batch_id is none or job.batch_id == was.batch_id
@@ -138,7 +138,7 @@ pub State is saved_state.Stored {
     // Given the rule above, counting is enough. A search of the batch for each job would be slow.
     lists_each_once = batches.all_changes(
       before.batches,
-      (_, _, batch) => not has_repeats(batch?.jobs else []),
+      (_, _, batch) => not lists_a_job_twice(batch?.jobs else []),
     )
       and jobs.total_change(before.jobs, job => if job.batch_id is none { 0 } else { 1 })
         == batches.total_change(before.batches, batch => batch.jobs.size)
@@ -177,7 +177,9 @@ pub State is saved_state.Stored {
   }
 }
 
-fn has_repeats(runs: [JobRun]) -> Bool { Set.of(runs.map(run => run.job_id)).size < runs.size }
+fn lists_a_job_twice(runs: [JobRun]) -> Bool {
+  Set.of(runs.map(run => run.job_id)).size < runs.size
+}
 
 pub spec fn State.is_valid(self) -> Bool {
   @started_jobs_are_listed() and @listed_jobs_are_started() and @has_one_press()

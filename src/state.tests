@@ -56,7 +56,7 @@ fn may_repeat(id: Str, make_edit: fn(edit Job)) -> Bool {
   })
 }
 
-test "a repeat has its earlier job's artwork, setup and address" {
+test "a repeat has its original's artwork, setup and address" {
   expect may_repeat(each("waiting", "running", "finished"), job => job.order.quantity = 2)
   expect not may_repeat("unknown", _ => {})
   expect not may_repeat("finished", job => job.artwork = attachments.fake_file("b"))
