@@ -96,90 +96,143 @@ pub State is saved_state.Stored {
   keeps_members = true
 
   fn rules(before: State, after: State, edit tx: Tx) {
-    State { jobs, batches, last_job_number: _, loaded: _ } = after
+    // This stops compiling if State gets a field, which may need a rule.
+    State { jobs: _, batches: _, last_job_number: _, loaded: _ } = after
+    if not tx.skips_proof {
+      proved require if before.is_valid() { after.is_valid() }
+    }
 
-    keeps_order = jobs.all_changes(before.jobs, (_, old_job, new_job) => match (old_job, new_job) {
-      (some(was), some(job)) => job == Job { ..was, batch_id: job.batch_id }
+    guard_and_prove(
+      edit tx,
+      before,
+      "a job keeps its order and its artwork",
+      jobs_keep_orders(before, after),
+    )
+
+    guard_and_prove(
+      edit tx,
+      before,
+      "a repeat has its original's artwork, setup and address",
+      repeats_match(before, after),
+    )
+
+    guard_and_prove(
+      edit tx,
+      before,
+      "a job that has been started stays in its batch",
+      jobs_stay_in_batches(before, after),
+    )
+
+    guard_and_prove(
+      edit tx,
+      before,
+      "a batch lists only its own jobs, and is only removed with them",
+      batches_list_own_jobs(before, after),
+    )
+
+    // This counts rows, as a quick test of what `is_valid` says of each job. So the rule is already
+    // proved above, as `started_jobs_are_listed` and `listed_jobs_are_started`.
+    tx.guard_rule(
+      "a job that has been started is listed by its batch, once",
+      listings_add_up(before, after),
+    )
+
+    guard_and_prove(
+      edit tx,
+      before,
+      "a batch stays as it was started, until it's finished",
+      batches_stay_as_started(before, after),
+    )
+
+    guard_and_prove(
+      edit tx,
+      before,
+      "a finished batch doesn't change",
+      finished_batches_stay(before, after),
+    )
+
+    // This counts too, and is already proved as `has_one_press`.
+    tx.guard_rule("the press runs one batch at a time", running_count(after) <= 1)
+  }
+}
+
+// The rule is tested at every change, and it's proved that no route or background job can break it.
+// Only a test may skip the proof.
+inline fn guard_and_prove(edit tx: Tx, before: State, name: Literal, holds: Bool) {
+  tx.guard_rule(name, holds)
+  if not tx.skips_proof {
+    proved require if before.is_valid() { holds }
+  }
+}
+
+fn jobs_keep_orders(before: State, after: State) -> Bool {
+  after.jobs.all_changes(before.jobs, (_, old_job, new_job) => match (old_job, new_job) {
+    (some(was), some(job)) => job == Job { ..was, batch_id: job.batch_id }
+    _ => true
+  })
+}
+
+fn repeats_match(before: State, after: State) -> Bool {
+  after.jobs.all_changes(before.jobs, (_, old_job, new_job) => match (old_job, new_job) {
+    (none, some(job)) => {
+      original_id = job.repeat_of else return true
+      before.jobs.get(original_id) is some(original) and job.has_details_of(original)
+    }
+    _ => true
+  })
+}
+
+fn jobs_stay_in_batches(before: State, after: State) -> Bool {
+  after.jobs.all_changes(before.jobs, (_, old_job, new_job) => match (old_job, new_job) {
+    (some(was), some(job)) => was.batch_id is none or job.batch_id == was.batch_id
+    (some(was), none) => not (was.batch_id is some(id) and after.batches.has(id))
+    _ => true
+  })
+}
+
+fn batches_list_own_jobs(before: State, after: State) -> Bool {
+  after.batches.all_changes(before.batches, (id, old_batch, new_batch) => {
+    match (old_batch, new_batch) {
+      (none, some(batch)) => batch.jobs.all(run => after.jobs.get(run.job_id)?.batch_id == id)
+      (some(was), none) => was.jobs.all(run => not after.jobs.has(run.job_id))
       _ => true
-    })
+    }
+  })
+}
 
-    tx.guard_rule("a job keeps its order and its artwork", keeps_order)
-
-    repeats_match = jobs.all_changes(before.jobs, (_, old_job, new_job) => {
-      match (old_job, new_job) {
-        (none, some(job)) => {
-          original_id = job.repeat_of else return true
-          before.jobs.get(original_id) is some(original) and job.has_details_of(original)
-        }
-        _ => true
-      }
-    })
-
-    tx.guard_rule("a repeat has its original's artwork, setup and address", repeats_match)
-
-    printed_once = jobs.all_changes(before.jobs, (_, old_job, new_job) => match (old_job, new_job) {
-      (some(was), some(job)) => was.batch_id is none or job.batch_id == was.batch_id
-      (some(was), none) => not (was.batch_id is some(id) and batches.has(id))
-      _ => true
-    })
-
-    tx.guard_rule("a job that has been started stays in its batch", printed_once)
-
-    lists_own_jobs = batches.all_changes(before.batches, (id, old_batch, new_batch) => {
-      match (old_batch, new_batch) {
-        (none, some(batch)) => batch.jobs.all(run => jobs.get(run.job_id)?.batch_id == id)
-        (some(was), none) => was.jobs.all(run => not jobs.has(run.job_id))
-        _ => true
-      }
-    })
-
-    tx.guard_rule("a batch lists only its own jobs, and is only removed with them", lists_own_jobs)
-
-    // Given the rule above, counting is enough. A search of the batch for each job would be slow.
-    lists_each_once = batches.all_changes(
+// Given the rule above, counting is enough. A search of the batch for each job would be slow.
+fn listings_add_up(before: State, after: State) -> Bool {
+  started = after.jobs.total_change(before.jobs, job => if job.batch_id is none { 0 } else { 1 })
+  listed = after.batches.total_change(before.batches, batch => batch.jobs.size)
+  started == listed
+    and after.batches.all_changes(
       before.batches,
       (_, _, batch) => not lists_a_job_twice(batch?.jobs else []),
     )
-      and jobs.total_change(before.jobs, job => if job.batch_id is none { 0 } else { 1 })
-        == batches.total_change(before.batches, batch => batch.jobs.size)
-    tx.guard_rule("a job that has been started is listed by its batch, once", lists_each_once)
-
-    stays_as_started = batches.all_changes(before.batches, (_, old_batch, new_batch) => {
-      match (old_batch, new_batch) {
-        (some(was), some(batch)) => batch == StartedBatch { ..was, finished_at: batch.finished_at }
-        (some(was), none) => was.finished_at is not none
-        (none, some(batch)) => batch.finished_at is none
-        (none, none) => true
-      }
-    })
-
-    tx.guard_rule("a batch stays as it was started, until it's finished", stays_as_started)
-
-    finished_once = batches.all_changes(before.batches, (_, old_batch, new_batch) => {
-      old_batch?.finished_at is none or new_batch is none or new_batch == old_batch
-    })
-
-    tx.guard_rule("a finished batch doesn't change", finished_once)
-
-    running = batches.all_by(it => it.running).count()
-    tx.guard_rule("the press runs one batch at a time", running <= 1)
-
-    // No route or background job can break these. Only a test may skip the proof.
-    if not tx.skips_proof {
-      proved require if before.is_valid() { after.is_valid() }
-      proved require if before.is_valid() { keeps_order }
-      proved require if before.is_valid() { repeats_match }
-      proved require if before.is_valid() { printed_once }
-      proved require if before.is_valid() { lists_own_jobs }
-      proved require if before.is_valid() { stays_as_started }
-      proved require if before.is_valid() { finished_once }
-    }
-  }
 }
 
 fn lists_a_job_twice(runs: [JobRun]) -> Bool {
   Set.of(runs.map(run => run.job_id)).size < runs.size
 }
+
+fn batches_stay_as_started(before: State, after: State) -> Bool {
+  after.batches.all_changes(before.batches, (_, old_batch, new_batch) => {
+    match (old_batch, new_batch) {
+      (some(was), some(batch)) => batch == StartedBatch { ..was, finished_at: batch.finished_at }
+      (some(was), none) => was.finished_at is not none
+      (none, some(batch)) => batch.finished_at is none
+      (none, none) => true
+    }
+  })
+}
+
+fn finished_batches_stay(before: State, after: State) -> Bool {
+  after.batches.all_changes(before.batches, (_, old_batch, new_batch) => {
+    old_batch?.finished_at is none or new_batch is none or new_batch == old_batch
+  })
+}
+
+fn running_count(state: State) -> Int { state.batches.all_by(it => it.running).count() }
 
 pub spec fn State.is_valid(self) -> Bool {
   @started_jobs_are_listed() and @listed_jobs_are_started() and @has_one_press()
