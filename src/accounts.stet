@@ -1,6 +1,7 @@
 // Signing staff in and out. Nobody can sign up, since main adds and removes staff as the
 // settings say.
 import logging
+import markup
 import settings
 import unicode
 import server/account
@@ -14,7 +15,7 @@ import ./state { database }
 pub const staff_role = 1
 
 pub fn add_routes(edit router: http.Router<Text>) {
-  router.read("GET /login", (_: Anyone) => layout.respond("Staff sign-in", layout.login_form))
+  router.read("GET /login", (_: Anyone) => sign_in_page())
   router.write("POST /logout", log_out)
   router.read("GET /password", show_password_form)
 
@@ -23,6 +24,12 @@ pub fn add_routes(edit router: http.Router<Text>) {
     group.write("POST /login", log_in)
     group.write("POST /password", change_password)
   })
+}
+
+const sign_in_form: Html = embed "sign_in_form.html"
+
+pub fn sign_in_page(notice: Html = "", status: u16 = 200) -> Response {
+  layout.respond("Staff sign-in", "{notice}{sign_in_form}", status)
 }
 
 // server/members limits guessing itself.

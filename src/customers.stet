@@ -14,6 +14,7 @@ import ./customer_pages
 import ./layout
 import ./order_form { RepeatForm }
 import ./queue
+import ./refusals
 import ./resending { SentForm }
 import ./schedule
 import ./shop { Shop }
@@ -51,7 +52,7 @@ fn show_receipt(_: Anyone, id: Str) -> Response {
 
 // privacy.stet proves that this gives nothing away, so keep all of the route's logic here.
 pub fn receipt_reply(state: State, settings: Shop, id: Str, form_id: Str, now: Moment) -> Response {
-  job = error.found(state.jobs.get(id))
+  job = state.jobs.get(id) else fail refusals.no_job()
   receipt = customer_pages.receipt(settings, id, job, schedule.status_of(state, job), form_id, now)
   layout.respond("Job {job.number}", receipt)
 }
@@ -153,7 +154,7 @@ fn order_again(
   }
 
   // A job that isn't there gets 404, even if the form can't be read.
-  artwork = error.found(database.state().jobs.get(id)).artwork
+  artwork = database.state().jobs.get(id)?.artwork else fail refusals.no_job()
 
   // An http.Form would refuse a file, which is to be ignored like any other extra field.
   is_multipart = request.media_type() == "multipart/form-data"

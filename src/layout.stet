@@ -19,5 +19,3 @@ pub fn respond(title: Str, content: Html, status: u16 = 200) -> Response {
     </html>
     """)
 }
-
-pub const login_form: Html = embed "login_form.html"

@@ -3,6 +3,7 @@ import error
 import server/attachments
 import server/saved_state { Tx }
 import ./order_form { RepeatForm }
+import ./refusals
 import ./resending { SentForm }
 import ./shop { Shop }
 import ./state { FormId, Job, Order, State }
@@ -115,7 +116,7 @@ pub fn repeat_job(
     }
   }
 
-  original = error.found(state.jobs.get(original_id))
+  original = state.jobs.get(original_id) else fail refusals.no_job()
   order = order_form.read_repeat(shop, original.order, form)
   order_form.check_artwork_size(shop, original.artwork.blob.size)
   form_id = order_form.read_form_id(form.form_id)
@@ -124,9 +125,7 @@ pub fn repeat_job(
   if order.due <= tx.now { return sent.find_job_or_refuse_due(state) }
   if sent.find_job(state) is some(made) { return made }
   check_room(state)
-  if not has_artwork {
-    fail error.unavailable("job {original.number}'s artwork is missing", code: "no_artwork")
-  }
+  if not has_artwork { fail refusals.no_artwork(original.number) }
 
   number = take_number(edit state)
   repeat_id = tx.new_id()

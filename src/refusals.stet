@@ -2,39 +2,52 @@
 import error
 import markup
 import server/http { Request, Response }
+import ./accounts
 import ./layout
+
+// The refusals that have words of their own. A failure's code says which one it is.
+type OwnRefusal = no_job | no_artwork
+
+// For a customer whose link has no job. Staff get a plain 404, since they needn't ask the shop.
+pub fn no_job() -> error.Error { error.new(404, code: "{OwnRefusal.no_job}") }
+
+pub fn no_artwork(job_number: Int) -> error.Error {
+  error.unavailable("job {job_number}'s artwork is missing", code: "{OwnRefusal.no_artwork}")
+}
+
+fn OwnRefusal.content(self) -> Html {
+  match self {
+    :no_job => """
+      <p>There's no job at this link. The shop may have removed it, or deleted it once it was finished.
+      Please ask the shop.</p>
+      <p><a href="/">Send a new job</a></p>
+      """
+    :no_artwork => """
+      <p>The shop can't find the artwork for this job, so it hasn't been ordered again.</p>
+      <p>You can <a href="/">send it as a new job</a>, or ask the shop.</p>
+      """
+  }
+}
+
+fn own_refusal(request: Request, failure: error.Error) -> OwnRefusal? {
+  // A receipt's link that's mistyped may reach no route, which would have said `no_job`.
+  is_unrouted = failure.status == 404 and request.route().is_empty()
+  if is_unrouted and request.path.starts_with("/jobs/") { return :no_job }
+  OwnRefusal.from_name(failure.client_code())
+}
 
 pub fn page(request: Request, failure: error.Error) -> Response {
   if failure.status == 401 {
-    return layout.respond("Staff sign-in", "<p>{reason(failure)}</p>{layout.login_form}", 401)
+    return accounts.sign_in_page("<p>{reason(failure)}</p>", 401)
   }
 
-  content: Html = if failure.status == 404 and is_for_a_receipt(request) {
-    no_job
-  } else if failure.client_code() == "no_artwork" {
-    no_artwork
-  } else {
-    "<p>{reason(failure)}</p>{advice(failure.status)}"
+  content: Html = match own_refusal(request, failure) {
+    some(refusal) => refusal.content()
+    none => "<p>{reason(failure)}</p>{advice(failure.status)}"
   }
 
   layout.respond("That didn't work", "<section>{content}</section>", failure.status)
 }
-
-// A mistyped link may match no route.
-fn is_for_a_receipt(request: Request) -> Bool {
-  request.path.starts_with("/jobs/") and request.route() is "/jobs/:id" | "/jobs/:id/again" | ""
-}
-
-const no_job: Html = """
-  <p>There's no job at this link. The shop may have removed it, or deleted it once it was finished.
-  Please ask the shop.</p>
-  <p><a href="/">Send a new job</a></p>
-  """
-
-const no_artwork: Html = """
-  <p>The shop can't find the artwork for this job, so it hasn't been ordered again.</p>
-  <p>You can <a href="/">send it as a new job</a>, or ask the shop.</p>
-  """
 
 // Some of the library's messages are only a code, and one is written for a programmer.
 fn reason(failure: error.Error) -> Text {
