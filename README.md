@@ -209,7 +209,7 @@ different secrets and comparing all that a guest is sent. It's also only tested 
 customers can't work the press or remove a job, and that signing in works. Nothing checks how long a
 reply takes.
 
-**Removing staff** (src/main.stet).
+**Removing staff** (src/main.stet, src/staff_changes.stet).
 - `STAFF_REMOVE` is checked before the data is opened, and the removal is run before any request is
   answered.
 - Nobody is removed until a port has been reserved, and `STAFF_NAME`, if it's set, has been found

@@ -20,6 +20,7 @@ import ./queue
 import ./refusals
 import ./shop
 import ./staff
+import ./staff_changes
 import ./state { database }
 
 // These two routes, which have claims of their own, are the only ways to add a job.
@@ -38,7 +39,7 @@ claim never uses mail.try_send_smtp except [done_mail.Mailer.send_queued]
 claim never uses done_mail.unsent except [staff.show_queue]
 
 // An account is only removed as the server starts, since add_routes rules out this function.
-claim never uses members.remove_account except [accounts.remove_staff]
+claim never uses members.remove_account except [staff_changes.remove]
 
 const store_options = saved_state.Options {
   members: members.Options { token_transport: :cookie },
@@ -55,7 +56,7 @@ fn add_routes(edit router: http.Router<Text>, mailer: Mailer) {
     route.entry is :staff or privacy.routes_for_others.has(route.text)
   }
 
-  claim never uses accounts.remove_staff
+  claim never uses staff_changes.remove
 
   accounts.add_routes(edit router)
   customers.add_routes(edit router)
@@ -83,17 +84,17 @@ fn main() {
   }
 
   // The data isn't opened if STAFF_REMOVE is refused, and no request comes before its removal.
-  claim before saved_state.Database.open(_, _) { accounts.load_name_to_remove returned _ }
+  claim before saved_state.Database.open(_, _) { staff_changes.load_name_to_remove returned _ }
   claim before http.serve {
-    last accounts.load_name_to_remove returned wanted
+    last staff_changes.load_name_to_remove returned wanted
       and if wanted is some(name) {
-        any accounts.remove_staff(removed) returned _ { removed == name }
+        any staff_changes.remove(removed) returned _ { removed == name }
       }
   }
 
   // Nobody is removed until the server has its port, and any STAFF_NAME is on the staff.
-  claim before accounts.remove_staff(_) {
-    config.reserve_port returned _ and accounts.add_staff_or_refuse returned _
+  claim before staff_changes.remove(_) {
+    config.reserve_port returned _ and staff_changes.add_or_refuse returned _
   }
 
   system.private_file_modes()
@@ -104,19 +105,11 @@ fn main() {
   // The settings are checked first, since opening the data may upgrade it.
   http_config.validate(host)
   mailer = done_mail.load_mailer()
-  name_to_remove = accounts.load_name_to_remove()
+  name_to_remove = staff_changes.load_name_to_remove()
   with settings.Given = settings.give(shop.load()),
       saved_state.Store = database.open(store_options) {
     prepare_for_uploads()
-    if name_to_remove is some(name) {
-      // A removal can't be undone, so whatever could refuse the start comes first.
-      config.reserve_port(host, port)
-      accounts.add_staff_or_refuse()
-      accounts.remove_staff(name)
-    } else {
-      accounts.add_staff()
-    }
-
+    staff_changes.apply(name_to_remove, host, port)
     http.serve(
       host,
       port,
