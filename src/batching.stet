@@ -13,6 +13,8 @@ import ./printing { BatchLimit, ChangeoverMinutes, MarginMinutes, RunMinutes, Se
 // counts every minute.
 pub data Job { id: Text, setup: Setup, minutes: RunMinutes, due: Int, real_due: Int }
 
+// The press at one point of a plan. Where a function has several, `press` is the one that it starts
+// from, `current_press` has run the work so far, and `next_press` is a step beyond that.
 pub data Press {
   free_at: Int,
   loaded: Setup?,  // none if it has run nothing yet
@@ -52,31 +54,55 @@ pub fn plan(press: Press, queue: [Job]) -> List<Batch> {
   // It's made a batch at a time, which replanning.stet relies on.
   claim result == batch_by_batch(press, plain_order(queue))
 
-  var batches = List<Batch>(), jobs = by_due_time(queue), done: Size = 0, now = press
+  var batches = List<Batch>(), jobs = by_due_time(queue), done: Size = 0, current_press = press
   spec plain = plain_order(queue)
   while done < jobs.size {
-    invariant now == if batches.last() is some(last) { press.after(last) } else { press }
+    invariant current_press == if batches.last() is some(last) { press.after(last) } else { press }
     invariant done <= jobs.size and jobs_of(batches) == jobs[..done] and is_permutation(jobs, queue)
-    invariant batches.count(batch => batch.changes_over) + changeovers(now, jobs[done..])
+    invariant batches.count(batch => batch.changes_over) + changeovers(current_press, jobs[done..])
       <= changeovers(press, plain)
-    invariant batches + batch_by_batch(now, jobs[done..]) == batch_by_batch(press, plain)
+    invariant batches + batch_by_batch(current_press, jobs[done..]) == batch_by_batch(press, plain)
     invariant are_soon_enough(press, plain, batches)
 
     // The jobs that are left would be soon enough too, with no more batching.
-    invariant stay_soon_enough(press, plain, now, jobs[done..])
+    invariant stay_soon_enough(press, plain, current_press, jobs[done..])
 
     spec left = jobs[done..]
-    batch = first_batch(now, edit jobs[done..])
-    prove split_first(now, left) is some((same, rest))
+    batch = first_batch(current_press, edit jobs[done..])
+    prove split_first(current_press, left) is some((same, rest))
       and same == batch
       and rest == jobs[done + batch.jobs.size..]
-    proof soon_enough_again(press, plain, now, left)
+    proof soon_enough_again(press, plain, current_press, left)
     done += batch.jobs.size
-    now = now.after(batch)
+    current_press = current_press.after(batch)
     batches.push(batch)
   }
 
   batches
+}
+
+// A plan is its first batch, and then the plan for the jobs that this leaves.
+spec fn batch_by_batch(press: Press, plain: [Job]) -> [Batch] {
+  decreases plain.size
+
+  if plain.size > 1 << 48 { return [] }  // No list is that long.
+  (first, left) = split_first(press, plain) else return []
+  [first] + batch_by_batch(press.after(first), left)
+}
+
+// A claim can't call `first_batch`, since that edits its jobs.
+fn split_first(press: Press, plain: [Job]) -> (Batch, List<Job>)? {
+  claim if result is some((_, left)) { left.size < plain.size }
+  claim if result is some((first, left)) {
+    are_soon_enough(press, plain, [first])
+      and stay_soon_enough(press, plain, press.after(first), left)
+      and if are_distinct(plain) { left == apart_from(plain, first.jobs) }
+  }
+
+  if plain.is_empty() { return none }
+  var jobs = copy plain
+  first = first_batch(press, edit jobs)
+  (first, jobs.split_off(first.jobs.size))
 }
 
 fn by_due_time(queue: [Job]) -> List<Job> {
@@ -138,8 +164,8 @@ fn first_batch(press: Press, edit jobs: [Job]) -> Batch {
     invariant search.can_go_on(outset, press.after(batch), jobs[batch.jobs.size..])
 
     taken = batch.jobs.size
-    busy = press.after(batch)
-    at = search.next_without_changeover(busy, jobs[taken..], proof_only(outset)) else break
+    current_press = press.after(batch)
+    at = search.next_without_changeover(current_press, jobs[taken..], proof_only(outset)) else break
     job = jobs[taken + at]
     ends = batch.ends + job.minutes
     if ends > deadline { break }
@@ -150,7 +176,7 @@ fn first_batch(press: Press, edit jobs: [Job]) -> Batch {
     batch.ends = ends
     deadline = min(deadline, press.deadline(job))
     batch.jobs.push(job)
-    proof going_first(press, plain, busy, jobs[taken..], at, press.after(batch))
+    proof going_first(press, plain, current_press, jobs[taken..], at, press.after(batch))
     move_to_front(edit jobs[taken..], at)
   }
 
@@ -192,8 +218,8 @@ fn Search.next_without_changeover(
   claim if result is some(at) { can_go_first(outset.press, outset.plain, press, left, at) }
 
   claim if result is some(at) {
-    every later: Press {
-      if has_run(press, left[at], later) { @can_go_on(outset, later, left.without(at)) }
+    every next_press: Press {
+      if has_run(press, left[at], next_press) { @can_go_on(outset, next_press, left.without(at)) }
     }
   }
 

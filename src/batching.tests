@@ -242,8 +242,8 @@ test "so it does on a busy day" {
 fn expect_plan_holds(press: Press, queue: [Job]) {
   batches = plan(press, queue)
   first = batches.first() else return
-  busy = Press { ..press, free_at: first.ends, loaded: first.setup }
-  rest = planned(queue.filter(it => not first.jobs.has(it)), busy)
+  next_press = Press { ..press, free_at: first.ends, loaded: first.setup }
+  rest = planned(queue.filter(it => not first.jobs.has(it)), next_press)
   expect rest == (planned(queue, press).cut(' ').1 else "")
 }
 

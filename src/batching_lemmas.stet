@@ -45,90 +45,57 @@ proof fn plain_order_keeps_ties(queue: [Job]) {
 
 // Running a job ahead of its turn
 
-// `later` is the press once it has run `job`.
-spec fn has_run(press: Press, job: Job, later: Press) -> Bool {
-  later.free_at == press.free_at + changeover_time(press, press.loaded, job.setup) + job.minutes
-    and later.loaded == job.setup
-    and later.changeover_minutes == press.changeover_minutes
-    and later.margin_minutes == press.margin_minutes
-}
-
 proof fn going_first(
   press: Press,
   plain: [Job],
-  now: Press,
+  current_press: Press,
   left: [Job],
   place: Int,
-  later: Press,
+  next_press: Press,
 ) {
-  require 0 <= place < left.size, has_run(now, left[place], later)
-  require stay_soon_enough(press, plain, now, left)
-  require place == 0 or can_go_first(press, plain, now, left, place)
+  require 0 <= place < left.size, has_run(current_press, left[place], next_press)
+  require stay_soon_enough(press, plain, current_press, left)
+  require place == 0 or can_go_first(press, plain, current_press, left, place)
 
   spec rest = left.without(place)
-  claim is_soon_enough(press, plain, left[place], later.free_at)
-  claim stay_soon_enough(press, plain, later, rest)
-  claim changeovers(later, rest)
-    <= changeovers(now, left) - if now.loaded == left[place].setup { 0 } else { 1 }
+  claim is_soon_enough(press, plain, left[place], next_press.free_at)
+  claim stay_soon_enough(press, plain, next_press, rest)
+  claim changeovers(next_press, rest)
+    <= changeovers(current_press, left)
+      - if current_press.loaded == left[place].setup { 0 } else { 1 }
 
-  prove every count in 0..left.size { shifts(now, left, place, later, count) }
+  prove every count in 0..left.size { shifts(current_press, left, place, next_press, count) }
 }
 
 // What it does to the first `count` of the other jobs. Those that it passes wait for it, and those
 // behind it are no worse off.
-spec fn shifts(press: Press, plain: [Job], place: Int, later: Press, count: Int) -> Bool {
+spec fn shifts(press: Press, plain: [Job], place: Int, next_press: Press, count: Int) -> Bool {
   if not (0 <= place < plain.size and 0 <= count < plain.size) { return false }
   others = plain.without(place)[..count]
   saved = if press.loaded == plain[place].setup { 0 } else { 1 }
   (if count <= place {
-    end_of(later, others) == end_of(press, plain[..count]) + later.free_at - press.free_at
-      and changeovers(later, others) == changeovers(press, plain[..count])
-      and later.free_at <= end_of(later, others)
+    end_of(next_press, others) == end_of(press, plain[..count]) + next_press.free_at - press.free_at
+      and changeovers(next_press, others) == changeovers(press, plain[..count])
+      and next_press.free_at <= end_of(next_press, others)
   })
     and (if count >= place {
-      extra = if loaded_after(later, others) == plain[count].setup { 0 } else { 1 }
-      end_of(later, others) + (if extra == 1 { press.changeover_minutes } else { 0 })
+      extra = if loaded_after(next_press, others) == plain[count].setup { 0 } else { 1 }
+      end_of(next_press, others) + (if extra == 1 { press.changeover_minutes } else { 0 })
           <= end_of(press, plain[..count + 1])
-        and changeovers(later, others) + extra <= changeovers(press, plain[..count + 1]) - saved
+        and changeovers(next_press, others) + extra
+          <= changeovers(press, plain[..count + 1]) - saved
     })
 }
 
 // What's soon enough for a later plan is soon enough for the first.
-proof fn soon_enough_again(press: Press, plain: [Job], later: Press, left: [Job]) {
-  require stay_soon_enough(press, plain, later, left), later.margin_minutes == press.margin_minutes
+proof fn soon_enough_again(press: Press, plain: [Job], current_press: Press, left: [Job]) {
+  require stay_soon_enough(press, plain, current_press, left),
+    current_press.margin_minutes == press.margin_minutes
   claim every job: Job {
     every ends: Int {
-      if is_soon_enough(later, left, job, ends) { is_soon_enough(press, plain, job, ends) }
+      if is_soon_enough(current_press, left, job, ends) { is_soon_enough(press, plain, job, ends) }
     }
   }
-}
-
-// A batch's search for its jobs
-
-// The press and the plain order at the start of the batch.
-spec data Outset { press: Press, plain: List<Job> }
-
-// The search's times are right for the first `count` jobs that are `left`, and the jobs behind
-// those are as they were at the outset.
-spec fn Search.has_passed(self, outset: Outset, now: Press, left: [Job], count: Int) -> Bool {
-  seen = outset.plain.size - left.size + count
-  0 <= count <= left.size <= outset.plain.size
-    and now.changeover_minutes == outset.press.changeover_minutes
-    and now.margin_minutes == outset.press.margin_minutes
-    and left[count..] == outset.plain[seen..]
-    and @ends == end_of(now, left[..count])
-    and @plain_ends == end_of(outset.press, outset.plain[..seen])
-    and every at in 0..count {
-      latest = end_of(now, left[..at + 1]) + @time_to_spare
-      left[at].setup != now.loaded and is_soon_enough(outset.press, outset.plain, left[at], latest)
-    }
-}
-
-// It stopped where plain order has the press's setup too.
-spec fn Search.can_go_on(self, outset: Outset, now: Press, left: [Job]) -> Bool {
-  seen = outset.plain.size - left.size + @passed
-  @has_passed(outset, now, left, @passed)
-    and loaded_after(outset.press, outset.plain[..seen]) == now.loaded
 }
 
 // Jobs that leave the queue

@@ -73,18 +73,38 @@ spec fn is_soon_enough(press: Press, plain: [Job], job: Job, ends: Int) -> Bool 
     or any at in 0..plain.size { plain[at] == job and ends <= end_of(press, plain[..at + 1]) }
 }
 
-// The same for each job that's `left`, if they're run one by one from when the press is as `later`.
-spec fn stay_soon_enough(press: Press, plain: [Job], later: Press, left: [Job]) -> Bool {
+// The same for each job that's `left`, if `current_press` runs them one by one.
+spec fn stay_soon_enough(press: Press, plain: [Job], current_press: Press, left: [Job]) -> Bool {
   every at in 0..left.size {
-    is_soon_enough(press, plain, left[at], end_of(later, left[..at + 1]))
+    is_soon_enough(press, plain, left[at], end_of(current_press, left[..at + 1]))
   }
 }
 
+// `next_press` is the press once it has run `job`.
+spec fn has_run(press: Press, job: Job, next_press: Press) -> Bool {
+  next_press.free_at
+      == press.free_at + changeover_time(press, press.loaded, job.setup) + job.minutes
+    and next_press.loaded == job.setup
+    and next_press.changeover_minutes == press.changeover_minutes
+    and next_press.margin_minutes == press.margin_minutes
+}
+
 // The job at `place` in `left` needs no changeover, and those before it are still soon enough if it
-// goes first from when the press is as `now`.
-spec fn can_go_first(press: Press, plain: [Job], now: Press, left: [Job], place: Int) -> Bool {
-  0 <= place < left.size and now.loaded == left[place].setup and every at in 0..place {
-    is_soon_enough(press, plain, left[at], end_of(now, left[..at + 1]) + left[place].minutes)
+// goes first on `current_press`.
+spec fn can_go_first(
+  press: Press,
+  plain: [Job],
+  current_press: Press,
+  left: [Job],
+  place: Int,
+) -> Bool {
+  0 <= place < left.size and current_press.loaded == left[place].setup and every at in 0..place {
+    is_soon_enough(
+      press,
+      plain,
+      left[at],
+      end_of(current_press, left[..at + 1]) + left[place].minutes,
+    )
   }
 }
 
@@ -116,4 +136,39 @@ spec fn are_soon_enough(press: Press, plain: [Job], batches: [Batch]) -> Bool {
   every batch in batches {
     every job in batch.jobs { is_soon_enough(press, plain, job, batch.ends) }
   }
+}
+
+// A batch's search for its jobs
+
+// The press and the plain order at the start of the batch.
+spec data Outset { press: Press, plain: List<Job> }
+
+// The search's times are right for the first `count` jobs that are `left`, and the jobs behind
+// those are as they were at the outset.
+spec fn Search.has_passed(
+  self,
+  outset: Outset,
+  current_press: Press,
+  left: [Job],
+  count: Int,
+) -> Bool {
+  seen = outset.plain.size - left.size + count
+  0 <= count <= left.size <= outset.plain.size
+    and current_press.changeover_minutes == outset.press.changeover_minutes
+    and current_press.margin_minutes == outset.press.margin_minutes
+    and left[count..] == outset.plain[seen..]
+    and @ends == end_of(current_press, left[..count])
+    and @plain_ends == end_of(outset.press, outset.plain[..seen])
+    and every at in 0..count {
+      latest = end_of(current_press, left[..at + 1]) + @time_to_spare
+      left[at].setup != current_press.loaded
+        and is_soon_enough(outset.press, outset.plain, left[at], latest)
+    }
+}
+
+// It stopped where plain order has the press's setup too.
+spec fn Search.can_go_on(self, outset: Outset, current_press: Press, left: [Job]) -> Bool {
+  seen = outset.plain.size - left.size + @passed
+  @has_passed(outset, current_press, left, @passed)
+    and loaded_after(outset.press, outset.plain[..seen]) == current_press.loaded
 }

@@ -53,32 +53,38 @@ pub fn work_through(press: Press, queue: [Job], turns: [Turn]) -> List<Batch> {
   }
 
   proof permutation_distinct(plain, queue, job => job.id)
-  var finished = List<Batch>(), waiting = copy queue, now = press
+  var finished = List<Batch>(), waiting = copy queue, current_press = press
   for done, turn in turns {
-    invariant are_distinct(waiting) and now.margin_minutes == press.margin_minutes
+    invariant are_distinct(waiting) and current_press.margin_minutes == press.margin_minutes
 
     // Plain order of what's waiting only falls behind by the delays, and no plan is worse.
-    invariant stay_within(press, plain, now, plain_order(waiting), delay_in(turns[..done]))
+    invariant stay_within(
+      press,
+      plain,
+      current_press,
+      plain_order(waiting),
+      delay_in(turns[..done]),
+    )
 
     spec delay = delay_in(turns[..done]) + turn.minutes_idle
-    now.free_at += turn.minutes_idle
-    proof after_a_removal(press, plain, now, waiting, delay, turn.removed)
+    current_press.free_at += turn.minutes_idle
+    proof after_a_removal(press, plain, current_press, waiting, delay, turn.removed)
     waiting = remove_jobs(waiting, turn.removed)
 
-    planned = plan(now, waiting).first() else break
-    proof after_a_batch(press, plain, now, waiting, delay, planned)
+    planned = plan(current_press, waiting).first() else break
+    proof after_a_batch(press, plain, current_press, waiting, delay, planned)
     waiting = remove_jobs(waiting, planned.jobs)
 
     batch = Batch { ..planned, ends: planned.ends + turn.minutes_over - turn.minutes_early }
-    spec as_planned = now.after(planned)
-    now = now.after(batch)
+    spec planned_press = current_press.after(planned)
+    current_press = current_press.after(batch)
     proof after_a_delay(
       press,
       plain,
-      as_planned,
+      planned_press,
       plain_order(waiting),
       delay,
-      now,
+      current_press,
       turn.minutes_over,
     )
     finished.push(batch)
@@ -88,9 +94,15 @@ pub fn work_through(press: Press, queue: [Job], turns: [Turn]) -> List<Batch> {
 }
 
 // As `stay_soon_enough`, but for `delay` minutes.
-spec fn stay_within(press: Press, plain: [Job], now: Press, left: [Job], delay: Int) -> Bool {
+spec fn stay_within(
+  press: Press,
+  plain: [Job],
+  current_press: Press,
+  left: [Job],
+  delay: Int,
+) -> Bool {
   every at in 0..left.size {
-    is_soon_enough(press, plain, left[at], end_of(now, left[..at + 1]) - delay)
+    is_soon_enough(press, plain, left[at], end_of(current_press, left[..at + 1]) - delay)
   }
 }
 
@@ -103,49 +115,51 @@ fn remove_jobs(jobs: [Job], gone: [Job]) -> List<Job> {
 proof fn after_a_delay(
   press: Press,
   plain: [Job],
-  now: Press,
+  current_press: Press,
   left: [Job],
   delay: Int,
-  later: Press,
+  next_press: Press,
   more: Int,
 ) {
-  require stay_within(press, plain, now, left, delay)
-  require later.free_at <= now.free_at + more, later == Press { ..now, free_at: later.free_at }
-  claim stay_within(press, plain, later, left, delay + more)
+  require stay_within(press, plain, current_press, left, delay)
+  require next_press.free_at <= current_press.free_at + more,
+    next_press == Press { ..current_press, free_at: next_press.free_at }
+  claim stay_within(press, plain, next_press, left, delay + more)
 }
 
 proof fn after_a_removal(
   press: Press,
   plain: [Job],
-  now: Press,
+  current_press: Press,
   waiting: [Job],
   delay: Int,
   gone: [Job],
 ) {
-  require now.margin_minutes == press.margin_minutes, delay >= 0
-  require stay_within(press, plain, now, plain_order(waiting), delay)
-  claim stay_within(press, plain, now, plain_order(apart_from(waiting, gone)), delay)
+  require current_press.margin_minutes == press.margin_minutes, delay >= 0
+  require stay_within(press, plain, current_press, plain_order(waiting), delay)
+  claim stay_within(press, plain, current_press, plain_order(apart_from(waiting, gone)), delay)
 
   leaving_keeps_plain_order(waiting, gone)
-  less_work_is_no_later(now, plain_order(waiting), gone)
+  less_work_is_no_later(current_press, plain_order(waiting), gone)
 }
 
 proof fn after_a_batch(
   press: Press,
   plain: [Job],
-  now: Press,
+  current_press: Press,
   waiting: [Job],
   delay: Int,
   first: Batch,
 ) {
-  require now.margin_minutes == press.margin_minutes, delay >= 0
-  require are_distinct(waiting), stay_within(press, plain, now, plain_order(waiting), delay)
-  require batch_by_batch(now, plain_order(waiting)).first() == first
+  require current_press.margin_minutes == press.margin_minutes, delay >= 0
+  require are_distinct(waiting),
+    stay_within(press, plain, current_press, plain_order(waiting), delay)
+  require batch_by_batch(current_press, plain_order(waiting)).first() == first
   claim every job in first.jobs { is_soon_enough(press, plain, job, first.ends - delay) }
   claim stay_within(
     press,
     plain,
-    now.after(first),
+    current_press.after(first),
     plain_order(apart_from(waiting, first.jobs)),
     delay,
   )
@@ -153,31 +167,7 @@ proof fn after_a_batch(
   spec left = apart_from(plain_order(waiting), first.jobs)
   permutation_distinct(plain_order(waiting), waiting, job => job.id)
   leaving_keeps_plain_order(waiting, first.jobs)
-  prove split_first(now, plain_order(waiting)) is some((batch, rest))
+  prove split_first(current_press, plain_order(waiting)) is some((batch, rest))
     and batch == first
     and rest == left
-}
-
-// A plan is its first batch, and then the plan for the jobs that this leaves.
-spec fn batch_by_batch(press: Press, plain: [Job]) -> [Batch] {
-  decreases plain.size
-
-  if plain.size > 1 << 48 { return [] }  // No list is that long.
-  (first, left) = split_first(press, plain) else return []
-  [first] + batch_by_batch(press.after(first), left)
-}
-
-// A claim can't call `first_batch`, since that edits its jobs.
-fn split_first(press: Press, plain: [Job]) -> (Batch, List<Job>)? {
-  claim if result is some((_, left)) { left.size < plain.size }
-  claim if result is some((first, left)) {
-    are_soon_enough(press, plain, [first])
-      and stay_soon_enough(press, plain, press.after(first), left)
-      and if are_distinct(plain) { left == apart_from(plain, first.jobs) }
-  }
-
-  if plain.is_empty() { return none }
-  var jobs = copy plain
-  first = first_batch(press, edit jobs)
-  (first, jobs.split_off(first.jobs.size))
 }

@@ -1,5 +1,5 @@
 // The schedule as staff see it. It isn't stored, but is planned again each time that it's needed.
-part schedule_terms, schedule_hours
+part schedule_terms, schedule_lemmas, schedule_hours
 
 import codec
 import sha256
