@@ -1,10 +1,9 @@
 // Puts the waiting jobs into batches. Times here count only the minutes that the shop is open, as
 // its calendar numbers them.
 //
-// The jobs are taken in due-time order. One that has the press's setup goes ahead of its turn, if
-// every job that it passes would then keep its margin, or end no later than in plain order from the
-// start of the batch. Neighbors share a batch.
-part batching_terms, batching_lemmas, replanning
+// The jobs are taken in due-time order, and neighbors share a batch. One that has the press's setup
+// may go ahead of its turn, by the rule in batching_search.stet.
+part batching_search, batching_terms, batching_lemmas, replanning
 
 import ./calendar { Calendar }
 import ./printing { BatchLimit, ChangeoverMinutes, MarginMinutes, RunMinutes, Setup }
@@ -33,6 +32,10 @@ fn Press.after(self, batch: Batch) -> Press {
 
 // Batching may hold a job until this time.
 fn Press.deadline(self, job: Job) -> Int { job.due - @margin_minutes }
+
+fn Press.minutes_for(self, job: Job, changes_over: Bool) -> Int {
+  job.minutes + if changes_over { @changeover_minutes } else { 0 }
+}
 
 // `queue` is in order of arrival, which breaks ties between due times.
 pub fn plan(press: Press, queue: [Job]) -> List<Batch> {
@@ -131,6 +134,9 @@ fn first_batch(press: Press, edit jobs: [Job]) -> Batch {
 
   spec plain = old jobs
   spec outset = Outset { press, plain }
+
+  // The batch begins with a job that needs no changeover, if one may go first, and otherwise with
+  // the first in plain order.
   var search = Search(press.free_at)
   found = search.next_without_changeover(press, jobs, proof_only(outset))
   first = found else 0
@@ -142,9 +148,11 @@ fn first_batch(press: Press, edit jobs: [Job]) -> Batch {
     jobs: [jobs[0]],
     changes_over,
     starts: press.free_at,
-    ends: press.free_at + jobs[0].minutes + if changes_over { press.changeover_minutes } else { 0 },
+    ends: press.free_at + press.minutes_for(jobs[0], changes_over),
   }
 
+  // A search that found nothing was for the setup that the press had, and has passed jobs that may
+  // suit this batch. So a new one begins after the first job, where plain order has got to as well.
   if found is none { search = Search(batch.ends) }
   proof going_first(press, plain, press, plain, first, press.after(batch))
   proof taking_one(plain, [], first)
@@ -188,65 +196,4 @@ fn move_to_front(edit jobs: [Job], at: Size) {
   claim jobs == [(old jobs)[at]] + (old jobs).without(at)
 
   jobs[..at + 1].rotate_right(1)
-}
-
-// A batch's search for its jobs, which goes through plain order once.
-data Search {
-  passed: Size,        // how many jobs it has passed, which are now first among those left
-  ends: Int,           // when those would be done, after the batch and with no more batching
-  plain_ends: Int,     // when plain order from the start of the batch would have got as far
-  time_to_spare: Int,  // how much longer they can all wait
-}
-
-fn Search.new(free_at: Int) -> Search {
-  Search { passed: 0, ends: free_at, plain_ends: free_at, time_to_spare: Int.max_value() }
-}
-
-// Finds the next job that has the press's setup, unless a job before it can't wait for it. The
-// search can only go on once that job has joined the batch, and is no longer among those `left`.
-//
-// Jobs that are passed get credit for the changeovers that this batch saves, and none for later
-// ones. A removal or an early finish changes later batches, and a job that counted on them could be
-// late.
-fn Search.next_without_changeover(
-  edit self,
-  press: Press,
-  left: [Job],
-  outset: ProofOnly<Outset>,
-) -> Size? {
-  proved require @can_go_on(outset, press, left)
-  claim if result is some(at) { can_go_first(outset.press, outset.plain, press, left, at) }
-
-  claim if result is some(at) {
-    every next_press: Press {
-      if has_run(press, left[at], next_press) { @can_go_on(outset, next_press, left.without(at)) }
-    }
-  }
-
-  from = @passed
-  for at in from..left.size {
-    invariant @passed == from and @has_passed(outset, press, left, at)
-    invariant loaded_after(outset.press, outset.plain[..outset.plain.size - left.size + at])
-      == if at == from { press.loaded } else { left[at - 1].setup }
-
-    job = left[at]
-    if press.loaded == job.setup {
-      if job.minutes > @time_to_spare { return none }
-      @passed = at
-      @ends += job.minutes
-      @plain_ends += job.minutes + if at > from { press.changeover_minutes } else { 0 }
-      @time_to_spare -= job.minutes
-      return at
-    }
-
-    // In plain order, the job at `from` follows one that has the press's setup.
-    changes_over = at == 0 or left[at - 1].setup != job.setup
-    @ends += job.minutes + if changes_over { press.changeover_minutes } else { 0 }
-    @plain_ends += job.minutes
-      + if changes_over or at == from { press.changeover_minutes } else { 0 }
-    @time_to_spare = min(@time_to_spare, max(press.deadline(job), @plain_ends) - @ends)
-    if @time_to_spare <= 0 { return none }
-  }
-
-  none
 }

@@ -170,5 +170,6 @@ spec fn Search.has_passed(
 spec fn Search.can_go_on(self, outset: Outset, current_press: Press, left: [Job]) -> Bool {
   seen = outset.plain.size - left.size + @passed
   @has_passed(outset, current_press, left, @passed)
+    and @plain_has_setup
     and loaded_after(outset.press, outset.plain[..seen]) == current_press.loaded
 }
