@@ -1,34 +1,77 @@
 # Print Shop Batcher
 
-An HTTP service for a small print shop. Customers upload jobs through a web form. The operator's
-queue page groups them into batches of one stock and finishing, which saves changeovers without
-pushing a job past its due time. Customers are mailed when their batch is finished, and can order a
-job again from its receipt. Staff can download a day's schedule as CSV. NOTES.md has the finer rules.
+This is a web server for a small print shop with one press. Changing the press to another paper stock
+or finishing takes time, so the server groups jobs of the same kind into batches. It never plans a
+job to be late if working in order of due times would have had it on time.
 
-## Running it
+A customer uploads artwork through a form, and gets a receipt from which the job can be ordered
+again. The operator sees the batches on a queue page, and marks each one started and finished. The
+batch's customers are then mailed. Staff can also download a day's schedule as a spreadsheet.
 
-    stet build
-    STAFF_NAME=pat STAFF_PASSWORD='ink and paper' MAIL_FROM=shop@example.com SMTP=log tmp/main
+## Try it
 
-Customers use http://127.0.0.1:8080/, and staff use http://127.0.0.1:8080/queue. Or from a shell:
+Run these in a shell, from this folder. The first part builds and starts a shop that never closes,
+so the example works at any hour. It prints its mail to a log instead of sending it.
 
-    echo 'some artwork' > /tmp/flyer.pdf
-    curl -L 127.0.0.1:8080/jobs -F artwork=@/tmp/flyer.pdf -F stock=gloss-170 -F finishing=folding \
-      -F quantity=500 -F due=2035-06-01T17:00 -F email=ann@example.com
-    curl -c /tmp/cookies 127.0.0.1:8080/login -d name=pat -d 'password=ink and paper'
-    curl -b /tmp/cookies 127.0.0.1:8080/schedule.csv
+```sh
+stet build
+demo=$(mktemp -d)
+echo '{"copies_per_hour": {"gloss": 3000, "matte": 1800}, "changeover_minutes": 15,
+  "max_artwork_bytes": 1000000}' > $demo/shop.json
+SHOP=$demo/shop.json DATA=$demo/data STAFF_NAME=pat STAFF_PASSWORD='ink and paper' \
+  MAIL_FROM=shop@example.com SMTP=log tmp/main > $demo/log 2>&1 &
+server=$!
+url=http://127.0.0.1:8080
+curl -s --retry 10 --retry-connrefused -o /dev/null $url/healthz
+```
 
-shop.json is read at startup. It has `copies_per_hour` for each stock, `changeover_minutes` and
-`max_artwork_bytes` (at most 500 MB). A stock's name can't begin or end with a space, or have a
-control character. If you add `keep_finished_days`, finished jobs and their artwork are deleted
-after that long, and can't be ordered again. Otherwise they're kept forever. A job and its repeats
-share one artwork file, which is kept until the last of them is deleted. If that file goes missing
-from the disk, none of them can be ordered again until it's back.
+Ann, Bo and Cy each order a job. Then Pat signs in, and looks at the queue.
 
-`margin_minutes` (0 to 10,080, and 0 if it's left out) is the time to spare that batching leaves
-before each job is due. A job that plain due-time order would finish at least that early stays on
-time through overruns and idle time that add up to no more than the margin. No plan can allow for
-longer delays, or for every later upload, so those can still make a job late.
+```sh
+echo 'some artwork' > $demo/flyer.pdf
+order() {
+  curl -s $url/jobs -F email=$1@example.com -F stock=$2 -F finishing=folding -F quantity=500 \
+    -F due=2099-06-01T17:00 -F artwork=@$demo/flyer.pdf
+}
+order ann gloss; order bo matte; order cy gloss
+as_pat() { curl -s -b $demo/cookies -c $demo/cookies "$@"; }
+as_pat $url/login -d name=pat -d 'password=ink and paper'
+as_pat $url/queue | grep -oE '(gloss|matte), folding|[a-z]+@example.com'
+```
+
+Cy's job has gone ahead of Bo's to share a batch with Ann's, which saves a changeover.
+
+```text
+gloss, folding
+ann@example.com
+cy@example.com
+matte, folding
+bo@example.com
+```
+
+Pat starts the first batch and finishes it, and its two customers are mailed.
+
+```sh
+batch=$(as_pat $url/queue | grep -oE '/batches/[0-9a-f]+')
+as_pat -X POST $url$batch/start
+as_pat -X POST $url$batch/finish
+sleep 2
+grep -o 'to ".*' $demo/log
+```
+
+```text
+to "ann@example.com": "Your print job 1 is done"
+to "cy@example.com": "Your print job 3 is done"
+```
+
+You can do the same in a browser, where customers use http://127.0.0.1:8080/ and staff use
+http://127.0.0.1:8080/queue. When you're done, stop the server with `kill $server`.
+
+## How jobs are batched
+
+"Plain order" means running the jobs one at a time, earliest due first, with ties in order of
+arrival. The planner starts from that order. The margin is the time to spare that it tries to leave
+before each job is due.
 
 A job goes ahead of its turn, to save a changeover, if each job that it passes would then keep its
 margin or end no later than in plain order from the start of that batch. That's judged one job at a
@@ -36,12 +79,31 @@ time, with no more batching, so it won't save every job that some order could. W
 settings, four five-minute jobs on alternating stocks, all due in 70 minutes, run one at a time and
 the last is late. Two batches would finish them all, but would cost the second job its margin.
 
-`max_batch_minutes` (1 to 10,080, and no limit if it's left out) is the longest that a batch of
-several jobs is planned to take, counting its changeover. A longer job is a batch by itself. The
-supplied shop.json has a margin of 30 and a limit of 120.
+## Running a shop
+
+A real shop runs `tmp/main` with its own shop.json, and with a mail relay in `SMTP`. NOTES.md has the
+finer rules of what it does.
+
+### The settings file
+
+The server reads shop.json as it starts.
+
+- `copies_per_hour` lists each stock with its rate. A stock's name can't begin or end with a space,
+  or have a control character.
+- `changeover_minutes` is how long it takes to change the stock or the finishing.
+- `max_artwork_bytes` is the largest file that's accepted, and can be up to 500 MB.
+- `margin_minutes` is the margin. It can be 0 to 10,080, and is 0 if it's left out. The supplied
+  file has 30.
+- `max_batch_minutes` is the longest that a batch of several jobs is planned to take, counting its
+  changeover. A longer job is a batch by itself. It can be 1 to 10,080, and there's no limit if it's
+  left out. The supplied file has 120.
+- `keep_finished_days` is how long finished jobs and their artwork are kept. After that they can't
+  be ordered again. If it's left out, they're kept forever. A job and its repeats share one artwork
+  file, which is kept until the last of them is deleted.
 
 `opening_hours` and `closed_days` say when the press is worked, on the shop's clock. The supplied
-shop.json has 09:00 to 17:00 on weekdays, and with neither setting the shop never closes.
+shop.json has 09:00 to 17:00 on weekdays, and with neither setting the shop never closes. Orders are
+taken at any hour.
 
     "opening_hours": {"mon": ["09:00-12:30", "13:00-17:00"], "sat": ["10:00-14:00"]},
     "closed_days": ["2035-12-25"]
@@ -59,12 +121,14 @@ a batch of one job may pause at a closing. Changes of the clocks are followed up
 by the zone's rules as they were when the server started. Staff can still start and finish batches
 while the shop is closed, but no plan counts on it.
 
+### Environment variables
+
 | Variable | Meaning |
 |-|-|
 | `STAFF_NAME`, `STAFF_PASSWORD` | Adds this member of staff, the first time that the name is seen. They change their password at /password |
 | `STAFF_REMOVE` | Removes this member of staff for good, and ends their sessions. It can't be the name in `STAFF_NAME` |
 | `MAIL_FROM` | The address that mail comes from |
-| `SMTP` | The relay's `HOST:PORT`, which has to offer TLS. `log` prints mail instead |
+| `SMTP` | The relay's `HOST:PORT`, which has to offer TLS. `log` prints mail instead, if only this machine can reach the server |
 | `SMTP_LOGIN` | `user:password@HOST`, if the relay needs it |
 | `TZ` | The shop's time zone. The default is the machine's |
 | `SHOP`, `DATA` | The settings file (shop.json) and the data folder (data) |
@@ -75,6 +139,20 @@ For a forgotten password, remove the account and add one under a new name, as wi
 `STAFF_REMOVE=pat STAFF_NAME=pat2 STAFF_PASSWORD='toner and glue'`. The old name can't be used again.
 If the new account can't be added, as with a password of under 8 characters, nobody is removed. The
 server then doesn't start, and says which setting is wrong.
+
+### Backing up and restoring
+
+The data folder holds the jobs, their artwork, the batches, the staff's accounts and any unsent mail.
+
+1. To back up, stop the server with SIGTERM, which is what `kill` sends, and wait for it to exit.
+2. Copy the whole data folder, as with `cp -a data backup`, and start the server again. Keep a copy of
+   shop.json too, since it isn't in that folder.
+3. To restore, stop the server and start it with `DATA` naming a copy of the backup. You don't need
+   `STAFF_NAME`, since staff keep their passwords. Receipts open at the same links.
+
+A restore loses whatever happened after the backup. That includes removals of staff, so repeat those.
+
+### Routes
 
 | Route | Who | What it does |
 |-|-|-|
@@ -88,155 +166,73 @@ server then doesn't start, and says which setting is wrong.
 
 ## What's checked
 
-### Proved, and where each proof stops
+To check it all, run `stet prove --thorough` and then `stet test --thorough --scripts`.
 
-Two gaps are shared by the rules below.
-- The proofs take the libraries' word for what the store, the file store and the mail queue do.
-- A rule about an action, such as ordering again or showing a receipt, is proved of the function
-  that does it. That its route gives that function the right job, form, time and settings, and does
-  or shows nothing more, is mostly only tested. The rules under "The stored data" don't have this gap.
+### What's proved
 
-**The calendar** (src/calendar.stet). It counts open minutes, finds when each begins and ends, and
-spots closings, with the same answers as from going through the minutes one by one.
+The proofs take the libraries' word for what the store, the files and the mail queue do. Most are
+about one function, and it's mostly only tested that a route gives that function the right values.
 
-Which minutes are open is only tested: reading the two settings, and applying the spans, the closed
-days and the changes of the clocks. All that's proved below takes the calendar's word for that.
+**A plan** (src/batching.stet, src/schedule.stet, src/calendar.stet, src/press_work.stet).
+- Every waiting job is in exactly one batch, with jobs of its own stock and finishing.
+- A job's batch is planned to end at least the margin before it's due, or else no later than the job
+  would in plain order. There are no more changeovers than in plain order.
+- Each batch is planned exactly the open minutes that it needs. No batch of several jobs is planned
+  to go over the limit or past a closing.
+- No batch can be started but the plan's first.
 
-**One plan** (src/batching.stet), in open minutes, for any jobs and any state of the press. "Plain
-order" is running the jobs one at a time, earliest due first, with ties in order of arrival.
-- A job's batch ends at least the margin before it's due, or else no later than the job would in
-  plain order.
-- No batch of several jobs takes longer than the limit, counting its changeover, or goes past a
-  closing.
-- Every job is in exactly one batch, whose jobs all have the same stock and finishing.
-- There are no more changeovers than in plain order.
-- Each batch's times add up from its jobs' run minutes and its changeover.
+Which minutes are open is only tested, and so are the queue page and the spreadsheet. That a job goes
+ahead exactly when it may, and that batches are filled, is only tested, against a slow model.
+Nothing is claimed of times after the year 11476.
 
-That a job goes ahead of its turn exactly when the rule says, and that a batch is filled up to the
-limit or the closing, is only tested, against a slow model of those rules. The planner doesn't always
-find the fewest changeovers, or the fewest late jobs.
+**A working day** (src/replanning.stet), in a model of the planner's day that counts open minutes.
+- Starting the first batch on time leaves the rest of the plan as it was.
+- If plain order had a job on time and nothing is delayed, it stays on time when others are removed
+  or a batch ends early.
+- If plain order had it at least the margin early, it stays on time through overruns and idle time
+  that add up to no more than the margin.
 
-**From one plan to the next** (src/replanning.stet).
-- Starting the first batch at its planned time leaves the rest of the plan as it was.
-- If plain order had a job on time at the outset, and nothing is delayed, the job is on time.
-  Removing other jobs, or ending a batch early, doesn't change that.
-- If plain order had a job at least the margin early, it stays on time through overruns and idle
-  time that add up to no more than the margin.
+A new job, new settings, a longer delay or a batch that's marked finished late can still make it late.
 
-These are proved of the planner, in a model of the working day that counts whole open minutes. A new
-upload or repeat, new settings or a longer delay can still make a job late. The next plan is then
-only compared with plain order from that time on. A job can also be late if its batch ends by
-closing time, but isn't marked finished until later.
+**The stored data** (src/state.stet), for every route and background job, starting from an empty store.
+- A job's order and artwork never change, and a started job stays in just one batch.
+- A repeat has the artwork, file name, stock, finishing and address of its original, which is the job
+  that was ordered again.
+- One batch runs at a time. A batch only changes by being finished, and is only removed after that.
 
-**The schedule** (src/schedule.stet, src/schedule_hours.stet).
-- The planner is given just the waiting jobs, in order of their numbers, each with its own stock,
-  finishing and due time. A job's run minutes are its quantity at the stock's rate, rounded up.
-- It plans from the present time or the running batch's expected end, whichever is later. It uses
-  the stock and finishing that the press last had, and the shop's changeover, margin, limit and hours.
-- The schedule has the planner's batches and times, so each waiting job is in it exactly once.
-- Each waiting batch starts and ends in opening hours, and has exactly the open minutes that its
-  jobs and its changeover need.
-- A waiting batch is marked to pause if, and only if, the shop closes during it. It then has one job.
-- If plain order, worked in opening hours, would finish a job on time, its batch is planned to end
-  on time. That needs a due time with no seconds, and only tests show that the forms drop them.
-- The only batch that can be started is the schedule's first.
+The server also checks these rules at every change. That a waiting job is only deleted when staff
+remove it is only tested.
 
-Nothing is claimed of times after the year 11476. Writing the schedule out as a page or a
-spreadsheet, marking a job late and choosing a day's batches are only tested. So are that the first
-batch can be started, and what the pages say of the shop's hours.
+**Orders** (src/customers.stet, src/queue.stet, src/resending.stet).
+- Nothing of an upload is stored unless the shop has its stock and its artwork is within the limit.
+- A form that's sent again with the same `form_id` and details makes no second job while the first is
+  stored.
+- A repeat changes no other job. A new, good form for one makes a job just if today's settings allow
+  it, it's due in the future, the queue has room and the artwork was found.
 
-**The stored data** (src/state.stet), for every route and background job.
-- A started job is listed once by its own batch, and by no other. A batch lists only such jobs.
-- A job's order and artwork never change, and a started job stays in its batch.
-- A repeat is stored with its original's artwork, file name, stock, finishing and address.
-- A batch only changes by being finished, once. It's only removed after that, with its jobs.
-- One batch runs at a time.
+Reading the forms, finding the artwork, accepting a good upload and giving its job the right file are
+only tested.
 
-These rules allow a waiting job to be deleted. That it only happens when staff remove the job is only
-tested. The proof starts from an empty store, so data that an older version wrote isn't examined.
-
-**Uploads** (src/customers.stet, src/queue.stet).
-- Nothing of an upload is stored unless the shop has its stock, and its artwork is within the limit
-  and isn't empty. The order that's stored is the one that was checked.
-- An upload or a removal touches no job but its own.
-- An upload that's sent again, with the same `form_id`, order and artwork, makes no second job while
-  the first is stored.
-
-Reading the settings file and the form's other fields is only tested. So are that a good upload is
-accepted, that its job gets the file that was saved, that a refused one leaves nothing on the disk,
-and that the reply leads to the right receipt.
-
-**Repeats** (src/queue.stet).
-- A new repeat is waiting, and has the next number, today's rate, the quantity and due time that
-  were read from its form, and the original's artwork, file name, stock, finishing and address.
-- Ordering again changes no stored job and no batch, and a refusal changes nothing.
-- It's refused unless the job exists, and today's settings allow its stock and its artwork. If they do:
-  - A good form that's sent again, with the same `form_id`, quantity and due time, leads to the
-    repeat that it has already made, while that's stored.
-  - Any other good form makes a job if, and only if, it's due in the future, fewer than 5,000 jobs
-    are waiting and the artwork was found on the disk.
-
-Finding the artwork is only tested. It's done just before the repeat is saved, and doesn't read the
-whole file. Reading the form's fields, and judging whether they're good, is only tested. So are the
-receipt's form, each refusal's status and words, the shared limit on tries, that the reply leads to
-the repeat's receipt, and that a shared file outlasts the original.
-
-**Mail** (src/press_work.stet, src/done_mail.stet).
-- Finishing a running batch queues one mail for each of its jobs, in the same change. Finishing it
-  again queues none, and a batch can't be finished in any other way.
-- The mail that's written for a job has that job's address, and a queued mail is sent to no address
-  but its own.
-
-That the mail that's queued is the one that was written is only tested, so nothing proves that it
-reaches the right customer. It's also only tested that no mail is queued at any other time. So are
-the mail's words, its way to the relay, and the queue page's list of unsent mail.
+**Mail** (src/press_work.stet, src/done_mail.stet). Finishing a running batch queues one mail for each
+of its jobs, in the same change, and finishing it again queues none. That each reaches the right
+customer, and that no mail goes at any other time, is only tested.
 
 **Privacy** (src/privacy.stet).
 - Every route asks for a member of staff, apart from the form, the upload, the receipt, the repeat,
   the health check and those for signing in, signing out and changing a password.
-- Only the queue page asks for the list of unsent mail.
-- A receipt doesn't depend on any job's address, artwork or file name. That its hidden `form_id`
-  gives nothing away is only tested.
-- The order form's page reads no stored data.
-- Whether a repeat makes a job, and why it's refused, don't depend on any address, artwork or file
-  name, except for whether the artwork is on the disk and within the shop's limit.
-- An upload only leads to a stored job by giving its `form_id`, order and artwork, and never to a
-  repeat. So someone who has all the rest of an upload can confirm a guess at its address, by
-  sending the form again.
+- A receipt doesn't depend on any job's address, artwork or file name. Nor does whether a repeat is
+  accepted, except for whether its artwork is on the disk and within the limit.
 
-That other replies and refusals give nothing away is only tested, by running the shop twice with
-different secrets and comparing all that a guest is sent. It's also only tested that the routes for
-customers can't work the press or remove a job, and that signing in works. Nothing checks how long a
-reply takes.
+That other replies give nothing away, and that signing in works, is only tested. Nothing checks how
+long a reply takes. Someone who has all the rest of an upload, including its `form_id`, can confirm a
+guess at its address by sending it again.
 
-**Removing staff** (src/main.stet, src/staff_changes.stet).
-- `STAFF_REMOVE` is checked before the data is opened, and the removal is run before any request is
-  answered.
-- Nobody is removed until a port has been reserved, and `STAFF_NAME`, if it's set, has been found
-  among the accounts.
-- No route can remove an account.
+**Removing staff** (src/main.stet). A removal comes before any request, and only once the server has
+its port and any `STAFF_NAME` is on the staff. No route can remove an account. That the right account
+goes, with its sessions, is only tested.
 
-What that check refuses is only tested. So are which setting a refusal names, that nothing else
-refuses the start after a removal, that the right account is removed for good, and that its sessions
-end.
+### What else is tested
 
-### Checked as the server runs
-
-Every change is also tested against the rules under "The stored data", and one that breaks a rule
-isn't saved.
-
-### Also tested
-- The queue page, the spreadsheet and the mail, against a model of plain order, over drawn uploads,
-  repeats, removals, starts, finishes, crashes, lost artwork, margins, limits, hours and moves of
-  the clock (src/working_day.tests).
-- The calendar, against the shop's clock read minute by minute, over drawn spans and closed days and
-  through changes of the clocks (src/calendar.tests).
-- That the running server keeps a job on time through drawn delays within the margin.
-- That accepted jobs, their artwork, queued mail and a removal of staff outlast crashes and disk
-  faults.
-- That a resent form leads to its job, over drawn starts, finishes, crashes, new rates and moves of
-  the clock, and that any stock that the form offers can be ordered.
-- That refusals are in plain words, over every route with odd forms and headers, and that a link
-  with no job always has the same page (src/refusals.tests).
-- Requests that overlap, expiry, and the largest artwork and queue, also with the most spans and
-  closed days, and with one open minute a week.
+The tests run the whole server through generated working days, and compare its pages and mail with a
+separate model. They also cover crashes, disk faults, overlapping requests, the settings, refusals,
+expiry, restoring a backup, and the largest artwork and queue.
