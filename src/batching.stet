@@ -65,6 +65,8 @@ pub fn plan(press: Press, queue: [Job]) -> List<Batch> {
     invariant batches.count(batch => batch.changes_over) + changeovers(current_press, jobs[done..])
       <= changeovers(press, plain)
     invariant batches + batch_by_batch(current_press, jobs[done..]) == batch_by_batch(press, plain)
+
+    // The jobs that have been batched are soon enough.
     invariant are_soon_enough(press, plain, batches)
 
     // The jobs that are left would be soon enough too, with no more batching.
@@ -162,8 +164,10 @@ fn first_batch(press: Press, edit jobs: [Job]) -> Batch {
   loop {
     invariant is_timed_batch(press, [batch], 0) and is_short_enough(press, batch)
     invariant batch.jobs.is_prefix_of(jobs) and is_permutation(jobs, plain)
-    invariant if are_distinct(plain) { jobs[batch.jobs.size..] == apart_from(plain, batch.jobs) }
     invariant every job in batch.jobs { deadline + press.margin_minutes <= job.due }
+
+    // The jobs that are left are still in plain order.
+    invariant if are_distinct(plain) { jobs[batch.jobs.size..] == apart_from(plain, batch.jobs) }
 
     // The jobs that are left would be soon enough with no more batching.
     invariant stay_soon_enough(press, plain, press.after(batch), jobs[batch.jobs.size..])

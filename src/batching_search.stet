@@ -53,7 +53,6 @@ fn Search.next_without_changeover(
 
   for at in @passed..left.size {
     invariant @passed == at and @has_passed(outset, current_press, left, at)
-    invariant if not @plain_has_setup { at > 0 }
     invariant loaded_after(outset.press, outset.plain[..outset.plain.size - left.size + at])
       == if @plain_has_setup { current_press.loaded } else { left[at - 1].setup }
 
