@@ -30,7 +30,7 @@ Searching the folder for the same bytes won't do. It would depend on the undocum
 ### Orders
 - An order has an email address, which nobody confirms, one finishing, a quantity of 1 to 1,000,000, and artwork that may be any file but an empty one.
 - A due time has to be in the future, but is accepted even if it can't be met. It's on the shop's clock unless it has an offset, and its seconds are dropped. In a change of the clocks, it takes its earlier reading.
-- A repeat takes only a quantity and a due time from its form, and ignores other fields and files. They start as the original job's quantity and no time. It's a job of its own, with the next number, today's rate and the original's file name. A body of over 64 KiB gets 413.
+- Every receipt has a form to order its job again, and says to keep its link for that. A repeat takes only a quantity and a due time from that form, and ignores other fields and files. They start as the original job's quantity and no time. It's a job of its own, with the next number, today's rate and the original's file name. A body of over 64 KiB gets 413.
 - An upload or a repeat gets one refusal, by today's settings, and then uses no job's number. In order, that's 400 for an unknown stock or another bad detail of the order, 413 for artwork over the limit, 400 for a due time that has gone by, 409 if 5,000 jobs are waiting, and 503 for a repeat whose artwork's file is missing or can't be read. The owner accepts that whoever has the link learns those two things about the artwork.
 - One IP address may try 120 uploads and repeats an hour between them, and then gets 429.
 - Each load of a form has a new hidden `form_id`. A form that's sent again unchanged leads to the job that it has already made, while that's stored, and gets none of the last three refusals above. In a new time zone it has another due time, and makes a second job. A repeat's `form_id` only matches repeats of the same job, or whoever has the link could confirm a guess at the address or the artwork.
@@ -43,10 +43,11 @@ Searching the folder for the same bytes won't do. It would depend on the undocum
 ### Planning
 - Plain order is by real due time, even between jobs that are due in the same closing. A job is marked late just if its batch ends after that time, even if the shop has been closed since the batch's planned end.
 - Only the next job with the press's stock and finishing may go ahead of its turn, so jobs of one kind never pass each other.
-- A job is finished when its whole batch is. So a batch ends before a job that its other jobs can't wait for, or that would take it over the limit or past a closing. That job begins a later batch, and no shorter one takes its place.
+- A job is never split, and is finished when its whole batch is. So a batch ends before a job that its other jobs can't wait for, or that would take it over the limit or past a closing. That job begins a later batch, and no shorter one takes its place.
+- A waiting batch starts as its first open minute begins, and ends as its last one ends. The queue page marks each one that will pause at a closing.
 - The press keeps its setup from one batch to the next, and through a closing. Its very first batch costs a changeover.
 - A minute is open if the shop's clock, as it begins, is in a span, on a day that isn't closed. So an hour that the clocks repeat counts twice, and one that they skip doesn't count. Spans that touch, even at midnight, have no closing between them.
-- The schedule is planned afresh at each look, by today's settings. A batch that has overrun is taken to be about to end. A job whose stock has been dropped stays in the queue, at the rate from when it was ordered.
+- The schedule is planned afresh at each look, by today's settings, from the first open minute after the present time and the running batch's expected end. A job's run minutes are rounded up. A batch that has overrun is taken to be about to end. A job whose stock has been dropped stays in the queue, at the rate from when it was ordered.
 
 ### The press
 - A start gets 409 if the next batch's jobs have changed since the page was loaded. Repeating a start or a finish changes nothing, and neither can be undone.

@@ -183,7 +183,8 @@ test "the rules hold when a plan is run" (drawn: List<Drawn>, on: DrawnPress) {
   }
 }
 
-// The first batch as NOTES.md describes it, found by running the press for each job that may join.
+// The first batch as README.md and NOTES.md describe it, found by running the press for each job
+// that may join.
 fn batch_by_the_rules(press: Press, shift: Shift?, plain: [Job]) -> List<Job> {
   (in_plain, _) = run_press(press, one_by_one(plain))
   var batch = List<Job>()
